@@ -1,0 +1,19 @@
+# Notes
+
+## Open questions about the spec
+- **Is a sail's wind limit a true or an apparent wind speed?** Sailmakers give both. Each sail has to
+  have a true wind limit, and may have an apparent one too. Both are kept.
+- **What if one combination solves and another doesn't?** The one that didn't may be the faster, so
+  the cell is unsolved. It doesn't name the runner-up as the best.
+- **What if the boat would outrun her resistance table?** The table isn't extended by guesswork, so
+  the cell is unsolved.
+
+## Rules that must always hold
+1. Every chart cell names one combination that I permitted, with all its sails on board, or says
+   unsolved or unsailable.
+2. I'm never told to carry a sail in more wind than its limit.
+3. I'm never told to heel further than my crew's limit, to either side.
+4. A cell that didn't converge says so. No cell is ever filled in from its neighbors.
+5. A speed is only printed if drive, side force and heeling moment all balance at it.
+6. The sails, reefs and ease that I'm given are the fastest that keep those limits.
+7. A best angle is one that was really solved, and no solved angle makes better progress.
