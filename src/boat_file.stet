@@ -1,0 +1,77 @@
+// Reads a boat from JSON, and refuses one whose parts don't fit together.
+import json
+import ./boat { Boat, Combination, Sail }
+import ./curve { Curve }
+
+pub data Invalid { message: Text }
+
+// The chart prints these in place of a combination's name.
+const marks: List<Text> = ["unsolved", "unsailable"]
+
+// An unknown field is refused, so that a misspelled limit can't go unnoticed.
+pub fn read(source: [u8]) -> Boat {
+  boat = json.decode_strict<Boat>(source) catch e { fail Invalid { message: "{e}" } }
+  check(boat)
+  boat
+}
+
+fn check(boat: Boat) {
+  demand(curve.start(boat.hull.resistance) == 0.0, "hull.resistance must start at 0 knots")
+  demand(boat.hull.resistance[0].1 == 0.0, "hull.resistance must be 0 at 0 knots")
+  check_heel_table("hull.righting_moment", boat.hull.righting_moment, boat.crew.max_heel)
+  check_heel_table("hull.heel_drag", boat.hull.heel_drag, boat.crew.max_heel)
+  check_distinct("sails", boat.sails.map(sail => sail.name))
+  for sail in boat.sails { check_sail(sail) }
+
+  demand(not boat.combinations.is_empty(), "combinations can't be empty")
+  check_distinct("combinations", boat.combinations.map(combination => combination.name))
+  for combination in boat.combinations { check_combination(combination, boat.sails) }
+}
+
+fn check_heel_table(name: Str, rows: Curve, max_heel: F64) {
+  demand(
+    curve.covers(rows, 0.0) and curve.covers(rows, max_heel),
+    "{name} must run from 0 degrees to the crew's heel limit of {max_heel}",
+  )
+}
+
+fn check_sail(sail: Sail) {
+  label = "sail \"{sail.name}\""
+  demand(
+    curve.end(sail.lift) <= 180.0 and curve.end(sail.drag) <= 180.0,
+    "{label} has an angle of more than 180 degrees",
+  )
+  demand(
+    curve.start(sail.lift) < curve.end(sail.drag) and curve.start(sail.drag) < curve.end(sail.lift),
+    "{label} has no range of angles with both lift and drag",
+  )
+
+  for at, reef in sail.reefs {
+    demand(reef.area < sail.size_at(at).area, "{label} must get smaller with each reef")
+  }
+}
+
+fn check_combination(combination: Combination, sails: [Sail]) {
+  label = "combination \"{combination.name}\""
+  demand(
+    not combination.name.char_list().any(c => c.is_space()),
+    "{label} needs a name of one word",
+  )
+  demand(not marks.has(combination.name.lower_ascii()), "{label} is named like a mark in the chart")
+  demand(not combination.sails.is_empty(), "{label} has no sails")
+  check_distinct(label, combination.sails)
+
+  for name in combination.sails {
+    demand(sails.any(sail => sail.name == name), "{label} has \"{name}\", which isn't in sails")
+  }
+}
+
+fn check_distinct(label: Str, names: [Text]) {
+  for at, name in names {
+    demand(not names[..at].has(name), "\"{name}\" is in {label} twice")
+  }
+}
+
+fn demand(holds: Bool, message: Str) {
+  if not holds { fail Invalid { message } }
+}

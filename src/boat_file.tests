@@ -1,0 +1,61 @@
+import ./fleet
+
+// Returns why the example is refused once `before` is replaced in it.
+fn refusal(before: Str, after: Str) -> Text {
+  _ = read(fleet.petrel_json.replace(before, after)) catch e { return e.message }
+  "accepted"
+}
+
+test "the example is read, with its defaults" {
+  boat = fleet.petrel()
+  expect boat.sails.size == 8 and boat.combinations.size == 7
+  expect boat.sails[0].on_board and boat.sails[0].min_power == 0.4
+  expect boat.sails[0].size_at(0).area == 52.0 and boat.sails[0].size_at(2).area == 29.0
+  expect boat.sails[2].max_apparent_wind == 22.0
+}
+
+test "a missing or misspelled limit is refused" {
+  expect refusal(`"max_true_wind": 38,`, "").contains("max_true_wind")
+  expect refusal(`"max_heel": 25`, "").contains("max_heel")
+  expect refusal("max_apparent_wind", "max_aparent_wind").contains("max_aparent_wind")
+}
+
+test "a number out of range is refused, by its path" {
+  expect refusal(`"max_heel": 25`, `"max_heel": 90`)
+    == `"crew.max_heel": must be between 0 and 90 degrees`
+  expect refusal(`"span": 2.2`, `"span": 0`) == `"keel.span": must be more than zero`
+  expect refusal(`"span": 2.2`, `"span": 1e999`).contains("keel.span")
+  expect refusal(`"min_power": 0.7,`, `"min_power": 70,`).contains("must be from 0 to 1")
+  expect refusal(`"center": 8.6, "head": 18.5`, `"center": 18.5, "head": 8.6`).contains("its head")
+  expect refusal("[2, 55]", "[20, 55]").contains("rising order")
+}
+
+test "the hull's tables have to reach from rest to the heel limit" {
+  expect refusal("[0, 0], [1, 15]", "[1, 15]") == "hull.resistance must start at 0 knots"
+  expect refusal("[0, 0], [1, 15]", "[0, 9], [1, 15]") == "hull.resistance must be 0 at 0 knots"
+  expect refusal(`"max_heel": 25`, `"max_heel": 40`) == "accepted"
+  expect refusal(`"max_heel": 25`, `"max_heel": 41`)
+    == "hull.righting_moment must run from 0 degrees to the crew's heel limit of 41"
+  expect refusal("[0, 1], ", "").starts_with("hull.heel_drag must run from 0 degrees")
+}
+
+test "a sail that makes no sense is refused" {
+  expect refusal(`"name": "Trysail"`, `"name": "Main"`) == `"Main" is in sails twice`
+  expect refusal(`"name": "Trysail"`, `"name": "a\nb"`).contains("control characters")
+  expect refusal("[180, 1.3]", "[181, 1.3]") == `sail "Main" has an angle of more than 180 degrees`
+  expect refusal(`"area": 29`, `"area": 41`) == `sail "Main" must get smaller with each reef`
+
+  code_zero_drag = "[28, 0.12], [35, 0.12], [45, 0.16], [60, 0.26], [80, 0.42], [110, 0.6]"
+  expect refusal(code_zero_drag, "[0, 1], [28, 1]")
+    == `sail "Code zero" has no range of angles with both lift and drag`
+}
+
+test "a combination has a clear name, and known sails" {
+  expect refusal(`"J3"`, `"J1"`) == `"J1" is in combinations twice`
+  expect refusal(`"J3"`, `"J1 r1"`) == `combination "J1 r1" needs a name of one word`
+  expect refusal(`"J3"`, `"Unsolved"`).contains("named like a mark")
+  expect refusal(`["Main", "Runner"]`, "[]") == `combination "A2" has no sails`
+  expect refusal(`["Main", "Runner"]`, `["Main", "Main"]`) == `"Main" is in combination "A2" twice`
+  expect refusal(`["Main", "Runner"]`, `["Main", "A2"]`)
+    == `combination "A2" has "A2", which isn't in sails`
+}
