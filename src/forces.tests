@@ -1,0 +1,56 @@
+// The expected numbers were worked out by hand. 10 knots of wind press with 16.21 N/m².
+import ./boat { Windage }
+import ./fleet
+import ./rig
+
+fn plain_load(power: F64, ahead: F64, abeam: F64, heel: F64) -> AirLoad {
+  boat = fleet.plain()
+  air_load(boat, rig.all(boat)[0], power, Apparent { ahead, abeam }, heel)
+}
+
+test "the boat's own speed draws the wind forward" {
+  reaching = Course { wind: 12.0, angle: 90.0 }.apparent(5.0)
+  expect reaching.speed().is_near(13.0, 1e-9) and reaching.angle().is_near(67.38, 0.01)
+  running = Course { wind: 12.0, angle: 180.0 }.apparent(5.0)
+  expect running.speed().is_near(7.0, 1e-9) and running.angle().is_near(180.0, 1e-9)
+}
+
+test "with the wind abeam, lift drives and drag heels" {
+  load = plain_load(1.0, 0.0, 10.0, 0.0)
+  expect load.drive.is_near(324.2, 0.01)
+  expect load.side.is_near(53.06, 0.01)
+  expect load.moment.is_near(5.0 * load.side, 1e-9)
+}
+
+test "with the wind ahead, lift heels and drag holds her back" {
+  load = plain_load(1.0, 10.0, 0.0, 0.0)
+  expect load.drive.is_near(-53.06, 0.01) and load.side.is_near(324.2, 0.01)
+}
+
+test "easing to half power halves the lift, and quarters the drag that it induces" {
+  load = plain_load(0.5, 0.0, 10.0, 0.0)
+  expect load.drive.is_near(162.1, 0.01) and load.side.is_near(37.58, 0.01)
+}
+
+test "60 degrees of heel spills three quarters of a beam wind's force" {
+  expect plain_load(1.0, 0.0, 10.0, 60.0).drive.is_near(324.2 / 4.0, 0.01)
+}
+
+test "windage adds drag at its own height" {
+  var boat = fleet.plain()
+  boat.hull.windage = Windage { area: 10.0, height: 2.0 }
+  load = air_load(boat, rig.all(boat)[0], 1.0, Apparent { ahead: 0.0, abeam: 10.0 }, 0.0)
+  expect load.side.is_near(53.06 + 162.1, 0.01)
+  expect load.moment.is_near(53.06 * 5.0 + 162.1 * 3.0, 0.1)
+}
+
+test "leeway makes lift, and costs drag" {
+  var boat = fleet.plain()
+  motion = Motion { speed: 6.0, heel: 0.0, leeway: 4.0 }
+  expect keel_lift(boat.keel, motion).is_near(2141.8, 0.1)
+  expect keel_lift(boat.keel, Motion { ..motion, heel: 60.0 }).is_near(2141.8 / 2.0, 0.1)
+  expect water_drag(boat, motion).is_near(674.8, 0.1)
+
+  boat.hull.heel_drag = [(0.0, 1.0), (40.0, 2.0)]
+  expect water_drag(boat, Motion { speed: 6.0, heel: -20.0, leeway: 0.0 }).is_near(900.0, 1e-9)
+}
