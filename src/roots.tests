@@ -1,5 +1,5 @@
 fn root_between(low: F64, high: F64, f: fn(F64) -> F64) -> F64 {
-  find(Sample { x: low, y: f(low) }, Sample { x: high, y: f(high) }, x => f(x))
+  find(Sample { x: low, y: f(low) }, Sample { x: high, y: f(high) }, 1e-9, x => f(x))
 }
 
 test "finds a root, however the function bends" {

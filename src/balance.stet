@@ -1,0 +1,158 @@
+// Solves speed, heel and leeway for one rig at one power.
+//
+// At any trial speed, the heeling moment settles the heel, and the side force then settles the
+// leeway. The speed is searched until the drive that's left equals the drag that they cause. Each
+// search is bracketed, so it needs no first guess, and takes none from another cell.
+import ./boat { Boat }
+import ./curve
+import ./forces { AirLoad, Apparent, Course, Motion }
+import ./limits
+import ./rig { Rig }
+import ./roots { Sample }
+
+// Nobody knows how fast she'd go. That's different from knowing that she can't sail.
+pub table Unsolved | explanation: Str {
+  no_convergence   | "the forces didn't converge"
+  beyond_table     | "she would outrun the resistance table"
+}
+
+// `excess` measures by how much the limits are broken, which tells a search which way to ease.
+pub type Outcome = sailing(Motion) | over_limit(excess: F64) | no_drive
+
+// Each trial speed is at least this share of the one before, until she has all but stopped.
+const speed_step = 0.9
+const slowest_trial = 0.1
+
+data Problem { boat: read Boat, rig: read Rig, course: Course, power: F64 }
+
+// The boat held at one speed. Heel stops at the crew's limit and leeway at the keel's stall, which
+// keeps `surplus` continuous. `overload` is more than 0 if either had to be stopped.
+data Probe { motion: Motion, air: AirLoad, surplus: F64, overload: F64 }
+
+// A hull with a hump in its resistance may balance at several speeds. This returns the fastest one
+// that's stable and within the limits.
+pub fn solve(boat: Boat, rig: Rig, course: Course, power: F64) -> Outcome {
+  problem = Problem { boat, rig, course, power }
+  var outcome: Outcome = :no_drive
+  var faster = problem.probe(curve.end(boat.hull.resistance))
+  if faster.surplus > 0.0 {
+    outcome = :over_limit(problem.excess(faster) else fail Unsolved.beyond_table)
+  }
+
+  while faster.motion.speed > 0.0 {
+    slower = problem.probe(next_trial_speed(boat, faster.motion.speed))
+    if slower.surplus > 0.0 and faster.surplus <= 0.0 {
+      steady = problem.steady_between(slower, faster)
+      if problem.excess(steady) is some(excess) {
+        if outcome is :no_drive { outcome = :over_limit(excess) }
+      } else if forces.is_balanced(boat, rig, course, power, steady.motion) {
+        return :sailing(steady.motion)
+      } else {
+        fail Unsolved.no_convergence
+      }
+    }
+
+    faster = slower
+  }
+
+  outcome
+}
+
+// Every row of the resistance table is tried, since that's where a dip in resistance is deepest.
+fn next_trial_speed(boat: Boat, speed: F64) -> F64 {
+  rows = boat.hull.resistance
+  row_below = rows[rows.partition_point(row => row.0 < speed) - 1].0
+  if speed > slowest_trial { max(row_below, speed * speed_step) } else { row_below }
+}
+
+fn Problem.steady_between(self, slower: Probe, faster: Probe) -> Probe {
+  speed = roots.find(
+    Sample { x: slower.motion.speed, y: slower.surplus },
+    Sample { x: faster.motion.speed, y: faster.surplus },
+    1e-7 * slower.air.drive,
+    trial => @probe(trial).surplus,
+  ) catch roots.NoConvergence(_) {
+    fail Unsolved.no_convergence
+  }
+
+  @probe(speed)
+}
+
+// Returns none if she may sail like this.
+fn Problem.excess(self, probe: Probe) -> F64? {
+  off_tables = @rig.degrees_off_tables(@boat, probe.air.angle)
+  is_allowed = limits.may_carry(@boat, @boat.combinations[@rig.combination], @course, probe.motion)
+  if is_allowed and probe.overload == 0.0 and off_tables == 0.0 { return none }
+
+  apparent = @course.apparent(probe.motion.speed).speed()
+  var excess = probe.overload + off_tables.to_radians()
+  for hoisted in @rig.sails {
+    if @boat.sails[hoisted.sail].max_apparent_wind is some(limit) {
+      excess += overshoot(apparent, limit)
+    }
+  }
+
+  excess
+}
+
+fn Problem.probe(self, speed: F64) -> Probe {
+  apparent = @course.apparent(speed)
+  lean = @lean(apparent)
+  max_heel = @boat.crew.max_heel
+  air = @air_load(apparent, lean else max_heel)
+  heel = (lean else max_heel).copysign(air.moment)
+
+  // The keel's lift is linear in leeway, so it needs no search.
+  stall = @boat.keel.stall_leeway
+  most_lift = forces.keel_lift(@boat.keel, Motion { speed, heel, leeway: stall })
+  slip = if air.side.abs() < most_lift { stall * air.side.abs() / most_lift } else { stall }
+  motion = Motion { speed, heel, leeway: slip.copysign(air.side) }
+
+  var overload = overshoot(air.side.abs(), most_lift)
+  if lean is none {
+    overload += overshoot(air.moment.abs(), curve.at(@boat.hull.righting_moment, max_heel))
+  }
+
+  surplus = air.drive - forces.water_drag(@boat, motion)
+  if not surplus.is_finite() { fail Unsolved.no_convergence }
+  Probe { motion, air, surplus, overload }
+}
+
+// Returns how far she heels before her stability holds her, or none if that's past the crew's
+// limit. Going up a row at a time finds the first such angle, even if the righting moment falls
+// later.
+fn Problem.lean(self, apparent: Apparent) -> F64? {
+  var less = Sample { x: 0.0, y: @unmet_moment(apparent, 0.0) }
+  if less.y <= 0.0 { return 0.0 }
+  tolerance = 1e-11 * (less.y + @boat.hull.righting_moment[0].1) + 1e-9
+
+  for (row_heel, _) in @boat.hull.righting_moment[1..] {
+    heel = min(row_heel, @boat.crew.max_heel)
+    more = Sample { x: heel, y: @unmet_moment(apparent, heel) }
+    if more.y <= 0.0 {
+      return roots.find(less, more, tolerance, trial => @unmet_moment(apparent, trial)) catch _ {
+        fail Unsolved.no_convergence
+      }
+    }
+
+    if heel == @boat.crew.max_heel { break }
+    less = more
+  }
+
+  none
+}
+
+fn Problem.unmet_moment(self, apparent: Apparent, heel: F64) -> F64 {
+  unmet = @air_load(apparent, heel).moment.abs() - curve.at(@boat.hull.righting_moment, heel)
+  if not unmet.is_finite() { fail Unsolved.no_convergence }
+  unmet
+}
+
+fn Problem.air_load(self, apparent: Apparent, heel: F64) -> AirLoad {
+  forces.air_load(@boat, @rig, @power, apparent, heel)
+}
+
+// The share of a load that's over its limit.
+fn overshoot(load: F64, limit: F64) -> F64 {
+  if load > limit { 1.0 - limit / load } else { 0.0 }
+}

@@ -1,0 +1,95 @@
+import ./fleet
+import ./rig as rigs
+
+fn at_full_power(boat: Boat, wind: F64, angle: F64) -> Outcome {
+  solve(boat, rigs.all(boat)[0], Course { wind, angle }, 1.0)
+}
+
+fn motion_of(outcome: Outcome) -> Motion {
+  :sailing(motion) = outcome else panic("she should be sailing")
+  motion
+}
+
+// The sail's drag is k (wind - speed)², and the hull's is 100 × speed.
+test "a dead run has the speed that a quadratic gives" {
+  wind: F64 = each(0.01, 1.0, 10.0, 30.0)
+  k: F64 = 0.16210001543 * 20.0
+  b = 2.0 * wind + 100.0 / k
+  motion = motion_of(at_full_power(fleet.plain(), wind, 180.0))
+  expect motion.speed.is_near((b - (b * b - 4.0 * wind * wind).sqrt()) / 2.0, 1e-5)
+  expect motion.heel.is_near(0.0, 1e-6) and motion.leeway.is_near(0.0, 1e-4)
+}
+
+test "on a reach she heels and slips to leeward, and all three balances hold" {
+  boat = fleet.plain()
+  course = Course { wind: 12.0, angle: 70.0 }
+  rig = rigs.all(boat)[0]
+  motion = motion_of(solve(boat, rig, course, 1.0))
+  expect motion.heel > 1.0 and motion.leeway > 1.0
+  expect forces.is_balanced(boat, rig, course, 1.0, motion)
+
+  wrong = each(
+    Motion { ..motion, speed: motion.speed * 1.001 },
+    Motion { ..motion, heel: motion.heel * 1.001 },
+    Motion { ..motion, heel: -motion.heel },
+    Motion { ..motion, heel: 0.0 },
+    Motion { ..motion, leeway: motion.leeway * 1.001 },
+    Motion { ..motion, speed: F64.nan() },
+  )
+  expect not forces.is_balanced(boat, rig, course, 1.0, wrong)
+}
+
+test "lift on a run heels her to windward" {
+  var boat = fleet.plain()
+  boat.sails[0].lift = [(0.0, 1.0), (180.0, 1.0)]
+  motion = motion_of(at_full_power(boat, 15.0, 180.0))
+  expect motion.heel < 0.0 and motion.leeway < 0.0
+}
+
+test "the crew hold her flat in light air" {
+  expect motion_of(at_full_power(fleet.petrel(), 4.0, 90.0)).heel == 0.0
+}
+
+test "she has no drive head to wind, or in a calm" {
+  expect at_full_power(fleet.plain(), 10.0, 0.0) == :no_drive
+  expect at_full_power(fleet.plain(), 0.0, 90.0) == :no_drive
+}
+
+test "too much heel, a stalled keel and an angle off the sail's table are each over the limit" {
+  var boat = fleet.plain()
+  match each(0..3) {
+    0 => boat.crew.max_heel = 1.0
+    1 => boat.keel.stall_leeway = 0.5
+    else => boat.sails[0].lift = [(80.0, 1.0), (180.0, 0.0)]
+  }
+
+  expect at_full_power(boat, 12.0, 70.0) is :over_limit(excess) and excess > 0.0
+}
+
+test "past a hump in resistance, she takes the fastest speed that the limits allow" {
+  var boat = fleet.plain()
+  boat.hull.resistance = [(0.0, 0.0), (5.0, 3000.0), (9.9, 3000.0), (10.0, 500.0), (10.1, 3000.0)]
+  expect motion_of(at_full_power(boat, 20.0, 90.0)).speed > 10.0
+  boat.sails[0].max_apparent_wind = 21.0
+  expect motion_of(at_full_power(boat, 20.0, 90.0)).speed < 5.0
+}
+
+test "she settles at the first angle that holds her, even if stability then falls away" {
+  var boat = fleet.plain()
+  boat.hull.righting_moment = [(0.0, 0.0), (5.0, 9000.0), (30.0, 0.0)]
+  expect motion_of(at_full_power(boat, 12.0, 70.0)).heel < 5.0
+}
+
+test "outrunning the resistance table is unsolved" {
+  var boat = fleet.plain()
+  boat.hull.resistance = [(0.0, 0.0), (3.0, 300.0)]
+  expect at_full_power(boat, 20.0, 120.0) fails :beyond_table
+}
+
+test "forces that overflow, or jump past their balance, are unsolved" {
+  var boat = fleet.plain()
+  boat.hull.resistance = [(0.0, 0.0), (3.0, 1.0), (3.0000000000000004, 1e6), (20.0, 1e6)]
+  expect at_full_power(boat, 20.0, 120.0) fails :no_convergence
+  boat.sails[0].size.area = 1e300
+  expect at_full_power(boat, 20.0, 120.0) fails :no_convergence
+}
