@@ -1,0 +1,52 @@
+// Finds how far to ease one rig.
+import ./balance { Outcome }
+import ./boat { Boat }
+import ./forces { Course, Motion }
+import ./rig { Rig }
+
+pub data Trim { power: F64, motion: Motion }
+
+data Trial { power: F64, outcome: Outcome }
+
+const coarse_steps = 6
+const halvings = 10
+
+// Tries evenly spaced powers, and then closes in on the best. Returns none if no power is within
+// the limits. It fails if any trial is unsolved, since that one might have been the fastest.
+pub fn fastest(boat: Boat, rig: Rig, course: Course) -> Trim? {
+  min_power = rig.min_power(boat)
+  var best = Trial { power: 1.0, outcome: balance.solve(boat, rig, course, 1.0) }
+  var step = (1.0 - min_power) / F64(coarse_steps)
+  for steps in 0..coarse_steps {
+    best.challenge(boat, rig, course, min_power + step * F64(steps))
+  }
+
+  if best.outcome is :no_drive { return none }
+
+  for _ in 0..halvings {
+    step /= 2.0
+    center = best.power
+    best.challenge(boat, rig, course, center + step)
+    best.challenge(boat, rig, course, center - step)
+  }
+
+  :sailing(motion) = best.outcome else return none
+  Trim { power: best.power, motion }
+}
+
+fn Trial.challenge(edit self, boat: Boat, rig: Rig, course: Course, power: F64) {
+  if not (rig.min_power(boat) <= power < 1.0) { return }
+  outcome = balance.solve(boat, rig, course, power)
+  if is_better(outcome, @outcome) { self = Trial { power, outcome } }
+}
+
+// Ranking the trials that break a limit leads the search into a narrow range of powers that don't.
+fn is_better(outcome: Outcome, other: Outcome) -> Bool {
+  match (outcome, other) {
+    (:sailing(motion), :sailing(other_motion)) => motion.speed > other_motion.speed
+    (:sailing(_), _) => true
+    (:over_limit(excess), :over_limit(other_excess)) => excess < other_excess
+    (:over_limit(_), :no_drive) => true
+    (:over_limit(_), :sailing(_)) | (:no_drive, _) => false
+  }
+}

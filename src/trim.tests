@@ -1,0 +1,59 @@
+import ./fleet
+import ./rig as rigs
+
+const heavy_jib = 3  // The position of the rig with a full main and the heavy jib.
+
+fn trim_of(boat: Boat, wind: F64, angle: F64) -> Trim? {
+  fastest(boat, rigs.all(boat)[heavy_jib], Course { wind, angle })
+}
+
+test "nothing is eased in light air" { expect trim_of(fleet.petrel(), 6.0, 70.0)?.power == 1.0 }
+
+test "she's eased for speed alone, when no limit asks for it" {
+  var boat = fleet.petrel()
+  boat.crew.max_heel = 40.0
+  course = Course { wind: 12.0, angle: 40.0 }
+  expect balance.solve(boat, rigs.all(boat)[heavy_jib], course, 1.0) is :sailing(full)
+    and trim_of(boat, 12.0, 40.0) is some(eased)
+    and eased.power < 1.0
+    and eased.motion.speed > full.speed
+}
+
+test "she's eased just enough to keep the heel limit" {
+  var boat = fleet.petrel()
+  boat.crew.max_heel = 12.0
+  expect trim_of(boat, 14.0, 50.0) is some(trim) and 11.99 < trim.motion.heel <= 12.0
+}
+
+test "there's no trim if easing all the way isn't enough" {
+  var boat = fleet.petrel()
+  boat.sails[0].min_power = each(0.95, 1.0)
+  expect trim_of(boat, 25.0, 50.0) is none
+}
+
+test "a narrow range of powers between two limits is found" {
+  // Easing slows her, which moves the apparent wind aft and off the end of the shortened table.
+  var boat = fleet.plain()
+  rig = rigs.all(boat)[0]
+  course = Course { wind: 12.0, angle: 70.0 }
+  :sailing(motion) = balance.solve(boat, rig, course, 0.75) else panic("she should be sailing")
+  angle = forces.air_load(boat, rig, 0.75, course.apparent(motion.speed), motion.heel).angle
+  boat.crew.max_heel = motion.heel + 0.01
+  boat.sails[0].lift = [(0.0, 1.0), (angle + 0.1, 1.0)]
+
+  expect fastest(boat, rig, course) is some(trim) and trim.power.is_near(0.75, 0.01)
+}
+
+test "no power in steps of 1% is faster" {
+  boat = fleet.petrel()
+  rig = rigs.all(boat)[each(0, 5, 6, 9, 12, 18)]
+  course = Course { wind: each(6.0, 14.0, 28.0), angle: each(30.0, 45.0, 80.0, 120.0, 170.0) }
+  found = fastest(boat, rig, course)
+
+  for percent in 0..=100 {
+    power = F64(percent) / 100.0
+    if power >= rig.min_power(boat) and balance.solve(boat, rig, course, power) is :sailing(other) {
+      expect found is some(trim) and trim.motion.speed >= other.speed - 0.001
+    }
+  }
+}
