@@ -1,0 +1,55 @@
+import ./boat { Combination }
+import ./fleet
+
+// Returns the combination's name, and the reef in its first sail.
+fn chosen(boat: Boat, wind: F64, angle: F64) -> (Text, Int)? {
+  :sailing(choice) = solve(boat, Course { wind, angle }) else return none
+  ("{boat.combinations[choice.rig.combination].name}", choice.rig.sails[0].reef)
+}
+
+test "she picks the sails that a sailor would" {
+  boat = fleet.petrel()
+  expect chosen(boat, 8.0, 45.0) == ("J1", 0)
+  expect chosen(boat, 8.0, 80.0) == ("C0", 0)
+  expect chosen(boat, 12.0, 140.0) == ("A2", 0)
+  expect chosen(boat, 45.0, 120.0) == ("Storm", 0)
+}
+
+test "she reefs where that's faster, though the full sail is within the limits" {
+  var boat = fleet.petrel()
+  expect chosen(boat, 20.0, 45.0) is some((_, reef)) and reef > 0
+  boat.sails[0].reefs = []
+  boat.combinations = [boat.combinations[1]]
+  expect chosen(boat, 20.0, 45.0) == ("J3", 0)
+}
+
+test "the faster sail comes down just past its wind limit" {
+  expect chosen(fleet.petrel(), 22.0, 160.0) == ("A2", 0)
+  expect chosen(fleet.petrel(), 22.001, 160.0) == ("A5", 0)
+}
+
+test "a sail that's ashore isn't chosen" {
+  var boat = fleet.petrel()
+  boat.sails[6].on_board = false
+  expect chosen(boat, 12.0, 140.0) == ("A5", 0)
+}
+
+test "a tie goes to the combination that's listed first" {
+  var boat = fleet.plain()
+  boat.combinations.push(Combination { name: "Again", sails: ["Sail"] })
+  expect chosen(boat, 10.0, 90.0) == ("Only", 0)
+}
+
+test "too much wind, no wind and head to wind are unsailable" {
+  expect solve(fleet.petrel(), Course { wind: 55.1, angle: 120.0 }) == :unsailable(:no_sails)
+  expect solve(fleet.petrel(), Course { wind: 0.0, angle: 120.0 }) == :unsailable(:no_trim)
+  expect solve(fleet.petrel(), Course { wind: 12.0, angle: 5.0 }) == :unsailable(:no_trim)
+}
+
+test "a slower rig doesn't stand in for one that's unsolved" {
+  var boat = fleet.petrel()
+  boat.hull.resistance = boat.hull.resistance.filter(row => row.0 <= 9.0)
+  course = Course { wind: 20.0, angle: 150.0 }
+  expect trim.fastest(boat, rigs.all(boat)[3], course) is not none
+  expect solve(boat, course) == :unsolved(:beyond_table)
+}
