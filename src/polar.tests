@@ -1,0 +1,52 @@
+import ./fleet
+import ./forces { Motion }
+import ./rig { Rig }
+
+// Makes up a polar that's unsailable except at the given angles.
+fn polar_with(speeds: [(Int, F64)]) -> Polar {
+  var cells = List.filled(181, Cell.unsailable(:no_trim))
+  for (angle, speed) in speeds {
+    motion = Motion { speed, heel: 0.0, leeway: 0.0 }
+    cells[angle] = :sailing(Choice { rig: Rig { combination: 0, sails: [] }, power: 1.0, motion })
+  }
+
+  Polar { wind: 10.0, cells }
+}
+
+test "the best angle makes the most progress, and needn't be the fastest or the closest" {
+  polar = polar_with([(30, 4.0), (45, 6.0), (60, 8.0), (120, 12.0), (150, 9.0), (180, 7.0)])
+  expect polar.best(:upwind) is some(up) and up.angle == 45 and up.made_good.is_near(4.243, 0.001)
+  expect polar.best(:downwind) is some(down)
+    and down.angle == 150
+    and down.made_good.is_near(7.794, 0.001)
+}
+
+test "the higher of two peaks wins, even at the last angle" {
+  polar = polar_with([(140, 9.0), (150, 7.0), (170, 6.0), (180, 7.0)])
+  expect polar.best(:downwind)?.angle == 180
+}
+
+test "a beam reach is neither upwind nor downwind" {
+  expect polar_with([(90, 9.0)]).best(each(Leg.all)) is none
+}
+
+test "unsolved angles are counted for their own leg" {
+  var cells = polar_with([(45, 6.0)]).cells
+  for angle in [89, 90, 91, 180] { cells[angle] = :unsolved(:no_convergence) }
+  polar = Polar { wind: 10.0, cells }
+  expect polar.unsolved_count(:upwind) == 1 and polar.unsolved_count(:downwind) == 2
+}
+
+test "the example beats and runs at the angles that a sailor would expect" {
+  polar = solve(fleet.petrel(), 10.0)
+  expect polar.best(:upwind) is some(up) and 35 <= up.angle <= 45
+  expect polar.best(:downwind) is some(down) and 135 <= down.angle <= 160
+}
+
+test "a gap of unsolved cells stays open between solved neighbors" {
+  var boat = fleet.plain()
+  boat.hull.resistance = [(0.0, 0.0), (4.0, 400.0)]
+  cells = solve(boat, 12.0).cells
+  expect cells[45] is :sailing(_) and cells[180] is :sailing(_)
+  expect cells[80] == :unsolved(:beyond_table)
+}
