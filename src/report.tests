@@ -1,0 +1,70 @@
+import ./fleet
+import ./forces { Motion }
+import ./rig { Hoisted }
+
+fn sailing(combination: Size, sails: [(Size, Size)], speed: F64) -> Cell {
+  rig = Rig { combination, sails: sails.map(((sail, reef)) => Hoisted { sail, reef }) }
+  :sailing(Choice { rig, power: 0.8, motion: Motion { speed, heel: 21.04, leeway: -0.01 } })
+}
+
+// Every kind of cell, with no solver behind it.
+fn made_up_polars() -> List<Polar> {
+  var light = List.filled(181, Cell.unsailable(:no_trim)), heavy = copy light
+  light[60] = sailing(0, [(0, 0), (2, 0)], 6.0)
+  light[120] = sailing(3, [(0, 0), (6, 0)], 7.0)
+  heavy[60] = sailing(1, [(0, 2), (3, 0)], 8.0)
+  heavy[61] = :unsolved(:no_convergence)
+  heavy[120] = :unsolved(:beyond_table)
+  [Polar { wind: 7.5, cells: light }, Polar { wind: 25.0, cells: heavy }]
+}
+
+test "each cell is printed under its own wind and angle" {
+  var boat = fleet.petrel()
+  boat.sails[5].on_board = false
+  expect summary(boat, made_up_polars(), [10, 60, 120]) == """
+    Petrel (an invented 12 m racer)
+    Heel limit 25°. Winds are true, and speeds are in knots.
+
+    BOAT SPEED
+    Angle      7.5 kn       25 kn
+      10°  unsailable  unsailable
+      60°        6.00        8.00
+     120°        7.00    unsolved
+
+    BEST ANGLES UPWIND
+      Wind  Angle   VMG  Speed   Heel  Leeway  Power  Sails
+    7.5 kn    60°  3.00   6.00  21.0°    0.0°    80%  J1
+     25 kn    60°  4.00   8.00  21.0°    0.0°    80%  J3 r2  (uncertain: 1 angle unsolved)
+
+    BEST ANGLES DOWNWIND
+      Wind  Angle   VMG  Speed   Heel  Leeway  Power  Sails
+    7.5 kn   120°  3.50   7.00  21.0°    0.0°    80%  A2
+     25 kn      -     -      -      -       -      -  unsolved
+
+    SAIL CHART
+    Angle  7.5 kn      25 kn
+      10°  unsailable  unsailable
+      60°  J1          J3 r2
+     120°  A2          unsolved
+
+    KEY
+    J1          Main + Light jib
+    J3          Main + Heavy jib
+    C0          Main + Code zero (not on board)
+    A2          Main + Runner
+    A5          Main + Heavy kite
+    SJ          Main + Storm jib
+    Storm       Trysail + Storm jib
+    r1, r2      first reef, second reef; r1/0 has one for each sail that can be reefed
+    unsailable  no sails on board drive her within the limits
+    unsolved    no answer was found, and none has been guessed
+
+    """
+}
+
+test "with two sails that reef, the label says which is reefed" {
+  var boat = fleet.petrel()
+  boat.sails[3].reefs = [boat.sails[4].size]
+  expect chart_label(boat, sailing(1, [(0, 0), (3, 1)], 8.0)) == "J3 r0/1"
+  expect chart_label(boat, sailing(1, [(0, 0), (3, 0)], 8.0)) == "J3"
+}
