@@ -8,10 +8,10 @@
       [11, 5500], [12, 6300], [14, 7800], [16, 9400], [20, 13500], [24, 18500]
     ],
     "heel_drag": [[0, 1], [10, 1.01], [15, 1.04], [20, 1.1], [25, 1.2], [30, 1.36], [40, 1.8]],
-    "righting_moment": [[0, 8000], [10, 24000], [20, 37500], [30, 47500], [40, 54000]],
+    "righting_moment": [[0, 13000], [10, 38000], [20, 59000], [30, 75000], [40, 85000]],
     "windage": { "area": 5, "height": 4 }
   },
-  "keel": { "area": 3.2, "span": 2.2, "depth": 1.1, "stall_leeway": 12 },
+  "keel": { "area": 3.6, "span": 2.5, "depth": 1.1, "stall_leeway": 12 },
   "sails": [
     {
       "name": "Main", "max_true_wind": 38,

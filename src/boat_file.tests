@@ -23,8 +23,8 @@ test "a missing or misspelled limit is refused" {
 test "a number out of range is refused, by its path" {
   expect refusal(`"max_heel": 25`, `"max_heel": 90`)
     == `"crew.max_heel": must be between 0 and 90 degrees`
-  expect refusal(`"span": 2.2`, `"span": 0`) == `"keel.span": must be more than zero`
-  expect refusal(`"span": 2.2`, `"span": 1e999`).contains("keel.span")
+  expect refusal(`"span": 2.5`, `"span": 0`) == `"keel.span": must be more than zero`
+  expect refusal(`"span": 2.5`, `"span": 1e999`).contains("keel.span")
   expect refusal(`"min_power": 0.7,`, `"min_power": 70,`).contains("must be from 0 to 1")
   expect refusal(`"center": 8.6, "head": 18.5`, `"center": 18.5, "head": 8.6`).contains("its head")
   expect refusal("[2, 55]", "[20, 55]").contains("rising order")

@@ -12,9 +12,9 @@ test "nothing is eased in light air" { expect trim_of(fleet.petrel(), 6.0, 70.0)
 test "she's eased for speed alone, when no limit asks for it" {
   var boat = fleet.petrel()
   boat.crew.max_heel = 40.0
-  course = Course { wind: 12.0, angle: 40.0 }
+  course = Course { wind: 16.0, angle: 40.0 }
   expect balance.solve(boat, rigs.all(boat)[heavy_jib], course, 1.0) is :sailing(full)
-    and trim_of(boat, 12.0, 40.0) is some(eased)
+    and trim_of(boat, 16.0, 40.0) is some(eased)
     and eased.power < 1.0
     and eased.motion.speed > full.speed
 }
