@@ -1,6 +1,6 @@
 // Reads a boat from JSON, and refuses one whose parts don't fit together.
 import json
-import ./boat { Boat, Combination, Sail }
+import ./boat { Acute, Boat, Combination, Sail }
 import ./curve { Curve }
 
 pub data Invalid { message: Text }
@@ -8,9 +8,20 @@ pub data Invalid { message: Text }
 // The chart prints these in place of a combination's name.
 const marks: List<Text> = ["unsolved", "unsailable"]
 
-// An unknown field is refused, so that a misspelled limit can't go unnoticed.
-pub fn read(source: [u8]) -> Boat {
-  boat = json.decode_strict<Boat>(source) catch e { fail Invalid { message: "{e}" } }
+// An unknown field is refused, so that a misspelled limit can't go unnoticed. The sails named in
+// `without` are taken off the boat, and `max_heel` replaces the file's limit.
+pub fn read(source: [u8], without: [Text] = [], max_heel: Acute? = none) -> Boat {
+  var boat = json.decode_strict<Boat>(source) catch e { fail Invalid { message: "{e}" } }
+  if max_heel is some(limit) { boat.crew.max_heel = limit }
+
+  for name in without {
+    demand(boat.sails.any(sail => sail.name == name), "there's no sail \"{name}\" to do without")
+  }
+
+  for edit sail in boat.sails {
+    if without.has(sail.name) { sail.on_board = false }
+  }
+
   check(boat)
   boat
 }

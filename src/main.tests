@@ -25,3 +25,53 @@ test "a boat that can't be read prints no tables" with scenarios {
     expect run_command("--help").stdout.contains("usage")
   })
 }
+
+// Returns the words of the first line under a section's column headings.
+fn first_row(arguments: Str, section: Str) -> List<Text> {
+  result = run_command(arguments)
+  expect result.exit_code == 0 and result.stderr == ""
+  (_, some(rest)) = result.stdout.cut_text("{section}\n") else panic("the section is missing")
+  rest.lines()[1].words().map(word => "{word}")
+}
+
+// The speeds are the roots of the quadratic in balance.tests.
+test "the winds and angles are the ones asked for, in that order" with scenarios {
+  with_tool(() => {
+    expect first_row("plain.json --winds 30,10,30.5,0 --angles 180,0", "BOAT SPEED")
+      == ["180°", "11.32", "2.05", "unsailable", "unsailable"]
+  })
+}
+
+test "sails that are left out aren't in the chart" with scenarios {
+  run = "petrel.json --winds 20 --angles 150"
+  with_tool(() => {
+    expect first_row("{run} --without Runner", "SAIL CHART") == ["150°", "A5"]
+    expect first_row("{run} --without Main --without 'Storm jib'", "SAIL CHART")
+      == ["150°", "unsailable"]
+  })
+}
+
+test "a lower heel limit is kept at the best angle" with scenarios {
+  with_tool(() => {
+    expect first_row("plain.json --winds 20 --max-heel 4", "BEST ANGLES UPWIND")[5] == "4.0°"
+  })
+}
+
+test "an option that can't be honored is refused" with scenarios {
+  (arguments, complaint) = each(
+    ("--winds 8,,9", "--winds"),
+    ("--winds=-1", "--winds"),
+    ("--winds nan", "--winds"),
+    ("--winds 1e999", "--winds"),
+    ("--winds 8 --winds 9", "--winds"),
+    ("--angles 181", "whole degrees"),
+    ("--angles 52.5", "whole degrees"),
+    ("--max-heel 0", "between 0 and 90"),
+    ("--max-heel 41", "righting_moment must run"),
+    ("--without sail", `there's no sail "sail" to do without`),
+  )
+  with_tool(() => {
+    result = run_command("plain.json {arguments}")
+    expect result.exit_code == 2 and result.stdout == "" and result.stderr.contains(complaint)
+  })
+}

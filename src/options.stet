@@ -1,0 +1,64 @@
+// The command line.
+import cli
+import ./boat { Acute }
+import ./curve
+import ./polar { Angle }
+
+// Predicts a yacht's speed on every course, her best angles, and when to change sails.
+pub data Options {
+  boat: cli.File,                 // the boat's hull, keel and sails, as JSON
+  winds: Winds = usual_winds,     // true wind speeds
+  angles: Angles = usual_angles,  // true wind angles to print
+  without: List<Text>,            // a sail that's ashore or blown out
+  max_heel: Acute?,               // a heel limit in place of the file's
+}
+
+pub Options is cli.Cli {
+  boat as "BOAT",
+  winds as "--winds KNOTS,...",
+  angles as "--angles DEGREES,...",
+  without as "--without SAIL",
+  max_heel as "--max-heel DEGREES"
+}
+
+const usual_winds = Winds { knots: [6.0, 8.0, 10.0, 12.0, 14.0, 16.0, 20.0, 25.0, 30.0, 35.0] }
+
+const usual_angles = Angles {
+  degrees: [35, 40, 45, 52, 60, 70, 80, 90, 100, 110, 120, 130, 140, 150, 160, 170, 180],
+}
+
+pub data Winds { knots: List<F64> }
+pub data Angles { degrees: List<Angle> }
+
+pub Winds is Shown {
+  fn text(self) -> Text { @knots.map(wind => "{wind}").join(",") }
+}
+
+pub Angles is Shown {
+  fn text(self) -> Text { @degrees.map(angle => "{angle}").join(",") }
+}
+
+pub Winds is FromText {
+  misfit = "must be speeds of zero or more, as in 8,12.5,20"
+
+  fn read(text: Str) -> Winds? {
+    var knots = List<F64>()
+    for part in text.split(',') {
+      wind = try part.trim().to_float()
+      if not curve.is_magnitude(wind) { return none }
+      knots.push(wind)
+    }
+
+    Winds { knots }
+  }
+}
+
+pub Angles is FromText {
+  misfit = "must be whole degrees from 0 to 180, as in 45,90,135"
+
+  fn read(text: Str) -> Angles? {
+    var degrees = List<Angle>()
+    for part in text.split(',') { degrees.push(try Angle.of(try part.trim().to_int())) }
+    Angles { degrees }
+  }
+}
