@@ -19,7 +19,13 @@ fn main() -> u8 {
   }
 
   polars = options.winds.knots.map(wind => polar.solve(boat, wind))
-  text = report.summary(boat, polars, options.angles.degrees)
+  var text = report.summary(boat, polars, options.angles.degrees)
+  if options.details {
+    for polar in polars {
+      text += "\n" + report.details(boat, polar, options.angles.degrees)
+    }
+  }
+
   io.with_stdout(add => add(text)) catch e {
     return report_error(3, "the output is incomplete: {e}")
   }

@@ -75,3 +75,11 @@ test "an option that can't be honored is refused" with scenarios {
     expect result.exit_code == 2 and result.stdout == "" and result.stderr.contains(complaint)
   })
 }
+
+test "the details are added on request" with scenarios {
+  with_tool(() => {
+    expect first_row("plain.json --winds 10 --angles 180 --details", "IN 10 KNOTS")
+      == ["180°", "8.0", "180.0°", "2.05", "0.0°", "0.0°", "100%", "Only"]
+    expect not run_command("plain.json --winds 10").stdout.contains("IN 10 KNOTS")
+  })
+}

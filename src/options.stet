@@ -11,6 +11,7 @@ pub data Options {
   angles: Angles = usual_angles,  // true wind angles to print
   without: List<Text>,            // a sail that's ashore or blown out
   max_heel: Acute?,               // a heel limit in place of the file's
+  details: Bool,                  // add each wind's heel, leeway, trim and apparent wind
 }
 
 pub Options is cli.Cli {

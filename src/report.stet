@@ -2,11 +2,12 @@
 import unicode { Align }
 import ./boat { Boat }
 import ./cell { Cell, Choice }
+import ./forces { Course }
 import ./polar { Angle, Leg, Polar }
 import ./rig { Rig }
 
 pub fn summary(boat: Boat, polars: [Polar], angles: [Angle]) -> Text {
-  sections: List<Text> = [
+  var sections: List<Text> = [
     "{boat.name}\nHeel limit {boat.crew.max_heel}°. Winds are true, and speeds are in knots.\n",
     "BOAT SPEED\n" + grid(polars, angles, :right, entry => speed_label(entry)),
     "BEST ANGLES UPWIND\n" + best_angles(boat, polars, :upwind),
@@ -14,7 +15,51 @@ pub fn summary(boat: Boat, polars: [Polar], angles: [Angle]) -> Text {
     "SAIL CHART\n" + grid(polars, angles, :left, entry => chart_label(boat, entry)),
     "KEY\n" + key(boat),
   ]
+
+  gaps = polars.flat_map(polar => unsolved_ranges(polar))
+  if not gaps.is_empty() {
+    sections.push("UNSOLVED\n" + unicode.format_table(gaps, [:right, :right]))
+  }
+
   sections.join("\n")
+}
+
+// How she sails at each angle in one wind, or why she doesn't.
+pub fn details(boat: Boat, polar: Polar, angles: [Angle]) -> Text {
+  var rows: List<List<Text>> = [
+    ["Angle", "AWS", "AWA", "Speed", "Heel", "Leeway", "Power", "Sails"],
+  ]
+  blanks = List<Text>.filled(6, "-")
+  for angle in angles {
+    columns = match polar.cells[angle] {
+      :sailing(choice) => {
+        apparent = Course { wind: polar.wind, angle: F64(angle) }.apparent(choice.motion.speed)
+        [apparent.speed().to_fixed(1), degrees(apparent.angle())] + choice_columns(boat, choice)
+      }
+      :unsolved(reason) => blanks + ["unsolved: {reason.explanation}"]
+      :unsailable(reason) => blanks + ["unsailable: {reason.explanation}"]
+    }
+
+    rows.push(["{angle}°"] + columns)
+  }
+
+  "IN {polar.wind} KNOTS\n" + unicode.format_table(rows, List.filled(7, Align.right))
+}
+
+// Covers every degree, and not just those that are printed, since they all bear on the best angles.
+fn unsolved_ranges(polar: Polar) -> List<List<Text>> {
+  var rows = List<List<Text>>(), first = 0
+  for angle, entry in polar.cells {
+    if angle < 180 and polar.cells[angle + 1] == entry { continue }
+    if entry is :unsolved(reason) {
+      range = if first == angle { "{angle}°" } else { "{first}° to {angle}°" }
+      rows.push(["{polar.wind} kn", range, reason.explanation])
+    }
+
+    first = angle + 1
+  }
+
+  rows
 }
 
 // Has a row for each angle and a column for each wind.
@@ -59,8 +104,7 @@ fn best_angles(boat: Boat, polars: [Polar], leg: Leg) -> Text {
     var row: List<Text> = ["{polar.wind} kn"]
     unsolved = polar.unsolved_count(leg)
     if polar.best(leg) is some(best) {
-      row += ["{best.angle}°", best.made_good.to_fixed(2)] + trim_columns(best.choice)
-      row.push(rig_label(boat, best.choice.rig))
+      row += ["{best.angle}°", best.made_good.to_fixed(2)] + choice_columns(boat, best.choice)
       if unsolved > 0 {
         row.push("(uncertain: {unsolved.with_noun("angle", "angles")} unsolved)")
       }
@@ -75,12 +119,13 @@ fn best_angles(boat: Boat, polars: [Polar], leg: Leg) -> Text {
   unicode.format_table(rows, List.filled(7, Align.right))
 }
 
-fn trim_columns(choice: Choice) -> List<Text> {
+fn choice_columns(boat: Boat, choice: Choice) -> List<Text> {
   [
     choice.motion.speed.to_fixed(2),
     degrees(choice.motion.heel),
     degrees(choice.motion.leeway),
     "{(100.0 * choice.power).to_fixed(0)}%",
+    rig_label(boat, choice.rig),
   ]
 }
 

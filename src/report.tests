@@ -14,7 +14,7 @@ fn made_up_polars() -> List<Polar> {
   light[120] = sailing(3, [(0, 0), (6, 0)], 7.0)
   heavy[60] = sailing(1, [(0, 2), (3, 0)], 8.0)
   heavy[61] = :unsolved(:no_convergence)
-  heavy[120] = :unsolved(:beyond_table)
+  for angle in 120..=180 { heavy[angle] = :unsolved(:beyond_table) }
   [Polar { wind: 7.5, cells: light }, Polar { wind: 25.0, cells: heavy }]
 }
 
@@ -59,6 +59,10 @@ test "each cell is printed under its own wind and angle" {
     unsailable  no sails on board drive her within the limits
     unsolved    no answer was found, and none has been guessed
 
+    UNSOLVED
+    25 kn           61°  the forces didn't converge
+    25 kn  120° to 180°  she would outrun the resistance table
+
     """
 }
 
@@ -67,4 +71,15 @@ test "with two sails that reef, the label says which is reefed" {
   boat.sails[3].reefs = [boat.sails[4].size]
   expect chart_label(boat, sailing(1, [(0, 0), (3, 1)], 8.0)) == "J3 r0/1"
   expect chart_label(boat, sailing(1, [(0, 0), (3, 0)], 8.0)) == "J3"
+}
+
+test "the details give the apparent wind, or the reason that there's no answer" {
+  expect details(fleet.petrel(), made_up_polars()[1], [10, 60, 61]) == """
+    IN 25 KNOTS
+    Angle   AWS    AWA  Speed   Heel  Leeway  Power  Sails
+      10°     -      -      -      -       -      -  unsailable: no trim drives her within the limits
+      60°  29.8  46.6°   8.00  21.0°    0.0°    80%  J3 r2
+      61°     -      -      -      -       -      -  unsolved: the forces didn't converge
+
+    """
 }
