@@ -1,0 +1,199 @@
+// Compares cells with a slow model on generated boats. The model calls none of the program's
+// physics or searches. It works with vectors in space, bisects for heel, and steps through speeds
+// and powers.
+import math { pi }
+import ./boat { Boat, Sail, SailSize }
+import ./cell
+import ./fleet
+import ./forces { Course }
+
+const knot: F64 = 0.514444444444
+
+// x is along the track, y is to leeward and z is up.
+data Vector { x: F64, y: F64, z: F64 }
+
+fn Vector.dot(self, b: Vector) -> F64 { @x * b.x + @y * b.y + @z * b.z }
+
+fn Vector.plus(self, k: F64, b: Vector) -> Vector {
+  Vector { x: @x + k * b.x, y: @y + k * b.y, z: @z + k * b.z }
+}
+
+fn Vector.cross(self, b: Vector) -> Vector {
+  Vector { x: @y * b.z - @z * b.y, y: @z * b.x - @x * b.z, z: @x * b.y - @y * b.x }
+}
+
+fn look_up(rows: [(F64, F64)], x: F64) -> F64 {
+  if x <= rows[0].0 { return rows[0].1 }
+  for i in 1..rows.size {
+    (x0, y0) = rows[i - 1]
+    (x1, y1) = rows[i]
+    if x <= x1 { return (y0 * (x1 - x) + y1 * (x - x0)) / (x1 - x0) }
+  }
+
+  rows[rows.size - 1].1
+}
+
+data Model { boat: Boat, sails: List<(Sail, SailSize)>, wind: F64, angle: F64, power: F64 }
+data Pull { drive: F64, side: F64, moment: F64, angle: F64, apparent: F64 }
+data State { surplus: F64, heel: F64, leeway: F64, is_allowed: Bool }
+
+fn Model.pull(self, speed: F64, heel: F64) -> Pull {
+  (from, tilt) = (@angle.to_radians(), heel.to_radians())
+  air = Vector { x: -(@wind * from.cos() + speed) * knot, y: @wind * from.sin() * knot, z: 0.0 }
+  mast = Vector { x: 0.0, y: tilt.sin(), z: tilt.cos() }
+  beam = mast.cross(Vector { x: 1.0, y: 0.0, z: 0.0 })
+  flow = air.plus(-air.dot(mast), mast)
+  flow_speed = flow.dot(flow).sqrt()
+  angle = flow.dot(beam).atan2(-flow.x).to_degrees()
+  pressure = 0.6125 * flow_speed * flow_speed
+
+  // Each part has its lift, its drag and its height.
+  var parts = @sails.map(
+    ((sail, size)) => (
+      pressure * size.area * look_up(sail.lift, angle) * @power,
+      pressure * size.area * look_up(sail.drag, angle),
+      F64(size.center),
+    )
+  )
+  parts.push((0.0, pressure * @boat.hull.windage.area, @boat.hull.windage.height))
+  span = @sails.map(((_, size)) => F64(size.head)).max() else panic("a rig has sails")
+  downwash = parts.sum(part => part.0) / (pi * pressure * span * span)
+
+  var pull = Pull {
+    drive: 0.0,
+    side: 0.0,
+    moment: 0.0,
+    angle,
+    apparent: air.dot(air).sqrt() / knot,
+  }
+
+  for (lift, drag, height) in parts {
+    force = Vector { x: 0.0, y: 0.0, z: 0.0 }
+      .plus(lift / flow_speed, flow.cross(mast))
+      .plus((drag + lift * downwash) / flow_speed, flow)
+    pull.drive += force.x
+    pull.side += force.dot(beam)
+    pull.moment += force.dot(beam) * (height + @boat.keel.depth)
+  }
+
+  pull
+}
+
+fn Model.held_at(self, speed: F64) -> State {
+  var low: F64 = 0.0, high: F64 = 60.0
+  for _ in 0..18 {
+    middle = (low + high) / 2.0
+    heels_on = @pull(speed, middle).moment.abs() > look_up(@boat.hull.righting_moment, middle)
+    if heels_on { low = middle } else { high = middle }
+  }
+
+  pull = @pull(speed, low)
+  keel = @boat.keel
+  aspect = keel.span * keel.span / keel.area
+  keel_force = 512.5 * (speed * knot).powi(2) * keel.area
+  coefficient = pull.side / keel_force
+  leeway =
+    (coefficient * (aspect + 2.0) / (2.0 * pi * aspect) / low.to_radians().cos()).to_degrees()
+  drag = look_up(@boat.hull.resistance, speed) * look_up(@boat.hull.heel_drag, low)
+    + keel_force * coefficient * coefficient / (pi * aspect)
+
+  is_allowed = low <= @boat.crew.max_heel + 0.001
+    and leeway.abs() <= keel.stall_leeway + 0.001
+    and @sails.all(((sail, _)) => {
+      sail.on_board
+        and @wind <= sail.max_true_wind
+        and pull.apparent <= (sail.max_apparent_wind else 999.0) + 1e-6
+        and @power >= sail.min_power
+        and sail.lift[0].0 - 0.001 <= pull.angle <= sail.lift[sail.lift.size - 1].0 + 0.001
+    })
+
+  State { surplus: pull.drive / drag - 1.0, heel: low.copysign(pull.moment), leeway, is_allowed }
+}
+
+// Looks for a step in speed that's allowed at both ends, and over which the spare drive runs out.
+fn Model.steady_speed_above(self, floor: F64) -> F64? {
+  var speed = floor, state = @held_at(floor)
+  while speed < 23.0 {
+    next_speed = speed + if state.surplus > -0.3 { 0.05 } else { 1.0 }
+    next = @held_at(next_speed)
+    if state.is_allowed and next.is_allowed and state.surplus > 0.0 >= next.surplus { return speed }
+    (speed, state) = (next_speed, next)
+  }
+
+  none
+}
+
+type Tenths = Int where 4 <= it <= 20
+type Wind = Int where 2 <= it <= 45
+type Angle = Int where 0 <= it <= 180
+type Heel = Int where 3 <= it <= 40
+
+data Variation { stiffness: Tenths, keel: Tenths, resistance: Tenths, max_heel: Heel, ashore: u8 }
+
+fn varied(variation: Variation) -> Boat {
+  var boat = fleet.petrel()
+  boat.crew.max_heel = F64(variation.max_heel)
+  boat.keel.area *= F64(variation.keel) / 10.0
+  boat.hull.righting_moment = scaled(boat.hull.righting_moment, variation.stiffness)
+  boat.hull.resistance = scaled(boat.hull.resistance, variation.resistance)
+  for at, edit sail in boat.sails { sail.on_board = at != Int(variation.ashore) % 12 }
+  boat
+}
+
+fn scaled(rows: [(F64, F64)], tenths: Int) -> List<(F64, F64)> {
+  rows.map(((x, y)) => (x, y * F64(tenths) / 10.0))
+}
+
+// Every combination of the example is a main or a trysail, and a headsail that has no reefs.
+fn dressed(boat: Boat, combination: Int, reef: Int) -> List<(Sail, SailSize)>? {
+  sails = boat.sails.filter(sail => boat.combinations[combination].sails.has(sail.name))
+  size = try ([sails[0].size] + sails[0].reefs).get(reef)
+  [(sails[0], size), (sails[1], sails[1].size)]
+}
+
+fn expect_agreement(boat: Boat, wind: F64, angle: F64) {
+  var floor: F64 = 0.5
+  match cell.solve(boat, Course { wind, angle }) {
+    :sailing(choice) => {
+      sails = dressed(boat, choice.rig.combination, choice.rig.sails[0].reef) else panic("no reef")
+      state = Model { boat, sails, wind, angle, power: choice.power }.held_at(choice.motion.speed)
+      expect state.is_allowed and choice.power <= 1.0
+      expect state.surplus.is_near(0.0, 1e-3)
+      expect state.heel.is_near(choice.motion.heel, 0.001)
+      expect state.leeway.is_near(choice.motion.leeway, 0.001)
+      floor = choice.motion.speed + 0.005
+    }
+    :unsailable(_) => {}
+    :unsolved(reason) => {
+      // Only a slippery hull in a blow can get near 24 knots.
+      expect reason == :beyond_table and wind >= 20.0 and look_up(boat.hull.resistance, 24.0) < 14e3
+      return
+    }
+  }
+
+  for combination in 0..boat.combinations.size {
+    for reef in 0..3 {
+      sails = dressed(boat, combination, reef) else continue
+      if sails.any(((sail, _)) => not sail.on_board or wind > sail.max_true_wind) { continue }
+      for percent in 40..=100 by 10 {
+        model = Model { boat, sails, wind, angle, power: F64(percent) / 100.0 }
+        expect model.steady_speed_above(floor) is none
+      }
+    }
+  }
+}
+
+test "a cell balances, keeps the limits, and can't be beaten" (
+  variation: Variation,
+  wind: Wind,
+  angle: Angle,
+) {
+  set_time_limit(240s)
+  expect_agreement(varied(variation), F64(wind), F64(angle))
+}
+
+test "so do the example's cells, all around the compass" {
+  set_time_limit(120s)
+  wind: F64 = each(6.0, 14.0, 22.0, 40.0)
+  expect_agreement(fleet.petrel(), wind, F64(each(20, 25, 30, 40, 60, 90, 110, 135, 160, 180)))
+}
