@@ -22,6 +22,7 @@ pub type Outcome = sailing(Motion) | over_limit(excess: F64) | no_drive
 // Each trial speed is at least this share of the one before, until she has all but stopped.
 const speed_step = 0.9
 const slowest_trial = 0.1
+const peak_halvings = 6
 
 data Problem { boat: read Boat, rig: read Rig, course: Course, power: F64 }
 
@@ -34,15 +35,14 @@ data Probe { motion: Motion, air: AirLoad, surplus: F64, overload: F64 }
 pub fn solve(boat: Boat, rig: Rig, course: Course, power: F64) -> Outcome {
   problem = Problem { boat, rig, course, power }
   var outcome: Outcome = :no_drive
-  var faster = problem.probe(curve.end(boat.hull.resistance))
-  if faster.surplus > 0.0 {
-    outcome = :over_limit(problem.excess(faster) else fail Unsolved.beyond_table)
+  var current = problem.probe(curve.end(boat.hull.resistance)), faster = current
+  if current.surplus > 0.0 {
+    outcome = :over_limit(problem.excess(current) else fail Unsolved.beyond_table)
   }
 
-  while faster.motion.speed > 0.0 {
-    slower = problem.probe(next_trial_speed(boat, faster.motion.speed))
-    if slower.surplus > 0.0 and faster.surplus <= 0.0 {
-      steady = problem.steady_between(slower, faster)
+  while current.motion.speed > 0.0 {
+    slower = problem.probe(next_trial_speed(boat, current.motion.speed))
+    if problem.steady_near(slower, current, faster) is some(steady) {
       if problem.excess(steady) is some(excess) {
         if outcome is :no_drive { outcome = :over_limit(excess) }
       } else if forces.is_balanced(boat, rig, course, power, steady.motion) {
@@ -52,7 +52,7 @@ pub fn solve(boat: Boat, rig: Rig, course: Course, power: F64) -> Outcome {
       }
     }
 
-    faster = slower
+    (faster, current) = (current, slower)
   }
 
   outcome
@@ -63,6 +63,32 @@ fn next_trial_speed(boat: Boat, speed: F64) -> F64 {
   rows = boat.hull.resistance
   row_below = rows[rows.partition_point(row => row.0 < speed) - 1].0
   if speed > slowest_trial { max(row_below, speed * speed_step) } else { row_below }
+}
+
+// Looks for a stable balance among three trials in a row: one that she'd speed up to from below.
+fn Problem.steady_near(self, slower: Probe, current: Probe, faster: Probe) -> Probe? {
+  if current.surplus > 0.0 { return none }
+  if slower.surplus > 0.0 { return @steady_between(slower, current) }
+
+  // When she's pinching, the speeds with drive to spare may all lie between two trials.
+  if current.surplus < max(slower.surplus, faster.surplus) { return none }
+  peak = @peak(slower.motion.speed, current, faster.motion.speed)
+  if peak.surplus > 0.0 { @steady_between(peak, faster) } else { none }
+}
+
+// Climbs from `start` to the most surplus between two speeds.
+fn Problem.peak(self, low: F64, start: Probe, high: F64) -> Probe {
+  var best = start, step = max(start.motion.speed - low, high - start.motion.speed)
+  for _ in 0..peak_halvings {
+    step /= 2.0
+    for speed in [best.motion.speed - step, best.motion.speed + step] {
+      if not (low < speed < high) { continue }
+      trial = @probe(speed)
+      if trial.surplus > best.surplus { best = trial }
+    }
+  }
+
+  best
 }
 
 fn Problem.steady_between(self, slower: Probe, faster: Probe) -> Probe {

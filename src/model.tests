@@ -175,7 +175,7 @@ fn expect_agreement(boat: Boat, wind: F64, angle: F64) {
     for reef in 0..3 {
       sails = dressed(boat, combination, reef) else continue
       if sails.any(((sail, _)) => not sail.on_board or wind > sail.max_true_wind) { continue }
-      for percent in 40..=100 by 10 {
+      for percent in 40..=100 by 2 {
         model = Model { boat, sails, wind, angle, power: F64(percent) / 100.0 }
         expect model.steady_speed_above(floor) is none
       }
@@ -196,4 +196,11 @@ test "so do the example's cells, all around the compass" {
   set_time_limit(120s)
   wind: F64 = each(6.0, 14.0, 22.0, 40.0)
   expect_agreement(fleet.petrel(), wind, F64(each(20, 25, 30, 40, 60, 90, 110, 135, 160, 180)))
+}
+
+// A wider search found this one, which was wrongly called unsailable.
+test "a balance is found when it lies between two trial speeds" {
+  boat = varied(Variation { stiffness: 14, keel: 15, resistance: 18, max_heel: 40, ashore: 9 })
+  expect cell.solve(boat, Course { wind: 3.0, angle: 28.0 }) is :sailing(_)
+  expect_agreement(boat, 3.0, 28.0)
 }
