@@ -30,9 +30,17 @@ data Problem { boat: read Boat, rig: read Rig, course: Course, power: F64 }
 // keeps `surplus` continuous. `overload` is more than 0 if either had to be stopped.
 data Probe { motion: Motion, air: AirLoad, surplus: F64, overload: F64 }
 
+pub spec fn is_sound(boat: Boat, rig: Rig, course: Course, power: F64, motion: Motion) -> Bool {
+  rig.combination < boat.combinations.size
+    and limits.may_carry(boat, boat.combinations[rig.combination], course, motion)
+    and forces.is_balanced(boat, rig, course, power, motion)
+}
+
 // A hull with a hump in its resistance may balance at several speeds. This returns the fastest one
 // that's stable and within the limits.
 pub fn solve(boat: Boat, rig: Rig, course: Course, power: F64) -> Outcome {
+  claim if succeeds and result is :sailing(motion) { is_sound(boat, rig, course, power, motion) }
+
   problem = Problem { boat, rig, course, power }
   var outcome: Outcome = :no_drive
   var current = problem.probe(curve.end(boat.hull.resistance)), faster = current
@@ -106,6 +114,11 @@ fn Problem.steady_between(self, slower: Probe, faster: Probe) -> Probe {
 
 // Returns none if she may sail like this.
 fn Problem.excess(self, probe: Probe) -> F64? {
+  claim if result is none {
+    @rig.combination < @boat.combinations.size
+      and limits.may_carry(@boat, @boat.combinations[@rig.combination], @course, probe.motion)
+  }
+
   off_tables = @rig.degrees_off_tables(@boat, probe.air.angle)
   is_allowed = limits.may_carry(@boat, @boat.combinations[@rig.combination], @course, probe.motion)
   if is_allowed and probe.overload == 0.0 and off_tables == 0.0 { return none }

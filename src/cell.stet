@@ -15,8 +15,29 @@ pub table Unsailable | explanation: Str {
   no_trim            | "no trim drives her within the limits"
 }
 
+// What the navigator relies on, in her terms: a combination from her list, in which every sail is
+// on board and within its wind limits, at a heel that her crew accepts on either side.
+pub spec fn keeps_limits(boat: Boat, course: Course, choice: Choice) -> Bool {
+  choice.rig.combination < boat.combinations.size
+    and -boat.crew.max_heel <= choice.motion.heel <= boat.crew.max_heel
+    and every sail in boat.sails {
+      if boat.combinations[choice.rig.combination].sails.has(sail.name) {
+        sail.on_board
+          and course.wind <= sail.max_true_wind
+          and if sail.max_apparent_wind is some(limit) {
+            course.apparent(choice.motion.speed).speed() <= limit
+          }
+      }
+    }
+}
+
 // A cell depends on the boat and its own course, and on nothing else.
 pub fn solve(boat: Boat, course: Course) -> Cell {
+  claim if result is :sailing(choice) { keeps_limits(boat, course, choice) }
+  claim if result is :sailing(choice) {
+    forces.is_balanced(boat, choice.rig, course, choice.power, choice.motion)
+  }
+
   usable = rigs.all(boat).filter(rig => {
     limits.may_hoist(boat, boat.combinations[rig.combination], course.wind)
   })
@@ -28,10 +49,18 @@ pub fn solve(boat: Boat, course: Course) -> Cell {
   if best is some(choice) { :sailing(choice) } else { :unsailable(:no_trim) }
 }
 
+spec fn is_from(boat: Boat, usable: [Rig], course: Course, choice: Choice) -> Bool {
+  usable.has(choice.rig) and balance.is_sound(boat, choice.rig, course, choice.power, choice.motion)
+}
+
 // A tie goes to the earlier rig.
 fn fastest(boat: Boat, usable: [Rig], course: Course) -> Choice? {
+  claim if succeeds and result is some(choice) { is_from(boat, usable, course, choice) }
+
   var best: Choice? = none
   for rig in usable {
+    invariant if best is some(choice) { is_from(boat, usable, course, choice) }
+
     found = trim.fastest(boat, rig, course) else continue
     if best is some(leader) and leader.motion.speed >= found.motion.speed { continue }
     best = Choice { rig, power: found.power, motion: found.motion }

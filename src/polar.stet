@@ -18,21 +18,49 @@ pub table Leg | first: Angle | last: Angle | sign: F64 {
 pub data Best { angle: Angle, choice: Choice, made_good: F64 }
 
 pub fn solve(boat: Boat, wind: F64) -> Polar {
+  // Each cell is what solving it alone gives, so none can come from a neighbor.
+  claim identical(result.wind, wind)
+  claim every angle in 0..181 {
+    identical(result.cells[angle], cell.solve(boat, Course { wind, angle: F64(angle) }))
+  }
+
   cells = parallel.filled_by(181, angle => cell.solve(boat, Course { wind, angle: F64(angle) }))
   Polar { wind, cells }
 }
 
 // Progress has a peak for each set of sails, so every angle is compared and none is skipped.
 pub fn Polar.best(self, leg: Leg) -> Best? {
+  claim if result is some(best) { @has_solved(leg, best) }
+  claim every angle in leg.first..leg.last + 1 { not @beats(leg, angle, result) }
+
   var best: Best? = none
   for angle in leg.first..leg.last + 1 {
+    invariant if best is some(leader) { @has_solved(leg, leader) }
+    invariant every earlier in leg.first..angle { not @beats(leg, earlier, best) }
+
     :sailing(choice) = @cells[angle] else continue
     progress = made_good(leg, angle, choice.motion.speed)
     if best is some(leader) and not (progress > leader.made_good) { continue }
-    best = Best { angle, choice, made_good: progress }
+    next = Best { angle, choice, made_good: progress }
+    prove not @beats(leg, angle, next)
+    prove every earlier in leg.first..angle { not @beats(leg, earlier, next) }
+    best = next
   }
 
   best
+}
+
+spec fn Polar.has_solved(self, leg: Leg, best: Best) -> Bool {
+  leg.first <= best.angle <= leg.last
+    and identical(@cells[best.angle], :sailing(best.choice))
+    and identical(best.made_good, made_good(leg, best.angle, best.choice.motion.speed))
+}
+
+// Any solved cell beats having no answer.
+spec fn Polar.beats(self, leg: Leg, angle: Angle, rival: Best?) -> Bool {
+  :sailing(choice) = @cells[angle] else return false
+  best = rival else return true
+  made_good(leg, angle, choice.motion.speed) > best.made_good
 }
 
 // If this isn't 0, an angle that wasn't solved may be better than the best.

@@ -14,6 +14,10 @@ const halvings = 10
 // Tries evenly spaced powers, and then closes in on the best. Returns none if no power is within
 // the limits. It fails if any trial is unsolved, since that one might have been the fastest.
 pub fn fastest(boat: Boat, rig: Rig, course: Course) -> Trim? {
+  claim if succeeds and result is some(trim) {
+    balance.is_sound(boat, rig, course, trim.power, trim.motion)
+  }
+
   min_power = rig.min_power(boat)
   var best = Trial { power: 1.0, outcome: balance.solve(boat, rig, course, 1.0) }
   var step = (1.0 - min_power) / F64(coarse_steps)
