@@ -38,6 +38,17 @@ pub fn solve(boat: Boat, course: Course) -> Cell {
     forces.is_balanced(boat, choice.rig, course, choice.power, choice.motion)
   }
 
+  // Unless the cell says unsolved, every rig that may be set was solved, and none was faster.
+  claim every rig in rigs.all(boat) {
+    if limits.may_hoist(boat, boat.combinations[rig.combination], course.wind) {
+      match result {
+        :sailing(choice) => is_no_faster(boat, rig, course, choice)
+        :unsailable(_) => is_no_faster(boat, rig, course, none)
+        :unsolved(_) => true
+      }
+    }
+  }
+
   usable = rigs.all(boat).filter(rig => {
     limits.may_hoist(boat, boat.combinations[rig.combination], course.wind)
   })
@@ -53,16 +64,27 @@ spec fn is_from(boat: Boat, usable: [Rig], course: Course, choice: Choice) -> Bo
   usable.has(choice.rig) and balance.is_sound(boat, choice.rig, course, choice.power, choice.motion)
 }
 
+// The rig's search ends, and finds nothing that beats `rival`. Any trim beats having no choice.
+spec fn is_no_faster(boat: Boat, rig: Rig, course: Course, rival: Choice?) -> Bool {
+  outcome = trim.fastest(boat, rig, course) catch _ { return false }
+  found = outcome else return true
+  rival is some(choice) and not (found.motion.speed > choice.motion.speed)
+}
+
 // A tie goes to the earlier rig.
 fn fastest(boat: Boat, usable: [Rig], course: Course) -> Choice? {
   claim if succeeds and result is some(choice) { is_from(boat, usable, course, choice) }
+  claim if succeeds {
+    every rig in usable { is_no_faster(boat, rig, course, result) }
+  }
 
   var best: Choice? = none
-  for rig in usable {
+  for at, rig in usable {
+    invariant every earlier in usable[..at] { is_no_faster(boat, earlier, course, best) }
     invariant if best is some(choice) { is_from(boat, usable, course, choice) }
 
     found = trim.fastest(boat, rig, course) else continue
-    if best is some(leader) and leader.motion.speed >= found.motion.speed { continue }
+    if best is some(leader) and not (found.motion.speed > leader.motion.speed) { continue }
     best = Choice { rig, power: found.power, motion: found.motion }
   }
 
