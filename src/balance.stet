@@ -66,11 +66,17 @@ pub fn solve(boat: Boat, rig: Rig, course: Course, power: F64) -> Outcome {
   outcome
 }
 
-// Every row of the resistance table is tried, since that's where a dip in resistance is deepest.
+// A row at which resistance has fallen is never stepped over, since a narrow dip may hold a
+// balance.
 fn next_trial_speed(boat: Boat, speed: F64) -> F64 {
+  stepped = if speed > slowest_trial { speed * speed_step } else { 0.0 }
   rows = boat.hull.resistance
-  row_below = rows[rows.partition_point(row => row.0 < speed) - 1].0
-  if speed > slowest_trial { max(row_below, speed * speed_step) } else { row_below }
+  for at in reverse 1..rows.partition_point(row => row.0 < speed) {
+    if rows[at].0 <= stepped { break }
+    if rows[at].1 < rows[at - 1].1 { return rows[at].0 }
+  }
+
+  stepped
 }
 
 // Looks for a stable balance among three trials in a row: one that she'd speed up to from below.
@@ -158,15 +164,17 @@ fn Problem.probe(self, speed: F64) -> Probe {
 }
 
 // Returns how far she heels before her stability holds her, or none if that's past the crew's
-// limit. Going up a row at a time finds the first such angle, even if the righting moment falls
+// limit. Stopping at each peak of the righting moment finds the first such angle, even if it falls
 // later.
 fn Problem.lean(self, apparent: Apparent) -> F64? {
   var less = Sample { x: 0.0, y: @unmet_moment(apparent, 0.0) }
   if less.y <= 0.0 { return 0.0 }
   tolerance = 1e-11 * (less.y + @boat.hull.righting_moment[0].1) + 1e-9
 
-  for (row_heel, _) in @boat.hull.righting_moment[1..] {
-    heel = min(row_heel, @boat.crew.max_heel)
+  rows = @boat.hull.righting_moment
+  for at in 1..rows.size {
+    heel = min(rows[at].0, @boat.crew.max_heel)
+    if heel < @boat.crew.max_heel and rows[at + 1].1 >= rows[at].1 { continue }
     more = Sample { x: heel, y: @unmet_moment(apparent, heel) }
     if more.y <= 0.0 {
       return roots.find(less, more, tolerance, trial => @unmet_moment(apparent, trial)) catch _ {
