@@ -45,7 +45,8 @@ pub fn solve(boat: Boat, rig: Rig, course: Course, power: F64) -> Outcome {
   var outcome: Outcome = :no_drive
   var current = problem.probe(curve.end(boat.hull.resistance)), faster = current
   if current.surplus > 0.0 {
-    outcome = :over_limit(problem.excess(current) else fail Unsolved.beyond_table)
+    if not problem.is_overpressed_for_good(current) { fail Unsolved.beyond_table }
+    if problem.excess(current) is some(excess) { outcome = :over_limit(excess) }
   }
 
   while current.motion.speed > 0.0 {
@@ -64,6 +65,15 @@ pub fn solve(boat: Boat, rig: Rig, course: Course, power: F64) -> Outcome {
   }
 
   outcome
+}
+
+// With the apparent wind ahead of the beam, more speed only makes it blow harder. Any other limit
+// that's broken at the end of the resistance table might be kept at a speed beyond it.
+fn Problem.is_overpressed_for_good(self, probe: Probe) -> Bool {
+  apparent = @course.apparent(probe.motion.speed)
+  combination = @boat.combinations[@rig.combination]
+  apparent.ahead > 0.0
+    and (@lean(apparent) is none or not limits.may_carry(@boat, combination, @course, probe.motion))
 }
 
 // A row at which resistance has fallen is never stepped over, since a narrow dip may hold a

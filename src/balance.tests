@@ -86,6 +86,19 @@ test "outrunning the resistance table is unsolved" {
   expect at_full_power(boat, 20.0, 120.0) fails :beyond_table
 }
 
+test "it's still unsolved if more speed might bring her within a limit" {
+  var boat = fleet.plain()
+  boat.hull.resistance = [(0.0, 0.0), (3.0, 300.0)]
+  boat.sails[0].max_apparent_wind = 15.0
+  expect at_full_power(boat, 20.0, 180.0) fails :beyond_table
+
+  // On a beam reach, more speed only adds to the apparent wind and the heel.
+  expect at_full_power(boat, 20.0, 90.0) is :over_limit(_)
+  boat.sails[0].max_apparent_wind = none
+  boat.crew.max_heel = 1.0
+  expect at_full_power(boat, 20.0, 90.0) is :over_limit(_)
+}
+
 test "forces that overflow, or jump past their balance, are unsolved" {
   var boat = fleet.plain()
   boat.hull.resistance = [(0.0, 0.0), (3.0, 1.0), (3.0000000000000004, 1e6), (20.0, 1e6)]
