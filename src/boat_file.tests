@@ -1,4 +1,6 @@
+import ./cell
 import ./fleet
+import ./forces { Course }
 
 // Returns why the example is refused once `before` is replaced in it.
 fn refusal(before: Str, after: Str) -> Text {
@@ -58,4 +60,12 @@ test "a combination has a clear name, and known sails" {
   expect refusal(`["Main", "Runner"]`, `["Main", "Main"]`) == `"Main" is in combination "A2" twice`
   expect refusal(`["Main", "Runner"]`, `["Main", "A2"]`)
     == `combination "A2" has "A2", which isn't in sails`
+}
+
+test "a damaged file is refused, or gives a boat that can be solved" (position: u16, byte: u8?) {
+  var source = copy fleet.petrel_json
+  at = Int(position) % source.size
+  if byte is some(new_byte) { source[at] = new_byte } else { _ = source.remove(at) }
+  boat = read(source) catch _ { return }
+  _ = cell.solve(boat, Course { wind: 12.0, angle: 90.0 })
 }

@@ -53,3 +53,35 @@ test "a slower rig doesn't stand in for one that's unsolved" {
   expect trim.fastest(boat, rigs.all(boat)[3], course) is not none
   expect solve(boat, course) == :unsolved(:beyond_table)
 }
+
+table Extreme | value: F64 {
+  least       | 5e-324
+  tiny        | 1e-150
+  small       | 1e-6
+  ordinary    | 10.0
+  large       | 1e6
+  huge        | 1e150
+  most        | 1.7e308
+}
+
+test "absurd sizes end in a marked cell or a finite answer" (
+  wind: Extreme,
+  sail: Extreme,
+  keel: Extreme,
+  stability: Extreme,
+  resistance: Extreme,
+  top_speed: Extreme,
+  angle: u8,
+) {
+  var boat = fleet.plain()
+  boat.sails[0].max_true_wind = F64.max_value()
+  boat.sails[0].size.area = sail.value
+  boat.keel.span = keel.value
+  boat.hull.righting_moment = [(0.0, 0.0), (40.0, stability.value)]
+  boat.hull.resistance = [(0.0, 0.0), (top_speed.value, resistance.value)]
+
+  if solve(boat, Course { wind: wind.value, angle: F64(Int(angle) % 181) }) is :sailing(choice) {
+    expect 0.0 <= choice.motion.speed <= top_speed.value
+    expect choice.motion.heel.abs() <= 30.0 and choice.motion.leeway.abs() <= 10.001
+  }
+}
