@@ -16,19 +16,23 @@ pub table Unsolved | explanation: Str {
   beyond_table     | "she would outrun the resistance table"
 }
 
-// `excess` measures by how much the limits are broken, which tells a search which way to ease.
+// `excess` measures by how much the limits are broken or the drive falls short, which tells a
+// search which way to ease.
 pub type Outcome = sailing(Motion) | over_limit(excess: F64) | no_drive
 
 // Each trial speed is at least this share of the one before, until she has all but stopped.
 const speed_step = 0.9
 const slowest_trial = 0.1
-const peak_halvings = 6
+const peak_halvings = 12
 
 data Problem { boat: read Boat, rig: read Rig, course: Course, power: F64 }
 
-// The boat held at one speed. Heel stops at the crew's limit and leeway at the keel's stall, which
-// keeps `surplus` continuous. `overload` is more than 0 if either had to be stopped.
+// The boat held at one speed. Heel and leeway are capped, which keeps `surplus` continuous and
+// finite. `overload` is more than 0 if she'd heel past the crew's limit or stall her keel.
 data Probe { motion: Motion, air: AirLoad, surplus: F64, overload: F64 }
+
+// `short` is the speed at which the drive comes nearest to matching the drag.
+type Finding = steady(Probe) | short(Probe) | nothing
 
 pub spec fn is_sound(boat: Boat, rig: Rig, course: Course, power: F64, motion: Motion) -> Bool {
   rig.combination < boat.combinations.size
@@ -51,20 +55,29 @@ pub fn solve(boat: Boat, rig: Rig, course: Course, power: F64) -> Outcome {
 
   while current.motion.speed > 0.0 {
     slower = problem.probe(next_trial_speed(boat, current.motion.speed))
-    if problem.steady_near(slower, current, faster) is some(steady) {
-      if problem.excess(steady) is some(excess) {
-        if outcome is :no_drive { outcome = :over_limit(excess) }
+    match problem.search_near(slower, current, faster) {
+      :steady(steady) => if problem.excess(steady) is some(excess) {
+        outcome = nearer_miss(outcome, excess)
       } else if forces.is_balanced(boat, rig, course, power, steady.motion) {
         return :sailing(steady.motion)
       } else {
         fail Unsolved.no_convergence
       }
+      :short(peak) => {
+        shortfall = overshoot(forces.water_drag(boat, peak.motion), max(peak.air.drive, 0.0))
+        outcome = nearer_miss(outcome, shortfall + (problem.excess(peak) else 0.0))
+      }
+      :nothing => {}
     }
 
     (faster, current) = (current, slower)
   }
 
   outcome
+}
+
+fn nearer_miss(outcome: Outcome, excess: F64) -> Outcome {
+  :over_limit(if outcome is :over_limit(least) { min(least, excess) } else { excess })
 }
 
 // With the apparent wind ahead of the beam, more speed only makes it blow harder. Any other limit
@@ -90,14 +103,14 @@ fn next_trial_speed(boat: Boat, speed: F64) -> F64 {
 }
 
 // Looks for a stable balance among three trials in a row: one that she'd speed up to from below.
-fn Problem.steady_near(self, slower: Probe, current: Probe, faster: Probe) -> Probe? {
-  if current.surplus > 0.0 { return none }
-  if slower.surplus > 0.0 { return @steady_between(slower, current) }
+fn Problem.search_near(self, slower: Probe, current: Probe, faster: Probe) -> Finding {
+  if current.surplus > 0.0 { return :nothing }
+  if slower.surplus > 0.0 { return :steady(@steady_between(slower, current)) }
 
   // When she's pinching, the speeds with drive to spare may all lie between two trials.
-  if current.surplus < max(slower.surplus, faster.surplus) { return none }
+  if current.surplus < max(slower.surplus, faster.surplus) { return :nothing }
   peak = @peak(slower.motion.speed, current, faster.motion.speed)
-  if peak.surplus > 0.0 { @steady_between(peak, faster) } else { none }
+  if peak.surplus > 0.0 { :steady(@steady_between(peak, faster)) } else { :short(peak) }
 }
 
 // Climbs from `start` to the most surplus between two speeds.
@@ -157,13 +170,14 @@ fn Problem.probe(self, speed: F64) -> Probe {
   air = @air_load(apparent, lean else max_heel)
   heel = (lean else max_heel).copysign(air.moment)
 
-  // The keel's lift is linear in leeway, so it needs no search.
+  // The keel's lift is linear in leeway, so it needs no search. Stopping the leeway makes a false
+  // rise in surplus, which would hide a real peak beside it, so that's done well past the stall.
   stall = @boat.keel.stall_leeway
-  most_lift = forces.keel_lift(@boat.keel, Motion { speed, heel, leeway: stall })
-  slip = if air.side.abs() < most_lift { stall * air.side.abs() / most_lift } else { stall }
-  motion = Motion { speed, heel, leeway: slip.copysign(air.side) }
+  stall_lift = forces.keel_lift(@boat.keel, Motion { speed, heel, leeway: stall })
+  share = if air.side.abs() < 2.0 * stall_lift { air.side.abs() / stall_lift } else { 2.0 }
+  motion = Motion { speed, heel, leeway: (share * stall).copysign(air.side) }
 
-  var overload = overshoot(air.side.abs(), most_lift)
+  var overload = overshoot(air.side.abs(), stall_lift)
   if lean is none {
     overload += overshoot(air.moment.abs(), curve.at(@boat.hull.righting_moment, max_heel))
   }

@@ -64,24 +64,28 @@ table Extreme | value: F64 {
   most        | 1.7e308
 }
 
+type Part = wind | sail | keel | stability | resistance | top_speed
+
 test "absurd sizes end in a marked cell or a finite answer" (
-  wind: Extreme,
-  sail: Extreme,
-  keel: Extreme,
-  stability: Extreme,
-  resistance: Extreme,
-  top_speed: Extreme,
+  changes: List<(Part, Extreme)>,
   angle: u8,
 ) {
-  var boat = fleet.plain()
+  var boat = fleet.plain(), wind: F64 = 10.0, top_speed: F64 = 20.0, resistance: F64 = 2000.0
   boat.sails[0].max_true_wind = F64.max_value()
-  boat.sails[0].size.area = sail.value
-  boat.keel.span = keel.value
-  boat.hull.righting_moment = [(0.0, 0.0), (40.0, stability.value)]
-  boat.hull.resistance = [(0.0, 0.0), (top_speed.value, resistance.value)]
+  for (part, extreme) in changes {
+    match part {
+      :wind => wind = extreme.value
+      :sail => boat.sails[0].size.area = extreme.value
+      :keel => boat.keel.span = extreme.value
+      :stability => boat.hull.righting_moment = [(0.0, 0.0), (40.0, extreme.value)]
+      :resistance => resistance = extreme.value
+      :top_speed => top_speed = extreme.value
+    }
+  }
 
-  if solve(boat, Course { wind: wind.value, angle: F64(Int(angle) % 181) }) is :sailing(choice) {
-    expect 0.0 <= choice.motion.speed <= top_speed.value
-    expect choice.motion.heel.abs() <= 30.0 and choice.motion.leeway.abs() <= 10.001
+  boat.hull.resistance = [(0.0, 0.0), (top_speed, resistance)]
+  if solve(boat, Course { wind, angle: F64(180 - Int(angle) % 181) }) is :sailing(choice) {
+    expect 0.0 <= choice.motion.speed <= top_speed
+    expect choice.motion.heel.abs() <= 30.0 and choice.motion.leeway.abs() <= 10.0
   }
 }

@@ -204,3 +204,17 @@ test "a balance is found when it lies between two trial speeds" {
   expect cell.solve(boat, Course { wind: 3.0, angle: 28.0 }) is :sailing(_)
   expect_agreement(boat, 3.0, 28.0)
 }
+
+// So was this one, where only a narrow range of powers drives her.
+test "a trim is found when it lies between two trial powers" {
+  boat = varied(Variation { stiffness: 16, keel: 16, resistance: 16, max_heel: 27, ashore: 8 })
+  expect cell.solve(boat, Course { wind: 13.0, angle: 25.0 }) is :sailing(_)
+  expect_agreement(boat, 13.0, 25.0)
+}
+
+// And this one, where the keel is about to stall.
+test "a balance is found just short of the stall" {
+  boat = varied(Variation { stiffness: 13, keel: 12, resistance: 16, max_heel: 16, ashore: 5 })
+  expect cell.solve(boat, Course { wind: 13.0, angle: 25.0 }) is :sailing(_)
+  expect_agreement(boat, 13.0, 25.0)
+}
