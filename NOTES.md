@@ -17,3 +17,19 @@
 5. A speed is only printed if drive, side force and heeling moment all balance at it.
 6. The sails, reefs and ease that I'm given are the fastest that keep those limits.
 7. A best angle is one that was really solved, and no solved angle makes better progress.
+
+## Other rules
+- A limit may be met exactly: a sail rated for 22 knots is used in 22.
+- If two choices are equally fast, the combination that's listed first wins, and then the shallower
+  reef. If two angles tie, the smaller wins.
+- The sails of a combination are eased together, and only as far as the one that can be eased least.
+- If she can balance at several speeds, as when planing, the fastest stable one within the limits is
+  given, even if she'd need a wave or a gust to reach it.
+- A trim that would stall the keel isn't sailable.
+- A trim that would outrun the resistance table doesn't make its cell unsolved if it already breaks the
+  heel or apparent wind limit at the last row, with the apparent wind ahead of the beam. More speed is
+  taken to make that worse.
+- Best angles are whole degrees, and 90° is on neither leg. If some angles on a leg are unsolved, the
+  best of the rest is given and marked uncertain.
+- Heel and leeway to windward are printed as negative.
+- An unknown field in the boat file, or an unknown sail after `--without`, is refused.
