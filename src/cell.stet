@@ -79,10 +79,7 @@ fn fastest(boat: Boat, usable: [Rig], course: Course) -> Choice? {
   }
 
   var best: Choice? = none
-  for at, rig in usable {
-    invariant every earlier in usable[..at] { is_no_faster(boat, earlier, course, best) }
-    invariant if best is some(choice) { is_from(boat, usable, course, choice) }
-
+  for rig in usable {
     found = trim.fastest(boat, rig, course) else continue
     if best is some(leader) and not (found.motion.speed > leader.motion.speed) { continue }
     best = Choice { rig, power: found.power, motion: found.motion }

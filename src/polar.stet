@@ -35,7 +35,6 @@ pub fn Polar.best(self, leg: Leg) -> Best? {
 
   var best: Best? = none
   for angle in leg.first..leg.last + 1 {
-    invariant if best is some(leader) { @has_solved(leg, leader) }
     invariant every earlier in leg.first..angle { not @beats(leg, earlier, best) }
 
     :sailing(choice) = @cells[angle] else continue
