@@ -31,16 +31,26 @@ pub spec fn keeps_limits(boat: Boat, course: Course, choice: Choice) -> Bool {
     }
 }
 
+// Any choice of reefs in a permitted combination, whose sails are on board and can take this wind.
+spec fn may_set(boat: Boat, rig: Rig, wind: F64) -> Bool {
+  rigs.is_permitted(boat, rig) and every hoisted in rig.sails {
+    boat.sails[hoisted.sail].on_board and wind <= boat.sails[hoisted.sail].max_true_wind
+  }
+}
+
 // A cell depends on the boat and its own course, and on nothing else.
 pub fn solve(boat: Boat, course: Course) -> Cell {
   claim if result is :sailing(choice) { keeps_limits(boat, course, choice) }
+
+  // The forces that balance are those of the named combination's sails, and of no others.
   claim if result is :sailing(choice) {
-    forces.is_balanced(boat, choice.rig, course, choice.power, choice.motion)
+    rigs.is_permitted(boat, choice.rig)
+      and forces.is_balanced(boat, choice.rig, course, choice.power, choice.motion)
   }
 
   // Unless the cell says unsolved, every rig that may be set was solved, and none was faster.
-  claim every rig in rigs.all(boat) {
-    if limits.may_hoist(boat, boat.combinations[rig.combination], course.wind) {
+  claim every rig: Rig {
+    if may_set(boat, rig, course.wind) {
       match result {
         :sailing(choice) => is_no_faster(boat, rig, course, choice)
         :unsailable(_) => is_no_faster(boat, rig, course, none)
@@ -49,15 +59,21 @@ pub fn solve(boat: Boat, course: Course) -> Cell {
     }
   }
 
-  usable = rigs.all(boat).filter(rig => {
-    limits.may_hoist(boat, boat.combinations[rig.combination], course.wind)
-  })
-
+  usable = usable_rigs(boat, course.wind)
   if usable.is_empty() { return :unsailable(:no_sails) }
 
   // One unsolved rig leaves the whole cell unsolved, since it might have been the fastest.
   best = fastest(boat, usable, course) catch reason { return :unsolved(reason) }
   if best is some(choice) { :sailing(choice) } else { :unsailable(:no_trim) }
+}
+
+fn usable_rigs(boat: Boat, wind: F64) -> List<Rig> {
+  claim every rig in result { may_set(boat, rig, wind) }
+  claim every rig: Rig {
+    if may_set(boat, rig, wind) { result.has(rig) }
+  }
+
+  rigs.all(boat).filter(rig => limits.may_hoist(boat, boat.combinations[rig.combination], wind))
 }
 
 spec fn is_from(boat: Boat, usable: [Rig], course: Course, choice: Choice) -> Bool {

@@ -1,33 +1,107 @@
 // The ways that a boat can be dressed: a permitted combination, with a reef chosen for each sail.
-import ./boat { Boat }
+import ./boat { Boat, Combination }
 import ./curve
 
 // `combination` and `sail` are positions in the boat's lists.
 pub data Rig { combination: Size, sails: List<Hoisted> }
 pub data Hoisted { sail: Size, reef: Size }
 
+// The rig has each sail of its combination once, in the boat's order, and no other. Each is whole,
+// or has one of its own reefs in.
+pub spec fn is_permitted(boat: Boat, rig: Rig) -> Bool {
+  rig.combination < boat.combinations.size
+    and has_sails_before(boat, boat.combinations[rig.combination], boat.sails.size, rig.sails)
+}
+
+// Says the same of just the boat's first `end` sails.
+spec fn has_sails_before(boat: Boat, combination: Combination, end: Int, sails: [Hoisted]) -> Bool {
+  sails.all(hoisted => {
+    hoisted.sail < end
+      and boat.sails.get(hoisted.sail) is some(sail)
+      and combination.sails.has(sail.name)
+      and hoisted.reef <= sail.reefs.size
+  })
+    and every at, sail in boat.sails {
+      if at < end and combination.sails.has(sail.name) { sails.any(hoisted => hoisted.sail == at) }
+    }
+    and every later in 0..sails.size {
+      every earlier in 0..later { sails[earlier].sail < sails[later].sail }
+    }
+}
+
 // Lists them in the boat's own order of combinations, each with its full sails first.
 pub fn all(boat: Boat) -> List<Rig> {
+  // Every permitted choice of sails and reefs is listed, and nothing else is.
+  claim every rig in result { is_permitted(boat, rig) }
+  claim every rig: Rig {
+    if is_permitted(boat, rig) { result.has(rig) }
+  }
+
   var rigs = List<Rig>()
-  for combination in 0..boat.combinations.size { rigs.append(reefings(boat, combination)) }
+  for combination in 0..boat.combinations.size {
+    invariant every rig in rigs { is_permitted(boat, rig) }
+    invariant every rig: Rig {
+      if is_permitted(boat, rig) and rig.combination < combination { rigs.has(rig) }
+    }
+
+    rigs.append(reefings(boat, combination))
+  }
+
   rigs
 }
 
 fn reefings(boat: Boat, combination: Size) -> List<Rig> {
+  require combination < boat.combinations.size
+  claim every rig in result { is_permitted(boat, rig) }
+  claim every rig: Rig {
+    if is_permitted(boat, rig) and rig.combination == combination { result.has(rig) }
+  }
+
+  listed = boat.combinations[combination]
   var rigs: List<Rig> = [Rig { combination, sails: [] }]
   for at, sail in boat.sails {
-    if not boat.combinations[combination].has(sail) { continue }
-    var longer = List<Rig>()
-    for rig in rigs {
-      for reef in 0..=sail.reefs.size {
-        longer.push(Rig { combination, sails: rig.sails + [Hoisted { sail: at, reef }] })
+    invariant every rig in rigs {
+      rig.combination == combination and has_sails_before(boat, listed, at, rig.sails)
+    }
+
+    invariant every rig: Rig {
+      if rig.combination == combination and has_sails_before(boat, listed, at, rig.sails) {
+        rigs.has(rig)
       }
     }
 
-    rigs = longer
+    if listed.has(sail) { rigs = with_each_reef(rigs, at, sail.reefs.size) }
   }
 
   rigs
+}
+
+// `rig` is one of `shorter` with `sail` added, and no more than `reefs` reefs in that sail.
+spec fn adds_to(shorter: [Rig], sail: Int, reefs: Int, rig: Rig) -> Bool {
+  rig.sails.last() is some(last)
+    and last.sail == sail
+    and last.reef <= reefs
+    and shorter.has(Rig { combination: rig.combination, sails: rig.sails[..rig.sails.size - 1] })
+}
+
+fn with_each_reef(rigs: [Rig], sail: Size, reefs: Size) -> List<Rig> {
+  claim every rig: Rig { result.has(rig) == adds_to(rigs, sail, reefs, rig) }
+
+  var longer = List<Rig>()
+  for at, rig in rigs {
+    invariant every other: Rig { longer.has(other) == adds_to(rigs[..at], sail, reefs, other) }
+
+    for reef in 0..reefs + 1 {
+      invariant every other: Rig {
+        longer.has(other)
+          == (adds_to(rigs[..at], sail, reefs, other) or adds_to([rig], sail, reef - 1, other))
+      }
+
+      longer.push(Rig { combination: rig.combination, sails: rig.sails + [Hoisted { sail, reef }] })
+    }
+  }
+
+  longer
 }
 
 // The sails are eased together, so the one that can be eased least sets the limit.
