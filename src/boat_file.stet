@@ -11,6 +11,19 @@ const marks: List<Text> = ["unsolved", "unsailable"]
 // An unknown field is refused, so that a misspelled limit can't go unnoticed. The sails named in
 // `without` are taken off the boat, and `max_heel` replaces the file's limit.
 pub fn read(source: [u8], without: [Text] = [], max_heel: Acute? = none) -> Boat {
+  // The options change the heel limit and what's on board, and the rest is as the file has it.
+  claim if succeeds {
+    json.decode_strict<Boat>(source) returns written
+      and has_options(result, written, without, max_heel)
+  }
+
+  claim if succeeds { fits_together(result) }
+
+  // A misspelled sail is refused, since the real one would stay in the chart.
+  claim if succeeds {
+    every name in without { result.sails.any(sail => sail.name == name) }
+  }
+
   var boat = json.decode_strict<Boat>(source) catch e { fail Invalid { message: "{e}" } }
   if max_heel is some(limit) { boat.crew.max_heel = limit }
 
@@ -26,7 +39,46 @@ pub fn read(source: [u8], without: [Text] = [], max_heel: Acute? = none) -> Boat
   boat
 }
 
+spec fn has_options(boat: Boat, written: Boat, without: [Text], max_heel: Acute?) -> Bool {
+  identical(boat, Boat { ..written, crew: boat.crew, sails: boat.sails })
+    and identical(boat.crew.max_heel, max_heel else written.crew.max_heel)
+    and boat.sails.size == written.sails.size
+    and every at, sail in written.sails {
+      identical(boat.sails[at], Sail {
+        ..sail,
+        on_board: sail.on_board and not without.has(sail.name),
+      })
+    }
+}
+
+// What the claims about a cell take for granted: a name stands for just one sail or combination,
+// and the hull's tables have data for any heel within the limit.
+spec fn fits_together(boat: Boat) -> Bool {
+  every combination in boat.combinations { has_known_sails(combination, boat.sails) }
+    and are_distinct(boat.sails.map(sail => sail.name))
+    and are_distinct(boat.combinations.map(combination => combination.name))
+    and covers_heel(boat.hull.righting_moment, boat.crew.max_heel)
+    and covers_heel(boat.hull.heel_drag, boat.crew.max_heel)
+}
+
+spec fn has_known_sails(combination: Combination, sails: [Sail]) -> Bool {
+  combination.sails.size > 0
+    and every name in combination.sails { sails.any(sail => sail.name == name) }
+}
+
+spec fn are_distinct(names: [Text]) -> Bool {
+  every later in 0..names.size {
+    every earlier in 0..later { names[earlier] != names[later] }
+  }
+}
+
+spec fn covers_heel(rows: Curve, max_heel: F64) -> Bool {
+  rows[0].0 <= 0.0 and max_heel <= rows[rows.size - 1].0
+}
+
 fn check(boat: Boat) {
+  claim if succeeds { fits_together(boat) }
+
   demand(curve.start(boat.hull.resistance) == 0.0, "hull.resistance must start at 0 knots")
   demand(boat.hull.resistance[0].1 == 0.0, "hull.resistance must be 0 at 0 knots")
   check_heel_table("hull.righting_moment", boat.hull.righting_moment, boat.crew.max_heel)
@@ -36,7 +88,11 @@ fn check(boat: Boat) {
 
   demand(not boat.combinations.is_empty(), "combinations can't be empty")
   check_distinct("combinations", boat.combinations.map(combination => combination.name))
-  for combination in boat.combinations { check_combination(combination, boat.sails) }
+  for at, combination in boat.combinations {
+    invariant every earlier in boat.combinations[..at] { has_known_sails(earlier, boat.sails) }
+
+    check_combination(combination, boat.sails)
+  }
 }
 
 fn check_heel_table(name: Str, rows: Curve, max_heel: F64) {
@@ -63,6 +119,8 @@ fn check_sail(sail: Sail) {
 }
 
 fn check_combination(combination: Combination, sails: [Sail]) {
+  claim if succeeds { has_known_sails(combination, sails) }
+
   label = "combination \"{combination.name}\""
   demand(
     not combination.name.char_list().any(c => c.is_space()),
@@ -78,6 +136,8 @@ fn check_combination(combination: Combination, sails: [Sail]) {
 }
 
 fn check_distinct(label: Str, names: [Text]) {
+  claim if succeeds { are_distinct(names) }
+
   for at, name in names {
     demand(not names[..at].has(name), "\"{name}\" is in {label} twice")
   }
