@@ -35,9 +35,16 @@ data Probe { motion: Motion, air: AirLoad, surplus: F64, overload: F64 }
 type Finding = steady(Probe) | short(Probe) | nothing
 
 pub spec fn is_sound(boat: Boat, rig: Rig, course: Course, power: F64, motion: Motion) -> Bool {
+  is_allowed(boat, rig, course, motion)
+    and curve.covers(boat.hull.resistance, motion.speed)
+    and forces.is_balanced(boat, rig, course, power, motion)
+}
+
+spec fn is_allowed(boat: Boat, rig: Rig, course: Course, motion: Motion) -> Bool {
   rig.combination < boat.combinations.size
     and limits.may_carry(boat, boat.combinations[rig.combination], course, motion)
-    and forces.is_balanced(boat, rig, course, power, motion)
+    and motion.leeway.abs() <= boat.keel.stall_leeway
+    and rig.sets_at(boat, course.apparent(motion.speed).heeled(motion.heel).angle())
 }
 
 // A hull with a hump in its resistance may balance at several speeds. This returns the fastest one
@@ -58,7 +65,7 @@ pub fn solve(boat: Boat, rig: Rig, course: Course, power: F64) -> Outcome {
     match problem.search_near(slower, current, faster) {
       :steady(steady) => if problem.excess(steady) is some(excess) {
         outcome = nearer_miss(outcome, excess)
-      } else if forces.is_balanced(boat, rig, course, power, steady.motion) {
+      } else if problem.has_converged(steady.motion) {
         return :sailing(steady.motion)
       } else {
         fail Unsolved.no_convergence
@@ -74,6 +81,12 @@ pub fn solve(boat: Boat, rig: Rig, course: Course, power: F64) -> Outcome {
   }
 
   outcome
+}
+
+// No answer is given unless it passes this, whatever the searches did.
+fn Problem.has_converged(self, motion: Motion) -> Bool {
+  curve.covers(@boat.hull.resistance, motion.speed)
+    and forces.is_balanced(@boat, @rig, @course, @power, motion)
 }
 
 fn nearer_miss(outcome: Outcome, excess: F64) -> Outcome {
@@ -143,20 +156,21 @@ fn Problem.steady_between(self, slower: Probe, faster: Probe) -> Probe {
 
 // Returns none if she may sail like this.
 fn Problem.excess(self, probe: Probe) -> F64? {
-  claim if result is none {
-    @rig.combination < @boat.combinations.size
-      and limits.may_carry(@boat, @boat.combinations[@rig.combination], @course, probe.motion)
-  }
+  claim if result is none { is_allowed(@boat, @rig, @course, probe.motion) }
 
-  off_tables = @rig.degrees_off_tables(@boat, probe.air.angle)
-  is_allowed = limits.may_carry(@boat, @boat.combinations[@rig.combination], @course, probe.motion)
-  if is_allowed and probe.overload == 0.0 and off_tables == 0.0 { return none }
+  motion = probe.motion
+  apparent = @course.apparent(motion.speed)
+  angle = apparent.heeled(motion.heel).angle()
+  keeps_limits = probe.overload == 0.0
+    and limits.may_carry(@boat, @boat.combinations[@rig.combination], @course, motion)
+    and motion.leeway.abs() <= @boat.keel.stall_leeway
+    and @rig.sets_at(@boat, angle)
+  if keeps_limits { return none }
 
-  apparent = @course.apparent(probe.motion.speed).speed()
-  var excess = probe.overload + off_tables.to_radians()
+  var excess = probe.overload + @rig.degrees_off_tables(@boat, angle).to_radians()
   for hoisted in @rig.sails {
     if @boat.sails[hoisted.sail].max_apparent_wind is some(limit) {
-      excess += overshoot(apparent, limit)
+      excess += overshoot(apparent.speed(), limit)
     }
   }
 

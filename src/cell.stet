@@ -1,6 +1,7 @@
 // Chooses the sails for one wind and one angle.
 import ./balance { Unsolved }
 import ./boat { Boat }
+import ./curve { Curve }
 import ./forces { Course, Motion }
 import ./limits
 import ./rig as rigs { Rig }
@@ -31,6 +32,24 @@ pub spec fn keeps_limits(boat: Boat, course: Course, choice: Choice) -> Bool {
     }
 }
 
+// The answer rests on the boat's own data: the keel isn't stalled, no sail is eased further than it
+// can be, and no table of resistance, lift or drag is read beyond its ends.
+pub spec fn is_within_data(boat: Boat, course: Course, choice: Choice) -> Bool {
+  motion = choice.motion
+  angle = course.apparent(motion.speed).heeled(motion.heel).angle()
+  -boat.keel.stall_leeway <= motion.leeway <= boat.keel.stall_leeway
+    and is_between_rows(boat.hull.resistance, motion.speed)
+    and choice.power <= 1.0
+    and every hoisted in choice.rig.sails {
+      boat.sails.get(hoisted.sail) is some(sail)
+        and sail.min_power <= choice.power
+        and is_between_rows(sail.lift, angle)
+        and is_between_rows(sail.drag, angle)
+    }
+}
+
+spec fn is_between_rows(rows: Curve, x: F64) -> Bool { rows[0].0 <= x <= rows[rows.size - 1].0 }
+
 // Any choice of reefs in a permitted combination, whose sails are on board and can take this wind.
 spec fn may_set(boat: Boat, rig: Rig, wind: F64) -> Bool {
   rigs.is_permitted(boat, rig) and every hoisted in rig.sails {
@@ -41,6 +60,7 @@ spec fn may_set(boat: Boat, rig: Rig, wind: F64) -> Bool {
 // A cell depends on the boat and its own course, and on nothing else.
 pub fn solve(boat: Boat, course: Course) -> Cell {
   claim if result is :sailing(choice) { keeps_limits(boat, course, choice) }
+  claim if result is :sailing(choice) { is_within_data(boat, course, choice) }
 
   // The forces that balance are those of the named combination's sails, and of no others.
   claim if result is :sailing(choice) {
@@ -77,7 +97,9 @@ fn usable_rigs(boat: Boat, wind: F64) -> List<Rig> {
 }
 
 spec fn is_from(boat: Boat, usable: [Rig], course: Course, choice: Choice) -> Bool {
-  usable.has(choice.rig) and balance.is_sound(boat, choice.rig, course, choice.power, choice.motion)
+  usable.has(choice.rig)
+    and trim.may_ease_to(boat, choice.rig, choice.power)
+    and balance.is_sound(boat, choice.rig, course, choice.power, choice.motion)
 }
 
 // The rig's search ends, and finds nothing that beats `rival`. Any trim beats having no choice.

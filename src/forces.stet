@@ -19,9 +19,8 @@ pub data Motion { speed: F64, heel: F64, leeway: F64 }
 // The wind that's felt on deck, in knots, as its parts from ahead and from abeam.
 pub data Apparent { ahead: F64, abeam: F64 }
 
-// `side` is square to the mast, and `moment` is about the keel's center. `angle` is the apparent
-// wind angle that the heeled sails meet, at which their tables are read.
-pub data AirLoad { drive: F64, side: F64, moment: F64, angle: F64 }
+// `side` is square to the mast, and `moment` is about the keel's center.
+pub data AirLoad { drive: F64, side: F64, moment: F64 }
 
 pub fn Course.apparent(self, speed: F64) -> Apparent {
   angle = @angle.to_radians()
@@ -32,10 +31,15 @@ pub fn Apparent.speed(self) -> F64 { (@ahead * @ahead + @abeam * @abeam).sqrt() 
 
 pub fn Apparent.angle(self) -> F64 { @abeam.atan2(@ahead).to_degrees() }
 
+// The part of the wind that blows along a heeled mast does no work. The sails meet the rest, and
+// their tables are read at its angle.
+pub fn Apparent.heeled(self, heel: F64) -> Apparent {
+  Apparent { ahead: @ahead, abeam: @abeam * heel.to_radians().cos() }
+}
+
 // `power` is the share of the tables' lift that's kept after easing.
 pub fn air_load(boat: Boat, rig: Rig, power: F64, apparent: Apparent, heel: F64) -> AirLoad {
-  // The part of the wind that blows along a heeled mast does no work.
-  flow = Apparent { ahead: apparent.ahead, abeam: apparent.abeam * heel.to_radians().cos() }
+  flow = apparent.heeled(heel)
   angle = flow.angle()
 
   // These are areas times coefficients, and the same times their heights above the keel's center.
@@ -66,7 +70,6 @@ pub fn air_load(boat: Boat, rig: Rig, power: F64, apparent: Apparent, heel: F64)
     drive: scale * (lift * flow.abeam - drag * flow.ahead),
     side: scale * (lift * flow.ahead + drag * flow.abeam),
     moment: scale * (lift_moment * flow.ahead + drag_moment * flow.abeam),
-    angle,
   }
 }
 

@@ -106,9 +106,22 @@ fn with_each_reef(rigs: [Rig], sail: Size, reefs: Size) -> List<Rig> {
 
 // The sails are eased together, so the one that can be eased least sets the limit.
 pub fn Rig.min_power(self, boat: Boat) -> F64 {
+  claim 0.0 <= result <= 1.0
+  claim every hoisted in @sails {
+    boat.sails.get(hoisted.sail) is some(sail) and sail.min_power <= result
+  }
+
   var least: F64 = 0.0
   for hoisted in @sails { least = max(least, boat.sails[hoisted.sail].min_power) }
   least
+}
+
+// Says whether every sail has both lift and drag for an apparent wind angle.
+pub fn Rig.sets_at(self, boat: Boat, angle: F64) -> Bool {
+  @sails.all(hoisted => {
+    sail = boat.sails[hoisted.sail]
+    curve.covers(sail.lift, angle) and curve.covers(sail.drag, angle)
+  })
 }
 
 // Returns how many degrees an apparent wind angle lies outside the sails' tables, or 0.

@@ -25,3 +25,11 @@ test "the fussiest sail limits the ease and the angles" {
   expect [20.0, 28.0, 110.0, 115.0].map(angle => code_zero.degrees_off_tables(boat, angle))
     == [8.0, 0.0, 0.0, 5.0]
 }
+
+test "a sail sets right up to the ends of the range that its lift and drag share" {
+  var boat = fleet.plain()
+  boat.sails[0].lift = [(20.0, 1.0), (150.0, 1.0)]
+  boat.sails[0].drag = [(30.0, 0.1), (160.0, 0.1)]
+  expect [29.999, 30.0, 150.0, 150.001, F64.nan()].map(angle => all(boat)[0].sets_at(boat, angle))
+    == [false, true, true, false, false]
+}

@@ -11,23 +11,35 @@ data Trial { power: F64, outcome: Outcome }
 const coarse_steps = 6
 const halvings = 10
 
+// No sail is eased further than it can be, or asked for more lift than its table gives.
+pub spec fn may_ease_to(boat: Boat, rig: Rig, power: F64) -> Bool {
+  0.0 <= power <= 1.0 and every hoisted in rig.sails {
+    boat.sails.get(hoisted.sail) is some(sail) and sail.min_power <= power
+  }
+}
+
 // Tries evenly spaced powers, and then closes in on the best. Returns none if no power is within
 // the limits. It fails if any trial is unsolved, since that one might have been the fastest.
 pub fn fastest(boat: Boat, rig: Rig, course: Course) -> Trim? {
   claim if succeeds and result is some(trim) {
-    balance.is_sound(boat, rig, course, trim.power, trim.motion)
+    may_ease_to(boat, rig, trim.power)
+      and balance.is_sound(boat, rig, course, trim.power, trim.motion)
   }
 
   min_power = rig.min_power(boat)
   var best = Trial { power: 1.0, outcome: balance.solve(boat, rig, course, 1.0) }
   var step = (1.0 - min_power) / F64(coarse_steps)
   for steps in 0..coarse_steps {
+    invariant best.is_sound(boat, rig, course)
+
     best.challenge(boat, rig, course, min_power + step * F64(steps))
   }
 
   if best.outcome is :no_drive { return none }
 
   for _ in 0..halvings {
+    invariant best.is_sound(boat, rig, course)
+
     step /= 2.0
     center = best.power
     best.challenge(boat, rig, course, center + step)
@@ -38,7 +50,14 @@ pub fn fastest(boat: Boat, rig: Rig, course: Course) -> Trim? {
   Trim { power: best.power, motion }
 }
 
+spec fn Trial.is_sound(self, boat: Boat, rig: Rig, course: Course) -> Bool {
+  may_ease_to(boat, rig, @power)
+    and if @outcome is :sailing(motion) { balance.is_sound(boat, rig, course, @power, motion) }
+}
+
 fn Trial.challenge(edit self, boat: Boat, rig: Rig, course: Course, power: F64) {
+  claim if (old self).is_sound(boat, rig, course) { @is_sound(boat, rig, course) }
+
   if not (rig.min_power(boat) <= power < 1.0) { return }
   outcome = balance.solve(boat, rig, course, power)
   if is_better(outcome, @outcome) { self = Trial { power, outcome } }

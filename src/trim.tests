@@ -37,7 +37,7 @@ test "a narrow range of powers between two limits is found" {
   rig = rigs.all(boat)[0]
   course = Course { wind: 12.0, angle: 70.0 }
   :sailing(motion) = balance.solve(boat, rig, course, 0.75) else panic("she should be sailing")
-  angle = forces.air_load(boat, rig, 0.75, course.apparent(motion.speed), motion.heel).angle
+  angle = course.apparent(motion.speed).heeled(motion.heel).angle()
   boat.crew.max_heel = motion.heel + 0.01
   boat.sails[0].lift = [(0.0, 1.0), (angle + 0.1, 1.0)]
 
