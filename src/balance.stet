@@ -47,10 +47,19 @@ spec fn is_allowed(boat: Boat, rig: Rig, course: Course, motion: Motion) -> Bool
     and rig.sets_at(boat, course.apparent(motion.speed).heeled(motion.heel).angle())
 }
 
+// Held at the last speed in the resistance table, she has drive to spare, and isn't overpressed.
+pub spec fn outruns_table(boat: Boat, rig: Rig, course: Course, power: F64) -> Bool {
+  problem = Problem { boat, rig, course, power }
+  top = problem.probe(curve.end(boat.hull.resistance)) catch _ { return false }
+  is_ruled_out = problem.is_overpressed_for_good(top) catch _ { return false }
+  top.surplus > 0.0 and not is_ruled_out
+}
+
 // A hull with a hump in its resistance may balance at several speeds. This returns the fastest one
 // that's stable and within the limits.
 pub fn solve(boat: Boat, rig: Rig, course: Course, power: F64) -> Outcome {
   claim if succeeds and result is :sailing(motion) { is_sound(boat, rig, course, power, motion) }
+  claim (fails :beyond_table) == outruns_table(boat, rig, course, power)
 
   problem = Problem { boat, rig, course, power }
   var outcome: Outcome = :no_drive
@@ -117,6 +126,8 @@ fn next_trial_speed(boat: Boat, speed: F64) -> F64 {
 
 // Looks for a stable balance among three trials in a row: one that she'd speed up to from below.
 fn Problem.search_near(self, slower: Probe, current: Probe, faster: Probe) -> Finding {
+  claim if fails { fails :no_convergence }
+
   if current.surplus > 0.0 { return :nothing }
   if slower.surplus > 0.0 { return :steady(@steady_between(slower, current)) }
 
@@ -178,6 +189,8 @@ fn Problem.excess(self, probe: Probe) -> F64? {
 }
 
 fn Problem.probe(self, speed: F64) -> Probe {
+  claim if fails { fails :no_convergence }
+
   apparent = @course.apparent(speed)
   lean = @lean(apparent)
   max_heel = @boat.crew.max_heel

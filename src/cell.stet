@@ -79,6 +79,15 @@ pub fn solve(boat: Boat, course: Course) -> Cell {
     }
   }
 
+  // A cell is only unsolved if a trim that she may really use is, and for the reason that it gives.
+  claim if result is :unsolved(reason) {
+    any rig: Rig {
+      may_set(boat, rig, course.wind) and is_unsolved(boat, rig, course, reason)
+    }
+  }
+
+  claim (result is :unsailable(:no_sails)) == every rig: Rig { not may_set(boat, rig, course.wind) }
+
   usable = usable_rigs(boat, course.wind)
   if usable.is_empty() { return :unsailable(:no_sails) }
 
@@ -109,11 +118,19 @@ spec fn is_no_faster(boat: Boat, rig: Rig, course: Course, rival: Choice?) -> Bo
   rival is some(choice) and not (found.motion.speed > choice.motion.speed)
 }
 
+spec fn is_unsolved(boat: Boat, rig: Rig, course: Course, reason: Unsolved) -> Bool {
+  any power: F64 { trim.is_unsolved_at(boat, rig, course, power, reason) }
+}
+
 // A tie goes to the earlier rig.
 fn fastest(boat: Boat, usable: [Rig], course: Course) -> Choice? {
   claim if succeeds and result is some(choice) { is_from(boat, usable, course, choice) }
   claim if succeeds {
     every rig in usable { is_no_faster(boat, rig, course, result) }
+  }
+
+  claim if fails reason {
+    any rig in usable { is_unsolved(boat, rig, course, reason) }
   }
 
   var best: Choice? = none

@@ -1,5 +1,5 @@
 // Finds how far to ease one rig.
-import ./balance { Outcome }
+import ./balance { Outcome, Unsolved }
 import ./boat { Boat }
 import ./forces { Course, Motion }
 import ./rig { Rig }
@@ -18,12 +18,33 @@ pub spec fn may_ease_to(boat: Boat, rig: Rig, power: F64) -> Bool {
   }
 }
 
+// The sails can be eased to this power, and the search for her speed there gives up.
+pub spec fn is_unsolved_at(
+  boat: Boat,
+  rig: Rig,
+  course: Course,
+  power: F64,
+  reason: Unsolved,
+) -> Bool {
+  _ = balance.solve(boat, rig, course, power) catch cause {
+    return cause == reason
+      and may_ease_to(boat, rig, power)
+      and (if reason is :beyond_table { balance.outruns_table(boat, rig, course, power) })
+  }
+
+  false
+}
+
 // Tries evenly spaced powers, and then closes in on the best. Returns none if no power is within
 // the limits. It fails if any trial is unsolved, since that one might have been the fastest.
 pub fn fastest(boat: Boat, rig: Rig, course: Course) -> Trim? {
   claim if succeeds and result is some(trim) {
     may_ease_to(boat, rig, trim.power)
       and balance.is_sound(boat, rig, course, trim.power, trim.motion)
+  }
+
+  claim if fails reason {
+    any power: F64 { is_unsolved_at(boat, rig, course, power, reason) }
   }
 
   min_power = rig.min_power(boat)
@@ -57,6 +78,7 @@ spec fn Trial.is_sound(self, boat: Boat, rig: Rig, course: Course) -> Bool {
 
 fn Trial.challenge(edit self, boat: Boat, rig: Rig, course: Course, power: F64) {
   claim if (old self).is_sound(boat, rig, course) { @is_sound(boat, rig, course) }
+  claim if fails reason { is_unsolved_at(boat, rig, course, power, reason) }
 
   if not (rig.min_power(boat) <= power < 1.0) { return }
   outcome = balance.solve(boat, rig, course, power)
