@@ -3,7 +3,7 @@
 // and powers.
 import math { pi }
 import ./boat { Boat, Sail, SailSize }
-import ./cell
+import ./cell { Choice }
 import ./fleet
 import ./forces { Course }
 
@@ -35,7 +35,7 @@ fn look_up(rows: [(F64, F64)], x: F64) -> F64 {
 
 data Model { boat: Boat, sails: List<(Sail, SailSize)>, wind: F64, angle: F64, power: F64 }
 data Pull { drive: F64, side: F64, moment: F64, angle: F64, apparent: F64 }
-data State { surplus: F64, heel: F64, leeway: F64, is_allowed: Bool }
+data State { surplus: F64, heel: F64, leeway: F64, is_allowed: Bool, is_overpressed: Bool }
 
 fn Model.pull(self, speed: F64, heel: F64) -> Pull {
   (from, tilt) = (@angle.to_radians(), heel.to_radians())
@@ -87,40 +87,69 @@ fn Model.held_at(self, speed: F64) -> State {
     if heels_on { low = middle } else { high = middle }
   }
 
-  pull = @pull(speed, low)
+  @held_over(speed, low)
+}
+
+fn Model.held_over(self, speed: F64, heel: F64) -> State {
+  pull = @pull(speed, heel)
   keel = @boat.keel
   aspect = keel.span * keel.span / keel.area
   keel_force = 512.5 * (speed * knot).powi(2) * keel.area
   coefficient = pull.side / keel_force
   leeway =
-    (coefficient * (aspect + 2.0) / (2.0 * pi * aspect) / low.to_radians().cos()).to_degrees()
-  drag = look_up(@boat.hull.resistance, speed) * look_up(@boat.hull.heel_drag, low)
+    (coefficient * (aspect + 2.0) / (2.0 * pi * aspect) / heel.to_radians().cos()).to_degrees()
+  drag = look_up(@boat.hull.resistance, speed) * look_up(@boat.hull.heel_drag, heel)
     + keel_force * coefficient * coefficient / (pi * aspect)
 
-  is_allowed = low <= @boat.crew.max_heel + 0.001
+  is_overpressed = heel > @boat.crew.max_heel + 0.001
+    or @sails.any(((sail, _)) => pull.apparent > (sail.max_apparent_wind else 999.0) + 1e-6)
+  is_allowed = not is_overpressed
     and leeway.abs() <= keel.stall_leeway + 0.001
+    and speed <= @top_speed()
     and @sails.all(((sail, _)) => {
       sail.on_board
         and @wind <= sail.max_true_wind
-        and pull.apparent <= (sail.max_apparent_wind else 999.0) + 1e-6
-        and @power >= sail.min_power
-        and sail.lift[0].0 - 0.001 <= pull.angle <= sail.lift[sail.lift.size - 1].0 + 0.001
+        and sail.min_power <= @power <= 1.0
+        and has_data(sail.lift, pull.angle)
+        and has_data(sail.drag, pull.angle)
     })
 
-  State { surplus: pull.drive / drag - 1.0, heel: low.copysign(pull.moment), leeway, is_allowed }
+  surplus = pull.drive / drag - 1.0
+  State { surplus, heel: heel.copysign(pull.moment), leeway, is_allowed, is_overpressed }
 }
+
+fn has_data(rows: [(F64, F64)], angle: F64) -> Bool {
+  rows[0].0 - 0.001 <= angle <= rows[rows.size - 1].0 + 0.001
+}
+
+fn Model.top_speed(self) -> F64 { @boat.hull.resistance[@boat.hull.resistance.size - 1].0 }
 
 // Looks for a step in speed that's allowed at both ends, and over which the spare drive runs out.
 fn Model.steady_speed_above(self, floor: F64) -> F64? {
   var speed = floor, state = @held_at(floor)
-  while speed < 23.0 {
-    next_speed = speed + if state.surplus > -0.3 { 0.05 } else { 1.0 }
+  while speed < @top_speed() {
+    next_speed = min(speed + if state.surplus > -0.3 { 0.05 } else { 1.0 }, @top_speed())
     next = @held_at(next_speed)
     if state.is_allowed and next.is_allowed and state.surplus > 0.0 >= next.surplus { return speed }
     (speed, state) = (next_speed, next)
   }
 
   none
+}
+
+// At the table's last speed she's within every limit, and still gathering way.
+fn Model.surely_outruns(self) -> Bool {
+  state = @held_at(@top_speed())
+  state.is_allowed and state.surplus > 0.001
+}
+
+// She has drive to spare at the table's last speed, and NOTES.md doesn't rule this trim out.
+fn Model.may_outrun(self) -> Bool {
+  speed = @top_speed()
+  state = @held_at(speed)
+  is_wind_ahead = @wind * @angle.to_radians().cos() + speed > 0.0
+  if is_wind_ahead and state.is_overpressed { return false }
+  @held_over(speed, min(state.heel.abs(), @boat.crew.max_heel)).surplus > -0.001
 }
 
 type Tenths = Int where 4 <= it <= 20
@@ -144,42 +173,70 @@ fn scaled(rows: [(F64, F64)], tenths: Int) -> List<(F64, F64)> {
   rows.map(((x, y)) => (x, y * F64(tenths) / 10.0))
 }
 
-// Every combination of the example is a main or a trysail, and a headsail that has no reefs.
-fn dressed(boat: Boat, combination: Int, reef: Int) -> List<(Sail, SailSize)>? {
-  sails = boat.sails.filter(sail => boat.combinations[combination].sails.has(sail.name))
-  size = try ([sails[0].size] + sails[0].reefs).get(reef)
-  [(sails[0], size), (sails[1], sails[1].size)]
+// Every choice of sails and reefs that may be set, at powers from the least to the most.
+fn trims(boat: Boat, wind: F64, angle: F64) -> List<Model> {
+  var models = List<Model>()
+  for combination in boat.combinations {
+    sails = combination.sails.map(name => sail_named(boat, name))
+    if sails.any(sail => not sail.on_board or wind > sail.max_true_wind) { continue }
+    least = sails.map(sail => F64(sail.min_power)).max() else panic("a combination has sails")
+    powers = [least] + List.filled_by(51, step => F64(step) / 50.0).filter(power => power > least)
+    for dressed in dressings(sails) {
+      for power in powers {
+        models.push(Model { boat, sails: dressed, wind, angle, power })
+      }
+    }
+  }
+
+  models
+}
+
+fn sail_named(boat: Boat, name: Str) -> Sail {
+  boat.sails.first_where(sail => sail.name == name) else panic("she has no such sail")
+}
+
+fn dressings(sails: [Sail]) -> List<List<(Sail, SailSize)>> {
+  first = sails.first() else return [[]]
+  dressings(sails[1..]).flat_map(rest => {
+    ([first.size] + first.reefs).map(size => rest + [(first, size)])
+  })
+}
+
+// The sails come from the combination's names, as they would for the crew, and only the reefs come
+// from the rig.
+fn model_of(boat: Boat, wind: F64, angle: F64, choice: Choice) -> Model {
+  sails = boat.combinations[choice.rig.combination].sails.map(name => {
+    hoisted = choice.rig.sails.first_where(hoisted => boat.sails[hoisted.sail].name == name)
+      else panic("the rig lacks one of its combination's sails")
+    sail = sail_named(boat, name)
+    (sail, ([sail.size] + sail.reefs)[hoisted.reef])
+  })
+
+  Model { boat, sails, wind, angle, power: choice.power }
 }
 
 fn expect_agreement(boat: Boat, wind: F64, angle: F64) {
+  rivals = trims(boat, wind, angle)
   var floor: F64 = 0.5
   match cell.solve(boat, Course { wind, angle }) {
     :sailing(choice) => {
-      sails = dressed(boat, choice.rig.combination, choice.rig.sails[0].reef) else panic("no reef")
-      state = Model { boat, sails, wind, angle, power: choice.power }.held_at(choice.motion.speed)
-      expect state.is_allowed and choice.power <= 1.0
+      state = model_of(boat, wind, angle, choice).held_at(choice.motion.speed)
+      expect state.is_allowed
       expect state.surplus.is_near(0.0, 1e-3)
       expect state.heel.is_near(choice.motion.heel, 0.001)
       expect state.leeway.is_near(choice.motion.leeway, 0.001)
       floor = choice.motion.speed + 0.005
     }
-    :unsailable(_) => {}
+    :unsailable(reason) => expect (reason == :no_sails) == rivals.is_empty()
     :unsolved(reason) => {
-      // Only a slippery hull in a blow can get near 24 knots.
-      expect reason == :beyond_table and wind >= 20.0 and look_up(boat.hull.resistance, 24.0) < 14e3
+      expect reason == :beyond_table and rivals.any(rival => rival.may_outrun())
       return
     }
   }
 
-  for combination in 0..boat.combinations.size {
-    for reef in 0..3 {
-      sails = dressed(boat, combination, reef) else continue
-      if sails.any(((sail, _)) => not sail.on_board or wind > sail.max_true_wind) { continue }
-      for percent in 40..=100 by 2 {
-        model = Model { boat, sails, wind, angle, power: F64(percent) / 100.0 }
-        expect model.steady_speed_above(floor) is none
-      }
-    }
+  for rival in rivals {
+    expect not rival.surely_outruns()
+    expect rival.steady_speed_above(floor) is none
   }
 }
 
@@ -196,6 +253,22 @@ test "so do the example's cells, all around the compass" {
   set_time_limit(120s)
   wind: F64 = each(6.0, 14.0, 22.0, 40.0)
   expect_agreement(fleet.petrel(), wind, F64(each(20, 25, 30, 40, 60, 90, 110, 135, 160, 180)))
+}
+
+test "with a short resistance table, she's unsolved just where she'd outrun it" {
+  set_time_limit(120s)
+  var boat = fleet.petrel()
+  boat.hull.resistance = boat.hull.resistance.filter(row => row.0 <= 8.0)
+  (wind, angle, is_unsolved) = each(
+    (12.0, 48.0, false),
+    (12.0, 49.0, true),
+    (12.0, 148.0, true),
+    (12.0, 149.0, false),
+    (30.0, 35.0, false),
+    (30.0, 180.0, true),
+  )
+  expect (cell.solve(boat, Course { wind, angle }) is :unsolved(_)) == is_unsolved
+  expect_agreement(boat, wind, angle)
 }
 
 // A wider search found this one, which was wrongly called unsailable.
