@@ -2,7 +2,9 @@
 // physics or searches. It works with vectors in space, bisects for heel, and steps through speeds
 // and powers.
 import math { pi }
+import random
 import ./boat { Boat, Sail, SailSize }
+import ./boatyard
 import ./cell { Choice }
 import ./fleet
 import ./forces { Course }
@@ -35,7 +37,18 @@ fn look_up(rows: [(F64, F64)], x: F64) -> F64 {
 
 data Model { boat: Boat, sails: List<(Sail, SailSize)>, wind: F64, angle: F64, power: F64 }
 data Pull { drive: F64, side: F64, moment: F64, angle: F64, apparent: F64 }
-data State { surplus: F64, heel: F64, leeway: F64, is_allowed: Bool, is_overpressed: Bool }
+
+data State {
+  drive: F64,
+  hull_drag: F64,
+  keel_drag: F64,
+  heel: F64,
+  leeway: F64,
+  is_allowed: Bool,
+  is_overpressed: Bool,
+}
+
+fn State.surplus(self) -> F64 { @drive / (@hull_drag + @keel_drag) - 1.0 }
 
 fn Model.pull(self, speed: F64, heel: F64) -> Pull {
   (from, tilt) = (@angle.to_radians(), heel.to_radians())
@@ -98,8 +111,6 @@ fn Model.held_over(self, speed: F64, heel: F64) -> State {
   coefficient = pull.side / keel_force
   leeway =
     (coefficient * (aspect + 2.0) / (2.0 * pi * aspect) / heel.to_radians().cos()).to_degrees()
-  drag = look_up(@boat.hull.resistance, speed) * look_up(@boat.hull.heel_drag, heel)
-    + keel_force * coefficient * coefficient / (pi * aspect)
 
   is_overpressed = heel > @boat.crew.max_heel + 0.001
     or @sails.any(((sail, _)) => pull.apparent > (sail.max_apparent_wind else 999.0) + 1e-6)
@@ -114,8 +125,15 @@ fn Model.held_over(self, speed: F64, heel: F64) -> State {
         and has_data(sail.drag, pull.angle)
     })
 
-  surplus = pull.drive / drag - 1.0
-  State { surplus, heel: heel.copysign(pull.moment), leeway, is_allowed, is_overpressed }
+  State {
+    drive: pull.drive,
+    hull_drag: look_up(@boat.hull.resistance, speed) * look_up(@boat.hull.heel_drag, heel),
+    keel_drag: keel_force * coefficient * coefficient / (pi * aspect),
+    heel: heel.copysign(pull.moment),
+    leeway,
+    is_allowed,
+    is_overpressed,
+  }
 }
 
 fn has_data(rows: [(F64, F64)], angle: F64) -> Bool {
@@ -128,9 +146,12 @@ fn Model.top_speed(self) -> F64 { @boat.hull.resistance[@boat.hull.resistance.si
 fn Model.steady_speed_above(self, floor: F64) -> F64? {
   var speed = floor, state = @held_at(floor)
   while speed < @top_speed() {
-    next_speed = min(speed + if state.surplus > -0.3 { 0.05 } else { 1.0 }, @top_speed())
+    next_speed = min(speed + if state.surplus() > -0.3 { 0.05 } else { 1.0 }, @top_speed())
     next = @held_at(next_speed)
-    if state.is_allowed and next.is_allowed and state.surplus > 0.0 >= next.surplus { return speed }
+    if state.is_allowed and next.is_allowed and state.surplus() > 0.0 >= next.surplus() {
+      return speed
+    }
+
     (speed, state) = (next_speed, next)
   }
 
@@ -140,16 +161,19 @@ fn Model.steady_speed_above(self, floor: F64) -> F64? {
 // At the table's last speed she's within every limit, and still gathering way.
 fn Model.surely_outruns(self) -> Bool {
   state = @held_at(@top_speed())
-  state.is_allowed and state.surplus > 0.001
+  state.is_allowed and state.surplus() > 0.001
 }
 
-// She has drive to spare at the table's last speed, and NOTES.md doesn't rule this trim out.
+// She has drive to spare at the table's last speed, and NOTES.md doesn't rule this trim out. More
+// speed might bring her back within her heel limit or her keel's stall, so she's held at those.
 fn Model.may_outrun(self) -> Bool {
   speed = @top_speed()
   state = @held_at(speed)
   is_wind_ahead = @wind * @angle.to_radians().cos() + speed > 0.0
   if is_wind_ahead and state.is_overpressed { return false }
-  @held_over(speed, min(state.heel.abs(), @boat.crew.max_heel)).surplus > -0.001
+  held = @held_over(speed, min(state.heel.abs(), @boat.crew.max_heel))
+  share_of_lift = min(1.0, @boat.keel.stall_leeway / held.leeway.abs())
+  held.drive > 0.999 * (held.hull_drag + held.keel_drag * share_of_lift * share_of_lift)
 }
 
 type Tenths = Int where 4 <= it <= 20
@@ -222,7 +246,7 @@ fn expect_agreement(boat: Boat, wind: F64, angle: F64) {
     :sailing(choice) => {
       state = model_of(boat, wind, angle, choice).held_at(choice.motion.speed)
       expect state.is_allowed
-      expect state.surplus.is_near(0.0, 1e-3)
+      expect state.surplus().is_near(0.0, 1e-3)
       expect state.heel.is_near(choice.motion.heel, 0.001)
       expect state.leeway.is_near(choice.motion.leeway, 0.001)
       floor = choice.motion.speed + 0.005
@@ -249,10 +273,32 @@ test "a cell balances, keeps the limits, and can't be beaten" (
   expect_agreement(varied(variation), F64(wind), F64(angle))
 }
 
+test "so does a cell of a boat with her own sails, limits and combinations" (seed: u64) {
+  set_time_limit(240s)
+  var rng = random.new(seed)
+  boat = boatyard.draw_boat(edit rng)
+  for _ in 0..4 {
+    expect_agreement(boat, boatyard.draw_wind(edit rng, boat), F64(rng.between(15, 180)))
+  }
+}
+
 test "so do the example's cells, all around the compass" {
   set_time_limit(120s)
   wind: F64 = each(6.0, 14.0, 22.0, 40.0)
   expect_agreement(fleet.petrel(), wind, F64(each(20, 25, 30, 40, 60, 90, 110, 135, 160, 180)))
+}
+
+test "the drawn boats include what the example lacks" {
+  var rng = random.new(1), boats = List<Boat>()
+  for _ in 0..20 { boats.push(boatyard.draw_boat(edit rng)) }
+  outfits = boats.flat_map(boat => {
+    boat.combinations.map(combination => combination.sails.map(name => sail_named(boat, name)))
+  })
+
+  expect [1, 2, 3].all(count => outfits.any(sails => sails.size == count))
+  expect outfits.any(sails => sails.count(sail => not sail.reefs.is_empty()) >= 2)
+  expect outfits.any(sails => sails.any(sail => sail.lift[0].0 != sail.drag[0].0))
+  expect boats.any(boat => boat.hull.resistance.all(row => row.0 < 10.0))
 }
 
 test "with a short resistance table, she's unsolved just where she'd outrun it" {

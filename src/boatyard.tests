@@ -1,0 +1,113 @@
+// Draws boats at random. Their tables have the shapes of the example's, so that most of them sail,
+// but their sizes, limits, reefs and combinations are their own.
+import json
+import random { Rng }
+import ./boat { Boat, Combination, Crew, Hull, Keel, Sail, SailSize, Windage }
+import ./boat_file
+import ./curve { Curve }
+import ./fleet
+
+// She's read back from a file, so she's a boat that the program accepts.
+pub fn draw_boat(edit rng: Rng) -> Boat {
+  example = fleet.petrel()
+  var sails = List<Sail>()
+  for at in 0..rng.between(1, 5) {
+    pattern = example.sails[rng.below(example.sails.size)]
+    sails.push(draw_sail(edit rng, "Sail {at}", pattern))
+  }
+
+  var combinations = List<Combination>()
+  for at in 0..rng.between(1, 4) {
+    names = rng.sample(sails.map(sail => "{sail.name}"), rng.between(1, min(3, sails.size)))
+    combinations.push(Combination { name: "C{at}", sails: names })
+  }
+
+  keel = Keel {
+    area: number(edit rng, 1.5, 7.0),
+    span: number(edit rng, 1.5, 3.5),
+    depth: number(edit rng, 0.0, 2.0),
+    stall_leeway: number(edit rng, 3.0, 14.0),
+  }
+
+  crew = Crew { max_heel: draw_heel_limit(edit rng) }
+  hull = draw_hull(edit rng, example.hull)
+  boat_file.read(json.encode(Boat { name: "Drawn", crew, hull, keel, sails, combinations }))
+}
+
+pub fn draw_heel_limit(edit rng: Rng) -> F64 { number(edit rng, 3.0, 40.0) }
+
+// Most winds suit at least one combination. Some are exactly its limit, and some are a hair more.
+pub fn draw_wind(edit rng: Rng, boat: Boat) -> F64 {
+  names = boat.combinations[rng.below(boat.combinations.size)].sails
+  sails = boat.sails.filter(sail => names.has(sail.name))
+  limit = sails.map(sail => F64(sail.max_true_wind)).min() else panic("a combination has sails")
+  match rng.below(8) {
+    0 => limit
+    1 => limit + 0.001
+    else => number(edit rng, 2.0, limit)
+  }
+}
+
+fn draw_hull(edit rng: Rng, example: Hull) -> Hull {
+  var hull = copy example
+  hull.resistance = scaled(hull.resistance, number(edit rng, 0.4, 2.0))
+  hull.righting_moment = scaled(hull.righting_moment, number(edit rng, 0.4, 2.0))
+  if rng.chance(0.4) {
+    hull.resistance = cut(hull.resistance, 0.0, number(edit rng, 5.0, 14.0))
+  }
+
+  if rng.chance(0.3) {
+    hull.righting_moment = [(0.0, 0.0)] + hull.righting_moment[1..]
+  }
+
+  if rng.chance(0.3) { hull.heel_drag = [(0.0, 1.0), (90.0, 1.0)] }
+  hull.windage = Windage { area: number(edit rng, 0.0, 8.0), height: number(edit rng, 0.0, 6.0) }
+  hull
+}
+
+fn draw_sail(edit rng: Rng, name: Str, pattern: Sail) -> Sail {
+  size = shrunk(pattern.size, number(edit rng, 0.5, 1.2))
+  var reefs = List<SailSize>()
+  for _ in 0..rng.below(3) {
+    reefs.push(shrunk(reefs.last() else size, number(edit rng, 0.6, 0.9)))
+  }
+
+  Sail {
+    name,
+    on_board: rng.chance(0.9),
+    max_true_wind: number(edit rng, 12.0, 45.0),
+    max_apparent_wind: if rng.chance(0.4) { number(edit rng, 10.0, 35.0) } else { none },
+    min_power: if rng.chance(0.1) { 1.0 } else { number(edit rng, 0.1, 0.9) },
+    size,
+    reefs,
+    lift: draw_range(edit rng, pattern.lift),
+    drag: draw_range(edit rng, pattern.drag),
+  }
+}
+
+// Lift and drag needn't cover the same angles. Every sail of the example covers 55° to 110°.
+fn draw_range(edit rng: Rng, rows: Curve) -> Curve {
+  if rng.chance(0.75) { return rows }
+  cut(rows, number(edit rng, 0.0, 60.0), number(edit rng, 90.0, 180.0))
+}
+
+fn shrunk(size: SailSize, share: F64) -> SailSize {
+  SailSize {
+    area: size.area * share,
+    center: size.center * share.sqrt(),
+    head: size.head * share.sqrt(),
+  }
+}
+
+fn scaled(rows: Curve, factor: F64) -> Curve { rows.map(((x, y)) => (x, y * factor)) }
+
+fn cut(rows: Curve, from: F64, to: F64) -> Curve {
+  (first, last) = (max(from, curve.start(rows)), min(to, curve.end(rows)))
+  inside = rows.filter(row => first < row.0 < last)
+  [(first, curve.at(rows, first))] + inside + [(last, curve.at(rows, last))]
+}
+
+// It has two decimal places, which is more than most of the page has.
+fn number(edit rng: Rng, low: F64, high: F64) -> F64 {
+  ((low + (high - low) * rng.float()) * 100.0).round() / 100.0
+}
