@@ -28,7 +28,8 @@
 - A trim that would stall the keel isn't sailable.
 - A trim that would outrun the resistance table doesn't make its cell unsolved if it already breaks the
   heel or apparent wind limit at the last row, with the apparent wind ahead of the beam. More speed is
-  taken to make that worse.
+  taken to make that worse. Nor does it if that wind is already too far ahead for a sail's tables.
+  If it breaks any other limit there, such as the keel's stall, the cell is unsolved.
 - Best angles are whole degrees, and 90° is on neither leg. If some angles on a leg are unsolved, the
   best of the rest is given and marked uncertain.
 - Heel and leeway to windward are printed as negative.

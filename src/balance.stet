@@ -47,11 +47,11 @@ spec fn is_allowed(boat: Boat, rig: Rig, course: Course, motion: Motion) -> Bool
     and rig.sets_at(boat, course.apparent(motion.speed).heeled(motion.heel).angle())
 }
 
-// Held at the last speed in the resistance table, she has drive to spare, and isn't overpressed.
+// Held at the last speed in the resistance table, she has drive to spare, and might go faster.
 pub spec fn outruns_table(boat: Boat, rig: Rig, course: Course, power: F64) -> Bool {
   problem = Problem { boat, rig, course, power }
   top = problem.probe(curve.end(boat.hull.resistance)) catch _ { return false }
-  is_ruled_out = problem.is_overpressed_for_good(top) catch _ { return false }
+  is_ruled_out = problem.is_ruled_out_for_good(top) catch _ { return false }
   top.surplus > 0.0 and not is_ruled_out
 }
 
@@ -65,7 +65,7 @@ pub fn solve(boat: Boat, rig: Rig, course: Course, power: F64) -> Outcome {
   var outcome: Outcome = :no_drive
   var current = problem.probe(curve.end(boat.hull.resistance)), faster = current
   if current.surplus > 0.0 {
-    if not problem.is_overpressed_for_good(current) { fail Unsolved.beyond_table }
+    if not problem.is_ruled_out_for_good(current) { fail Unsolved.beyond_table }
     if problem.excess(current) is some(excess) { outcome = :over_limit(excess) }
   }
 
@@ -102,13 +102,15 @@ fn nearer_miss(outcome: Outcome, excess: F64) -> Outcome {
   :over_limit(if outcome is :over_limit(least) { min(least, excess) } else { excess })
 }
 
-// With the apparent wind ahead of the beam, more speed only makes it blow harder. Any other limit
-// that's broken at the end of the resistance table might be kept at a speed beyond it.
-fn Problem.is_overpressed_for_good(self, probe: Probe) -> Bool {
+// With the apparent wind ahead of the beam, more speed only makes it blow harder, and from further
+// ahead. Any other limit that's broken at the end of the resistance table might be kept beyond it.
+fn Problem.is_ruled_out_for_good(self, probe: Probe) -> Bool {
   apparent = @course.apparent(probe.motion.speed)
   combination = @boat.combinations[@rig.combination]
   apparent.ahead > 0.0
-    and (@lean(apparent) is none or not limits.may_carry(@boat, combination, @course, probe.motion))
+    and (apparent.angle() < @rig.closest_angle(@boat)
+      or @lean(apparent) is none
+      or not limits.may_carry(@boat, combination, @course, probe.motion))
 }
 
 // A row at which resistance has fallen is never stepped over, since a narrow dip may hold a

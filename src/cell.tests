@@ -54,6 +54,20 @@ test "a slower rig doesn't stand in for one that's unsolved" {
   expect solve(boat, course) == :unsolved(:beyond_table)
 }
 
+// The spinnaker's tables start at 55°. Their first row, carried on to the 35° that she'd have
+// here, would drive her past the end of the resistance table.
+test "a sail that can't be set so close to the wind doesn't leave the cell unsolved" {
+  var boat = fleet.petrel()
+  boat.combinations = [boat.combinations[3], boat.combinations[6]]
+  course = Course { wind: 10.0, angle: 55.0 }
+  with_whole_table = solve(boat, course)
+  boat.hull.resistance = boat.hull.resistance.filter(row => row.0 <= 6.0)
+  expect with_whole_table is :sailing(whole)
+    and solve(boat, course) is :sailing(short)
+    and short.rig == whole.rig
+    and short.motion.speed.is_near(whole.motion.speed, 1e-5)
+}
+
 table Extreme | value: F64 {
   least       | 5e-324
   tiny        | 1e-150

@@ -169,8 +169,10 @@ fn Model.surely_outruns(self) -> Bool {
 fn Model.may_outrun(self) -> Bool {
   speed = @top_speed()
   state = @held_at(speed)
-  is_wind_ahead = @wind * @angle.to_radians().cos() + speed > 0.0
-  if is_wind_ahead and state.is_overpressed { return false }
+  upright = @pull(speed, 0.0)
+  is_too_close = @sails.any(((sail, _)) => upright.angle < max(sail.lift[0].0, sail.drag[0].0))
+  if upright.angle < 90.0 and (state.is_overpressed or is_too_close) { return false }
+
   held = @held_over(speed, min(state.heel.abs(), @boat.crew.max_heel))
   share_of_lift = min(1.0, @boat.keel.stall_leeway / held.leeway.abs())
   held.drive > 0.999 * (held.hull_drag + held.keel_drag * share_of_lift * share_of_lift)

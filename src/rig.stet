@@ -124,14 +124,23 @@ pub fn Rig.sets_at(self, boat: Boat, angle: F64) -> Bool {
   })
 }
 
-// Returns how many degrees an apparent wind angle lies outside the sails' tables, or 0.
-pub fn Rig.degrees_off_tables(self, boat: Boat, angle: F64) -> F64 {
-  var worst: F64 = 0.0
+// The closest to the apparent wind that all the sails set.
+pub fn Rig.closest_angle(self, boat: Boat) -> F64 {
+  var closest: F64 = 0.0
   for hoisted in @sails {
     sail = boat.sails[hoisted.sail]
-    first = max(curve.start(sail.lift), curve.start(sail.drag))
-    last = min(curve.end(sail.lift), curve.end(sail.drag))
-    worst = max(worst, max(first - angle, angle - last))
+    closest = max(closest, max(curve.start(sail.lift), curve.start(sail.drag)))
+  }
+
+  closest
+}
+
+// Returns how many degrees an apparent wind angle lies outside the sails' tables, or 0.
+pub fn Rig.degrees_off_tables(self, boat: Boat, angle: F64) -> F64 {
+  var worst = max(@closest_angle(boat) - angle, 0.0)
+  for hoisted in @sails {
+    sail = boat.sails[hoisted.sail]
+    worst = max(worst, angle - min(curve.end(sail.lift), curve.end(sail.drag)))
   }
 
   worst
