@@ -4,7 +4,7 @@
 // leeway. The speed is searched until the drive that's left equals the drag that they cause. Each
 // search is bracketed, so it needs no first guess, and takes none from another cell.
 import ./boat { Boat }
-import ./curve
+import ./curve { Row }
 import ./forces { AirLoad, Apparent, Course, Motion }
 import ./limits
 import ./rig { Rig }
@@ -113,17 +113,25 @@ fn Problem.is_ruled_out_for_good(self, probe: Probe) -> Bool {
       or not limits.may_carry(@boat, combination, @course, probe.motion))
 }
 
-// A row at which resistance has fallen is never stepped over, since a narrow dip may hold a
-// balance.
+// A hump in resistance, or the dip after it, may hide a balance between two trials. So no row is
+// stepped over if resistance falls to it or from it, or starts or stops leveling off there.
 fn next_trial_speed(boat: Boat, speed: F64) -> F64 {
   stepped = if speed > slowest_trial { speed * speed_step } else { 0.0 }
   rows = boat.hull.resistance
   for at in reverse 1..rows.partition_point(row => row.0 < speed) {
     if rows[at].0 <= stepped { break }
-    if rows[at].1 < rows[at - 1].1 { return rows[at].0 }
+    (below, row, above) = (rows[at - 1], rows[at], rows[at + 1])
+    if row.1 < below.1 or above.1 < row.1 or is_level(below, row) != is_level(row, above) {
+      return row.0
+    }
   }
 
   stepped
+}
+
+// Resistance grows clearly less than in proportion to speed, so the drive may gain on it.
+fn is_level(slower: Row, faster: Row) -> Bool {
+  (faster.1 - slower.1) * slower.0 < 0.9 * slower.1 * (faster.0 - slower.0)
 }
 
 // Looks for a stable balance among three trials in a row: one that she'd speed up to from below.

@@ -74,6 +74,19 @@ test "past a hump in resistance, she takes the fastest speed that the limits all
   expect motion_of(at_full_power(boat, 20.0, 90.0)).speed < 5.0
 }
 
+test "a balance is found at the foot of a hump, though she may not sail beyond it" {
+  var boat = fleet.plain()
+  boat.hull.resistance = [(0.0, 0.0), (9.7, 1000.0), (10.0, 1500.0), (10.7, 1000.0), (20.0, 3000.0)]
+  boat.sails[0].max_apparent_wind = 23.0
+  expect 9.7 < motion_of(at_full_power(boat, 20.0, 90.0)).speed < 10.0
+}
+
+test "a balance is found at the end of a level stretch of resistance" {
+  var boat = fleet.plain()
+  boat.hull.resistance = [(0.0, 0.0), (8.6, 1000.0), (9.0, 1315.0), (10.0, 1315.0), (20.0, 20000.0)]
+  expect motion_of(at_full_power(boat, 20.0, 90.0)).speed > 10.0
+}
+
 test "she settles at the first angle that holds her, even if stability then falls away" {
   var boat = fleet.plain()
   boat.hull.righting_moment = [(0.0, 0.0), (5.0, 9000.0), (30.0, 0.0)]

@@ -52,6 +52,13 @@ fn draw_hull(edit rng: Rng, example: Hull) -> Hull {
   var hull = copy example
   hull.resistance = scaled(hull.resistance, number(edit rng, 0.4, 2.0))
   hull.righting_moment = scaled(hull.righting_moment, number(edit rng, 0.4, 2.0))
+
+  // Some hulls plane: past a hump, their resistance levels off or falls for a while.
+  if rng.chance(0.3) {
+    (hump, share) = (F64(rng.between(9, 11)), number(edit rng, 0.6, 0.9))
+    hull.resistance = hull.resistance.map(((x, y)) => (x, if x > hump { share * y } else { y }))
+  }
+
   if rng.chance(0.4) {
     hull.resistance = cut(hull.resistance, 0.0, number(edit rng, 5.0, 14.0))
   }

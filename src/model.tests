@@ -178,6 +178,17 @@ fn Model.may_outrun(self) -> Bool {
   held.drive > 0.999 * (held.hull_drag + held.keel_drag * share_of_lift * share_of_lift)
 }
 
+// The powers that outrun the table without breaking a limit may all lie between two steps of 2%.
+fn Model.may_outrun_nearby(self) -> Bool {
+  var model = copy self
+  for step in 0..100 {
+    model.power = min(@power + 0.0002 * F64(step), 1.0)
+    if model.may_outrun() { return true }
+  }
+
+  false
+}
+
 type Tenths = Int where 4 <= it <= 20
 type Wind = Int where 2 <= it <= 45
 type Angle = Int where 0 <= it <= 180
@@ -255,7 +266,9 @@ fn expect_agreement(boat: Boat, wind: F64, angle: F64) {
     }
     :unsailable(reason) => expect (reason == :no_sails) == rivals.is_empty()
     :unsolved(reason) => {
-      expect reason == :beyond_table and rivals.any(rival => rival.may_outrun())
+      expect reason == :beyond_table
+        and (rivals.any(rival => rival.may_outrun())
+          or rivals.any(rival => rival.may_outrun_nearby()))
       return
     }
   }
