@@ -17,8 +17,16 @@ pub table Unsolved | explanation: Str {
 }
 
 // `excess` measures by how much the limits are broken or the drive falls short, which tells a
-// search which way to ease.
-pub type Outcome = sailing(Motion) | over_limit(excess: F64) | no_drive
+// search which way to ease. She's `held_back` if she also has a faster balance, which breaks a
+// limit.
+pub type Outcome = sailing(Motion) | held_back(Motion) | over_limit(excess: F64) | no_drive
+
+pub fn Outcome.motion(self) -> Motion? {
+  match self {
+    :sailing(motion) | :held_back(motion) => motion
+    :over_limit(_) | :no_drive => none
+  }
+}
 
 // Each trial speed is at least this share of the one before, until she has all but stopped.
 const speed_step = 0.9
@@ -58,11 +66,14 @@ pub spec fn outruns_table(boat: Boat, rig: Rig, course: Course, power: F64) -> B
 // A hull with a hump in its resistance may balance at several speeds. This returns the fastest one
 // that's stable and within the limits.
 pub fn solve(boat: Boat, rig: Rig, course: Course, power: F64) -> Outcome {
-  claim if succeeds and result is :sailing(motion) { is_sound(boat, rig, course, power, motion) }
+  claim if succeeds and result.motion() is some(motion) {
+    is_sound(boat, rig, course, power, motion)
+  }
+
   claim (fails :beyond_table) == outruns_table(boat, rig, course, power)
 
   problem = Problem { boat, rig, course, power }
-  var outcome: Outcome = :no_drive
+  var outcome: Outcome = :no_drive, is_held_back = false
   var current = problem.probe(curve.end(boat.hull.resistance)), faster = current
   if current.surplus > 0.0 {
     if not problem.is_ruled_out_for_good(current) { fail Unsolved.beyond_table }
@@ -74,8 +85,9 @@ pub fn solve(boat: Boat, rig: Rig, course: Course, power: F64) -> Outcome {
     match problem.search_near(slower, current, faster) {
       :steady(steady) => if problem.excess(steady) is some(excess) {
         outcome = nearer_miss(outcome, excess)
+        is_held_back = true
       } else if problem.has_converged(steady.motion) {
-        return :sailing(steady.motion)
+        return if is_held_back { :held_back(steady.motion) } else { :sailing(steady.motion) }
       } else {
         fail Unsolved.no_convergence
       }

@@ -71,14 +71,14 @@ test "past a hump in resistance, she takes the fastest speed that the limits all
   boat.hull.resistance = [(0.0, 0.0), (5.0, 3000.0), (9.9, 3000.0), (10.0, 500.0), (10.1, 3000.0)]
   expect motion_of(at_full_power(boat, 20.0, 90.0)).speed > 10.0
   boat.sails[0].max_apparent_wind = 21.0
-  expect motion_of(at_full_power(boat, 20.0, 90.0)).speed < 5.0
+  expect at_full_power(boat, 20.0, 90.0) is :held_back(motion) and motion.speed < 5.0
 }
 
 test "a balance is found at the foot of a hump, though she may not sail beyond it" {
   var boat = fleet.plain()
   boat.hull.resistance = [(0.0, 0.0), (9.7, 1000.0), (10.0, 1500.0), (10.7, 1000.0), (20.0, 3000.0)]
   boat.sails[0].max_apparent_wind = 23.0
-  expect 9.7 < motion_of(at_full_power(boat, 20.0, 90.0)).speed < 10.0
+  expect at_full_power(boat, 20.0, 90.0) is :held_back(motion) and 9.7 < motion.speed < 10.0
 }
 
 test "a balance is found at the end of a level stretch of resistance" {

@@ -10,6 +10,7 @@ data Trial { power: F64, outcome: Outcome }
 
 const coarse_steps = 6
 const halvings = 10
+const planing_halvings = 13  // As fine as the coarse steps and the halvings together.
 
 // No sail is eased further than it can be, or asked for more lift than its table gives.
 pub spec fn may_ease_to(boat: Boat, rig: Rig, power: F64) -> Bool {
@@ -53,7 +54,7 @@ pub fn fastest(boat: Boat, rig: Rig, course: Course) -> Trim? {
   for steps in 0..coarse_steps {
     invariant best.is_sound(boat, rig, course)
 
-    best.challenge(boat, rig, course, min_power + step * F64(steps))
+    _ = best.challenge(boat, rig, course, min_power + step * F64(steps))
   }
 
   if best.outcome is :no_drive { return none }
@@ -63,35 +64,61 @@ pub fn fastest(boat: Boat, rig: Rig, course: Course) -> Trim? {
 
     step /= 2.0
     center = best.power
-    best.challenge(boat, rig, course, center + step)
-    best.challenge(boat, rig, course, center - step)
+    _ = best.challenge(boat, rig, course, center + step)
+    _ = best.challenge(boat, rig, course, center - step)
   }
 
-  :sailing(motion) = best.outcome else return none
+  if best.outcome is :held_back(_) { best.ease_to_plane(boat, rig, course) }
+  motion = best.outcome.motion() else return none
   Trim { power: best.power, motion }
+}
+
+// She's below a hump, since planing would break a limit. With less power she may plane within the
+// limits, though only over a narrow range. That range ends where she's first held back.
+fn Trial.ease_to_plane(edit self, boat: Boat, rig: Rig, course: Course) {
+  claim if (old self).is_sound(boat, rig, course) { @is_sound(boat, rig, course) }
+  claim if fails reason {
+    any power: F64 { is_unsolved_at(boat, rig, course, power, reason) }
+  }
+
+  var low = rig.min_power(boat), high = @power
+  for _ in 0..planing_halvings {
+    invariant if (old self).is_sound(boat, rig, course) { @is_sound(boat, rig, course) }
+
+    middle = (low + high) / 2.0
+    if @challenge(boat, rig, course, middle) is some(:held_back(_)) {
+      high = middle
+    } else {
+      low = middle
+    }
+  }
 }
 
 spec fn Trial.is_sound(self, boat: Boat, rig: Rig, course: Course) -> Bool {
   may_ease_to(boat, rig, @power)
-    and if @outcome is :sailing(motion) { balance.is_sound(boat, rig, course, @power, motion) }
+    and if @outcome.motion() is some(motion) { balance.is_sound(boat, rig, course, @power, motion) }
 }
 
-fn Trial.challenge(edit self, boat: Boat, rig: Rig, course: Course, power: F64) {
+// Returns how she does at this power, or none if the sails can't be trimmed to it.
+fn Trial.challenge(edit self, boat: Boat, rig: Rig, course: Course, power: F64) -> Outcome? {
   claim if (old self).is_sound(boat, rig, course) { @is_sound(boat, rig, course) }
   claim if fails reason { is_unsolved_at(boat, rig, course, power, reason) }
 
-  if not (rig.min_power(boat) <= power < 1.0) { return }
+  if not (rig.min_power(boat) <= power < 1.0) { return none }
   outcome = balance.solve(boat, rig, course, power)
   if is_better(outcome, @outcome) { self = Trial { power, outcome } }
+  outcome
 }
 
 // Ranking the trials that break a limit leads the search into a narrow range of powers that don't.
 fn is_better(outcome: Outcome, other: Outcome) -> Bool {
   match (outcome, other) {
-    (:sailing(motion), :sailing(other_motion)) => motion.speed > other_motion.speed
-    (:sailing(_), _) => true
+    (:sailing(motion) | :held_back(motion), _) => {
+      other_motion = other.motion() else return true
+      motion.speed > other_motion.speed
+    }
     (:over_limit(excess), :over_limit(other_excess)) => excess < other_excess
     (:over_limit(_), :no_drive) => true
-    (:over_limit(_), :sailing(_)) | (:no_drive, _) => false
+    (:over_limit(_), :sailing(_) | :held_back(_)) | (:no_drive, _) => false
   }
 }

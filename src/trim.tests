@@ -44,6 +44,16 @@ test "a narrow range of powers between two limits is found" {
   expect fastest(boat, rig, course) is some(trim) and trim.power.is_near(0.75, 0.01)
 }
 
+// She planes from 64% of full power, and has too much apparent wind by 68%. At any more than that
+// she's held below the hump, and still gains a little with each step.
+test "she's eased until she can plane within the limits" {
+  var boat = fleet.plain()
+  boat.hull.resistance = [(0.0, 0.0), (5.0, 3000.0), (10.0, 830.0), (20.0, 1500.0)]
+  boat.sails[0].max_apparent_wind = 22.7
+  expect fastest(boat, rigs.all(boat)[0], Course { wind: 20.0, angle: 90.0 }) is some(trim)
+    and trim.motion.speed.is_near((22.7 * 22.7 - 400.0).sqrt(), 0.005)
+}
+
 test "no power in steps of 1% is faster" {
   boat = fleet.petrel()
   rig = rigs.all(boat)[each(0, 5, 6, 9, 12, 18)]
@@ -52,7 +62,8 @@ test "no power in steps of 1% is faster" {
 
   for percent in 0..=100 {
     power = F64(percent) / 100.0
-    if power >= rig.min_power(boat) and balance.solve(boat, rig, course, power) is :sailing(other) {
+    if power >= rig.min_power(boat)
+        and balance.solve(boat, rig, course, power).motion() is some(other) {
       expect found is some(trim) and trim.motion.speed >= other.speed - 0.001
     }
   }
