@@ -150,24 +150,34 @@ fn is_level(slower: Row, faster: Row) -> Bool {
 fn Problem.search_near(self, slower: Probe, current: Probe, faster: Probe) -> Finding {
   claim if fails { fails :no_convergence }
 
-  if current.surplus > 0.0 { return :nothing }
+  if current.surplus > 0.0 { return @search_trough(slower, current) }
   if slower.surplus > 0.0 { return :steady(@steady_between(slower, current)) }
 
   // When she's pinching, the speeds with drive to spare may all lie between two trials.
   if current.surplus < max(slower.surplus, faster.surplus) { return :nothing }
-  peak = @peak(slower.motion.speed, current, faster.motion.speed)
+  peak = @peak(slower.motion.speed, current, faster.motion.speed, 1.0)
   if peak.surplus > 0.0 { :steady(@steady_between(peak, faster)) } else { :short(peak) }
 }
 
-// Climbs from `start` to the most surplus between two speeds.
-fn Problem.peak(self, low: F64, start: Probe, high: F64) -> Probe {
+// Where resistance levels off, she may have barely enough drive at two trials, and too little
+// between them.
+fn Problem.search_trough(self, slower: Probe, faster: Probe) -> Finding {
+  if not (slower.has_little_to_spare() and faster.has_little_to_spare()) { return :nothing }
+  trough = @peak(slower.motion.speed, faster, faster.motion.speed, -1.0)
+  if trough.surplus > 0.0 { :nothing } else { :steady(@steady_between(slower, trough)) }
+}
+
+fn Probe.has_little_to_spare(self) -> Bool { 0.0 < @surplus < 0.02 * @air.drive }
+
+// Climbs from `start` to the most surplus between two speeds, or with a `sign` of -1, the least.
+fn Problem.peak(self, low: F64, start: Probe, high: F64, sign: F64) -> Probe {
   var best = start, step = max(start.motion.speed - low, high - start.motion.speed)
   for _ in 0..peak_halvings {
     step /= 2.0
     for speed in [best.motion.speed - step, best.motion.speed + step] {
       if not (low < speed < high) { continue }
       trial = @probe(speed)
-      if trial.surplus > best.surplus { best = trial }
+      if sign * trial.surplus > sign * best.surplus { best = trial }
     }
   }
 

@@ -87,6 +87,14 @@ test "a balance is found at the end of a level stretch of resistance" {
   expect motion_of(at_full_power(boat, 20.0, 90.0)).speed > 10.0
 }
 
+// The drive is 0.05 N more than the drag at 9 knots and at 10, and a little less in between.
+test "a balance is found where drive and drag run almost together" {
+  var boat = fleet.plain()
+  boat.hull.resistance = [(0.0, 0.0), (9.0, 1304.55), (10.0, 1317.0), (20.0, 20000.0)]
+  boat.sails[0].max_apparent_wind = 22.35
+  expect at_full_power(boat, 20.0, 90.0) is :held_back(motion) and 9.0 < motion.speed < 9.5
+}
+
 test "she settles at the first angle that holds her, even if stability then falls away" {
   var boat = fleet.plain()
   boat.hull.righting_moment = [(0.0, 0.0), (5.0, 9000.0), (30.0, 0.0)]
