@@ -33,4 +33,6 @@
 - Best angles are whole degrees, and 90° is on neither leg. If some angles on a leg are unsolved, the
   best of the rest is given and marked uncertain.
 - Heel and leeway to windward are printed as negative.
+- Heel, leeway, power and apparent wind speed are never rounded past their limits: with a limit of
+  12.26°, a heel of 12.26° is printed as 12.2°.
 - An unknown field in the boat file, or an unknown sail after `--without`, is refused.

@@ -34,7 +34,9 @@ pub fn details(boat: Boat, polar: Polar, angles: [Angle]) -> Text {
     columns = match polar.cells[angle] {
       :sailing(choice) => {
         apparent = Course { wind: polar.wind, angle: F64(angle) }.apparent(choice.motion.speed)
-        [apparent.speed().to_fixed(1), degrees(apparent.angle())] + choice_columns(boat, choice)
+        most = choice.rig.max_apparent_wind(boat)
+        [rounded_within(apparent.speed(), 10.0, 0.0, most).to_fixed(1), degrees(apparent.angle())]
+          + choice_columns(boat, choice)
       }
       :unsolved(reason) => blanks + ["unsolved: {reason.explanation}"]
       :unsailable(reason) => blanks + ["unsailable: {reason.explanation}"]
@@ -120,13 +122,23 @@ fn best_angles(boat: Boat, polars: [Polar], leg: Leg) -> Text {
 }
 
 fn choice_columns(boat: Boat, choice: Choice) -> List<Text> {
+  (max_heel, stall) = (boat.crew.max_heel, boat.keel.stall_leeway)
+  power = rounded_within(choice.power, 100.0, choice.rig.min_power(boat), 1.0)
   [
     choice.motion.speed.to_fixed(2),
-    degrees(choice.motion.heel),
-    degrees(choice.motion.leeway),
-    "{(100.0 * choice.power).to_fixed(0)}%",
+    degrees(rounded_within(choice.motion.heel, 10.0, -max_heel, max_heel)),
+    degrees(rounded_within(choice.motion.leeway, 10.0, -stall, stall)),
+    "{(100.0 * power).to_fixed(0)}%",
     rig_label(boat, choice.rig),
   ]
+}
+
+// The fastest trim often lies right on a limit, and rounding mustn't print it as beyond that.
+fn rounded_within(value: F64, steps_per_unit: F64, low: F64, high: F64) -> F64 {
+  steps = (value * steps_per_unit).round()
+  nearest = steps / steps_per_unit
+  if nearest > high { return (steps - 1.0) / steps_per_unit }
+  if nearest < low { (steps + 1.0) / steps_per_unit } else { nearest }
 }
 
 fn degrees(angle: F64) -> Text {

@@ -83,3 +83,18 @@ test "the details give the apparent wind, or the reason that there's no answer" 
 
     """
 }
+
+test "a figure that's on its limit is never rounded past it" {
+  var boat = fleet.plain()
+  boat.crew.max_heel = 12.26
+  boat.keel.stall_leeway = 4.07
+  boat.sails[0].min_power = 0.404
+  boat.sails[0].max_apparent_wind = 17.96
+
+  (side, sign): (F64, Str) = each((1.0, ""), (-1.0, "-"))
+  motion = Motion { speed: 6.0, heel: side * 12.26, leeway: side * 4.07 }
+  rig = Rig { combination: 0, sails: [Hoisted { sail: 0, reef: 0 }] }
+  cells = List.filled(181, Cell.sailing(Choice { rig, power: 0.404, motion }))
+  row = details(boat, Polar { wind: 23.96, cells }, [180]).lines()[2]
+  expect row.words().list().join(" ") == "180° 17.9 180.0° 6.00 {sign}12.2° {sign}4.0° 41% Only"
+}

@@ -116,6 +116,16 @@ pub fn Rig.min_power(self, boat: Boat) -> F64 {
   least
 }
 
+// It's infinite if none of the sails has such a limit.
+pub fn Rig.max_apparent_wind(self, boat: Boat) -> F64 {
+  var most = F64.infinity()
+  for hoisted in @sails {
+    if boat.sails[hoisted.sail].max_apparent_wind is some(limit) { most = min(most, limit) }
+  }
+
+  most
+}
+
 // Says whether every sail has both lift and drag for an apparent wind angle.
 pub fn Rig.sets_at(self, boat: Boat, angle: F64) -> Bool {
   @sails.all(hoisted => {
