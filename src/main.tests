@@ -1,6 +1,10 @@
 // These tests run the real main on a simulated machine.
+import json
+import random
 import server/scenarios { CommandResult, run_command }
+import ./boatyard
 import ./fleet
+import ./page { Request }
 
 fn with_tool(scene: fn()) {
   scenarios.run(
@@ -81,5 +85,49 @@ test "the details are added on request" with scenarios {
     expect first_row("plain.json --winds 10 --angles 180 --details", "IN 10 KNOTS")
       == ["180°", "8.0", "180.0°", "2.05", "0.0°", "0.0°", "100%", "Only"]
     expect not run_command("plain.json --winds 10").stdout.contains("IN 10 KNOTS")
+  })
+}
+
+test "a drawn boat's page keeps the rules, whatever the options" (seed: u64) with scenarios {
+  set_time_limit(240s)
+  var rng = random.new(seed)
+  written = boatyard.draw_boat(edit rng)
+  var boat = copy written, arguments = "drawn.json --details"
+  if rng.chance(0.7) {
+    boat.crew.max_heel = boatyard.draw_heel_limit(edit rng)
+    arguments += " --max-heel {boat.crew.max_heel}"
+  }
+
+  for edit sail in boat.sails {
+    if rng.chance(0.2) {
+      sail.on_board = false
+      arguments += " --without '{sail.name}'"
+    }
+  }
+
+  winds: List<F64> = [boatyard.draw_wind(edit rng, boat), boatyard.draw_wind(edit rng, boat)]
+  var angles = List.filled_by(181, angle => Int(angle))
+  rng.shuffle(edit angles)
+  arguments += " --winds {winds.map(wind => "{wind}").join(",")}"
+  arguments += " --angles {angles.map(angle => "{angle}").join(",")}"
+
+  scenarios.run(main, autostart: false, files: [("drawn.json", json.encode(written))], () => {
+    result = run_command(arguments)
+    expect result.exit_code == 0 and result.stderr == ""
+    page.expect_rules_kept(result.stdout, Request { boat, winds, angles })
+  })
+}
+
+test "the best angles and the unsolved ones don't depend on which angles are printed"
+    with scenarios {
+  var boat = fleet.plain()
+  boat.hull.resistance = [(0.0, 0.0), (4.0, 400.0)]
+  scenarios.run(main, autostart: false, files: [("short.json", json.encode(boat))], () => {
+    one = run_command("short.json --winds 12 --angles 0").stdout
+    usual = run_command("short.json --winds 12").stdout
+    for heading in ["BEST ANGLES UPWIND", "BEST ANGLES DOWNWIND", "UNSOLVED"] {
+      expect page.section(one, heading) == page.section(usual, heading)
+      expect not page.section(one, heading).is_empty()
+    }
   })
 }

@@ -35,20 +35,21 @@ fn look_up(rows: [(F64, F64)], x: F64) -> F64 {
   rows[rows.size - 1].1
 }
 
-data Model { boat: Boat, sails: List<(Sail, SailSize)>, wind: F64, angle: F64, power: F64 }
+pub data Model { boat: Boat, sails: List<(Sail, SailSize)>, wind: F64, angle: F64, power: F64 }
 data Pull { drive: F64, side: F64, moment: F64, angle: F64, apparent: F64 }
 
-data State {
+pub data State {
   drive: F64,
   hull_drag: F64,
   keel_drag: F64,
   heel: F64,
   leeway: F64,
+  apparent: F64,
   is_allowed: Bool,
   is_overpressed: Bool,
 }
 
-fn State.surplus(self) -> F64 { @drive / (@hull_drag + @keel_drag) - 1.0 }
+pub fn State.surplus(self) -> F64 { @drive / (@hull_drag + @keel_drag) - 1.0 }
 
 fn Model.pull(self, speed: F64, heel: F64) -> Pull {
   (from, tilt) = (@angle.to_radians(), heel.to_radians())
@@ -92,7 +93,7 @@ fn Model.pull(self, speed: F64, heel: F64) -> Pull {
   pull
 }
 
-fn Model.held_at(self, speed: F64) -> State {
+pub fn Model.held_at(self, speed: F64) -> State {
   var low: F64 = 0.0, high: F64 = 60.0
   for _ in 0..18 {
     middle = (low + high) / 2.0
@@ -131,6 +132,7 @@ fn Model.held_over(self, speed: F64, heel: F64) -> State {
     keel_drag: keel_force * coefficient * coefficient / (pi * aspect),
     heel: heel.copysign(pull.moment),
     leeway,
+    apparent: pull.apparent,
     is_allowed,
     is_overpressed,
   }
@@ -211,7 +213,7 @@ fn scaled(rows: [(F64, F64)], tenths: Int) -> List<(F64, F64)> {
 }
 
 // Every choice of sails and reefs that may be set, at powers from the least to the most.
-fn trims(boat: Boat, wind: F64, angle: F64) -> List<Model> {
+pub fn trims(boat: Boat, wind: F64, angle: F64) -> List<Model> {
   var models = List<Model>()
   for combination in boat.combinations {
     sails = combination.sails.map(name => sail_named(boat, name))
@@ -252,9 +254,21 @@ fn model_of(boat: Boat, wind: F64, angle: F64, choice: Choice) -> Model {
   Model { boat, sails, wind, angle, power: choice.power }
 }
 
+// No trim is faster than `speed`, or if that's none, no trim sails at all.
+pub fn expect_unbeaten(rivals: [Model], speed: F64?) {
+  floor = if speed is some(knots) { knots + 0.005 } else { 0.5 }
+  for rival in rivals {
+    expect not rival.surely_outruns()
+    expect rival.steady_speed_above(floor) is none
+  }
+}
+
+pub fn expect_outrun(rivals: [Model]) {
+  expect rivals.any(rival => rival.may_outrun()) or rivals.any(rival => rival.may_outrun_nearby())
+}
+
 fn expect_agreement(boat: Boat, wind: F64, angle: F64) {
   rivals = trims(boat, wind, angle)
-  var floor: F64 = 0.5
   match cell.solve(boat, Course { wind, angle }) {
     :sailing(choice) => {
       state = model_of(boat, wind, angle, choice).held_at(choice.motion.speed)
@@ -262,20 +276,16 @@ fn expect_agreement(boat: Boat, wind: F64, angle: F64) {
       expect state.surplus().is_near(0.0, 1e-3)
       expect state.heel.is_near(choice.motion.heel, 0.001)
       expect state.leeway.is_near(choice.motion.leeway, 0.001)
-      floor = choice.motion.speed + 0.005
+      expect_unbeaten(rivals, choice.motion.speed)
     }
-    :unsailable(reason) => expect (reason == :no_sails) == rivals.is_empty()
+    :unsailable(reason) => {
+      expect (reason == :no_sails) == rivals.is_empty()
+      expect_unbeaten(rivals, none)
+    }
     :unsolved(reason) => {
       expect reason == :beyond_table
-        and (rivals.any(rival => rival.may_outrun())
-          or rivals.any(rival => rival.may_outrun_nearby()))
-      return
+      expect_outrun(rivals)
     }
-  }
-
-  for rival in rivals {
-    expect not rival.surely_outruns()
-    expect rival.steady_speed_above(floor) is none
   }
 }
 
