@@ -39,6 +39,40 @@ test "on a reach she heels and slips to leeward, and all three balances hold" {
   expect not forces.is_balanced(boat, rig, course, 1.0, wrong)
 }
 
+// The claims take this check on trust. A wrong motion upsets several balances at once, so here the
+// boat is changed instead, in a way that upsets just one.
+test "each balance is checked by itself, to 1 part in 100,000" {
+  var boat = fleet.plain()
+  course = Course { wind: 20.0, angle: 100.0 }
+  rig = rigs.all(boat)[0]
+  motion = motion_of(solve(boat, rig, course, 1.0))
+
+  (factor, is_close): (F64, Bool) =
+    each((1.000005, true), (0.999995, true), (1.00002, false), (0.99998, false))
+  match each(0..3) {
+    0 => boat.hull.resistance = [(0.0, 0.0), (20.0, 2000.0 * factor)]
+    1 => boat.hull.righting_moment = [(0.0, 0.0), (40.0, 40000.0 * factor)]
+    else => {
+      boat.keel.area *= factor
+      boat.keel.span *= factor.sqrt()
+    }
+  }
+
+  expect forces.is_balanced(boat, rig, course, 1.0, motion) == is_close
+}
+
+test "she's only balanced upright if the crew's weight can hold her there" {
+  var boat = fleet.plain()
+  boat.hull.righting_moment = [(0.0, 9000.0), (40.0, 40000.0)]
+  course = Course { wind: 12.0, angle: 70.0 }
+  rig = rigs.all(boat)[0]
+  motion = motion_of(solve(boat, rig, course, 1.0))
+  expect motion.heel == 0.0 and forces.is_balanced(boat, rig, course, 1.0, motion)
+
+  boat.hull.righting_moment = [(0.0, 900.0), (40.0, 40000.0)]
+  expect not forces.is_balanced(boat, rig, course, 1.0, motion)
+}
+
 test "lift on a run heels her to windward" {
   var boat = fleet.plain()
   boat.sails[0].lift = [(0.0, 1.0), (180.0, 1.0)]

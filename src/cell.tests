@@ -1,4 +1,4 @@
-import ./boat { Combination }
+import ./boat { Combination, SailSize }
 import ./fleet
 
 // Returns the combination's name, and the reef in its first sail.
@@ -37,6 +37,17 @@ test "a sail that's ashore isn't chosen" {
 test "a tie goes to the combination that's listed first" {
   var boat = fleet.plain()
   boat.combinations.push(Combination { name: "Again", sails: ["Sail"] })
+  expect chosen(boat, 10.0, 90.0) == ("Only", 0)
+}
+
+test "a tie between reefs goes to the shallower" {
+  var boat = fleet.plain(), idle = copy boat.sails[0]
+  idle.name = "Idle"
+  idle.lift = [(0.0, 0.0), (180.0, 0.0)]
+  idle.drag = [(0.0, 0.0), (180.0, 0.0)]
+  idle.reefs = [SailSize { ..idle.size, area: 10.0 }]
+  boat.sails.insert(0, idle)
+  boat.combinations[0].sails.push("Idle")
   expect chosen(boat, 10.0, 90.0) == ("Only", 0)
 }
 

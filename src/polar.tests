@@ -26,6 +26,18 @@ test "the higher of two peaks wins, even at the last angle" {
   expect polar.best(:downwind)?.angle == 180
 }
 
+test "a tie goes to the smaller angle" {
+  up = polar_with([(0, made_good(:upwind, 60, 8.0)), (60, 8.0)])
+  expect up.best(:upwind)?.angle == 0
+  down = polar_with([(120, 8.0), (180, made_good(:downwind, 120, 8.0))])
+  expect down.best(:downwind)?.angle == 120
+}
+
+test "the angles next to a beam reach are on their legs" {
+  polar = polar_with([(89, 9.0), (91, 9.0)])
+  expect polar.best(:upwind)?.angle == 89 and polar.best(:downwind)?.angle == 91
+}
+
 test "a beam reach is neither upwind nor downwind" {
   expect polar_with([(90, 9.0)]).best(each(Leg.all)) is none
 }
