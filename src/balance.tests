@@ -154,6 +154,14 @@ test "it's still unsolved if more speed might bring her within a limit" {
   expect at_full_power(boat, 20.0, 90.0) is :over_limit(_)
 }
 
+test "a keel that's stalled at the end of the table might bite at more speed" {
+  var boat = fleet.plain()
+  boat.keel.stall_leeway = 1.0
+  expect motion_of(at_full_power(boat, 20.0, 90.0)).speed > 3.0
+  boat.hull.resistance = [(0.0, 0.0), (3.0, 300.0)]
+  expect at_full_power(boat, 20.0, 90.0) fails :beyond_table
+}
+
 test "forces that overflow, or jump past their balance, are unsolved" {
   var boat = fleet.plain()
   boat.hull.resistance = [(0.0, 0.0), (3.0, 1.0), (3.0000000000000004, 1e6), (20.0, 1e6)]
