@@ -17,8 +17,7 @@ pub table Unsolved | explanation: Str {
 }
 
 // `excess` measures by how much the limits are broken or the drive falls short, which tells a
-// search which way to ease. She's `held_back` if she also has a faster balance, which breaks a
-// limit.
+// search which way to ease. She's `held_back` if she could go faster by breaking a limit.
 pub type Outcome = sailing(Motion) | held_back(Motion) | over_limit(excess: F64) | no_drive
 
 pub fn Outcome.motion(self) -> Motion? {
@@ -73,8 +72,9 @@ pub fn solve(boat: Boat, rig: Rig, course: Course, power: F64) -> Outcome {
   claim (fails :beyond_table) == outruns_table(boat, rig, course, power)
 
   problem = Problem { boat, rig, course, power }
-  var outcome: Outcome = :no_drive, is_held_back = false
+  var outcome: Outcome = :no_drive
   var current = problem.probe(curve.end(boat.hull.resistance)), faster = current
+  var is_held_back = current.surplus > 0.0
   if current.surplus > 0.0 {
     if not problem.is_ruled_out_for_good(current) { fail Unsolved.beyond_table }
     if problem.excess(current) is some(excess) { outcome = :over_limit(excess) }

@@ -48,7 +48,10 @@ test "a narrow range of powers between two limits is found" {
 // she's held below the hump, and still gains a little with each step.
 test "she's eased until she can plane within the limits" {
   var boat = fleet.plain()
-  boat.hull.resistance = [(0.0, 0.0), (5.0, 3000.0), (10.0, 830.0), (20.0, 1500.0)]
+
+  // With the shorter table, planing at full power would also take her beyond its end.
+  last_row: (F64, F64) = each((20.0, 1500.0), (12.0, 964.0))
+  boat.hull.resistance = [(0.0, 0.0), (5.0, 3000.0), (10.0, 830.0), last_row]
   boat.sails[0].max_apparent_wind = 22.7
   expect fastest(boat, rigs.all(boat)[0], Course { wind: 20.0, angle: 90.0 }) is some(trim)
     and trim.motion.speed.is_near((22.7 * 22.7 - 400.0).sqrt(), 0.005)
