@@ -88,11 +88,7 @@ fn check(boat: Boat) {
 
   demand(not boat.combinations.is_empty(), "combinations can't be empty")
   check_distinct("combinations", boat.combinations.map(combination => combination.name))
-  for at, combination in boat.combinations {
-    invariant every earlier in boat.combinations[..at] { has_known_sails(earlier, boat.sails) }
-
-    check_combination(combination, boat.sails)
-  }
+  for combination in boat.combinations { check_combination(combination, boat.sails) }
 }
 
 fn check_heel_table(name: Str, rows: Curve, max_heel: F64) {

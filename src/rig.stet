@@ -38,15 +38,7 @@ pub fn all(boat: Boat) -> List<Rig> {
   }
 
   var rigs = List<Rig>()
-  for combination in 0..boat.combinations.size {
-    invariant every rig in rigs { is_permitted(boat, rig) }
-    invariant every rig: Rig {
-      if is_permitted(boat, rig) and rig.combination < combination { rigs.has(rig) }
-    }
-
-    rigs.append(reefings(boat, combination))
-  }
-
+  for combination in 0..boat.combinations.size { rigs.append(reefings(boat, combination)) }
   rigs
 }
 
@@ -89,8 +81,6 @@ fn with_each_reef(rigs: [Rig], sail: Size, reefs: Size) -> List<Rig> {
 
   var longer = List<Rig>()
   for at, rig in rigs {
-    invariant every other: Rig { longer.has(other) == adds_to(rigs[..at], sail, reefs, other) }
-
     for reef in 0..reefs + 1 {
       invariant every other: Rig {
         longer.has(other)

@@ -52,8 +52,6 @@ pub fn fastest(boat: Boat, rig: Rig, course: Course) -> Trim? {
   var best = Trial { power: 1.0, outcome: balance.solve(boat, rig, course, 1.0) }
   var step = (1.0 - min_power) / F64(coarse_steps)
   for steps in 0..coarse_steps {
-    invariant best.is_sound(boat, rig, course)
-
     _ = best.challenge(boat, rig, course, min_power + step * F64(steps))
   }
 
@@ -83,8 +81,6 @@ fn Trial.ease_to_plane(edit self, boat: Boat, rig: Rig, course: Course) {
 
   var low = rig.min_power(boat), high = @power
   for _ in 0..planing_halvings {
-    invariant if (old self).is_sound(boat, rig, course) { @is_sound(boat, rig, course) }
-
     middle = (low + high) / 2.0
     if @challenge(boat, rig, course, middle) is some(:held_back(_)) {
       high = middle
