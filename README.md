@@ -30,8 +30,8 @@ This is the chart from `tmp/sailspeed examples/petrel.json --winds 8,16,25,60 --
 
 - **`J3 r2`** is the combination named J3, with the second reef in.
 - **`unsailable`** means that no sails on board drive her within the limits.
-- **`unsolved`** means that the forces didn't converge, or that she would outrun the resistance table.
-  A list after the chart says which, and where.
+- **`unsolved`** means that the forces didn't converge, or that she would outrun the resistance table
+  under some sails that may be set. A list after the chart says which, and where.
 - **VMG** is speed made good, straight upwind or downwind. **Power** is the share of the sails' lift
   that's left after easing.
 
@@ -73,24 +73,43 @@ hair, so where two are close it may switch back and forth.
 
 ## What's proved, and what's only tested
 
-Proved, for any boat and wind, of the cells that are worked out:
-- A cell that names sails names one of your combinations. Each sail in it is on board and within its
-  wind limits, and the heel is within the crew's limit to either side. The formula for apparent wind
-  is only tested.
-- Each cell is exactly what solving that wind and angle alone gives, so none comes from a neighbor.
-- Unless a cell says unsolved, the search finished for every listed choice of sails and reefs that may
-  be set in that wind, and found none faster. If it says unsailable, the search found nothing for any.
-- A best angle is one of the solved cells, and no solved whole degree on that leg has a higher VMG.
-  The formula for VMG is only tested.
+Proved of reading the boat, for any file and options that are accepted:
+- `--without` and `--max-heel` take those sails off and set that limit, and change nothing else. No
+  cell that's handed to the report has such a sail, or more heel than that.
+- A name stands for just one sail or combination, every sail in a combination is one of the boat's,
+  and the tables by heel reach the heel limit.
 
-Checked on every answer: the three balances are worked out again, and a cell is unsolved unless each
-holds to 1 part in 100,000, plus a thousandth of a newton (or N·m). No answer can skip that check.
+Proved of the cells, for any boat and wind:
+- A cell that names sails names one of your combinations, and was solved for a rig with exactly its
+  sails, each whole or with one of its own reefs. Each sail is on board and within its wind limits,
+  and the heel is within the crew's limit to either side.
+- Its leeway is within the keel's stall. Its power is at most 100%, and no less than any of its sails
+  can be eased to. The apparent wind angle at its heel is within each sail's lift and drag tables.
+- Each cell is exactly what solving that wind and angle alone gives, so none comes from a neighbor.
+- Unless a cell says unsolved, the search finished for every choice of sails and reefs that may be set
+  in that wind, and found none faster. If it says unsailable, the search found nothing for any. It
+  says that no combination may be set exactly when none may.
+- A cell only says unsolved if the search gave up, for the reason given, on sails that may be set, at
+  a power that they can be eased to. If it says that she would outrun the resistance table, the solver
+  found drive to spare at the last row.
+- A best angle is one of the solved cells, and no solved whole degree on that leg has a higher VMG.
+
+The proofs stop at the cells and best angles, before they're printed. They take the formulas for
+forces, apparent wind and VMG as they're written, and so too the decoding of JSON and of the command
+line. They're about runs that finish, so they don't rule out a crash.
+
+Checked on every answer: the speed is within the resistance table, and the three balances are worked
+out again. A cell is unsolved unless each holds to 1 part in 100,000, plus a thousandth of a newton
+(or N·m). It's proved that no answer can skip that check. The check itself is only tested.
 
 Only tested:
 - The physics, against hand calculations and a separately written model. It hasn't been compared with
   a real boat.
-- That the search finds the fastest ease and speed. It samples and then refines, so it could miss a
-  very narrow peak. It's compared with a brute-force search on generated boats.
-- That every choice of reefs is listed, with the right sails, and that the keel's stall and the ends of
-  the tables are respected.
-- Reading the boat file and the options, and printing each cell in its place.
+- That the search finds the fastest ease and speed, that it converges on ordinary boats, and that it
+  judges outrunning the table as NOTES.md says. It samples and then refines, so it could miss a very
+  narrow peak, most likely on a hull that planes. It's compared with the model's brute-force search on
+  generated boats, which have their own sails, reefs, limits and combinations.
+- The printed page. A test runs the command on generated boats and options, and reads every table
+  back. It holds each cell to the limits, to the model's balance and to the other tables, and a few
+  cells in each wind to the brute-force search.
+- That a good file or option is accepted, and which choice wins a tie.

@@ -33,7 +33,7 @@ pub spec fn keeps_limits(boat: Boat, course: Course, choice: Choice) -> Bool {
 }
 
 // The answer rests on the boat's own data: the keel isn't stalled, no sail is eased further than it
-// can be, and no table of resistance, lift or drag is read beyond its ends.
+// can be, and her speed and apparent wind angle lie within the tables.
 pub spec fn is_within_data(boat: Boat, course: Course, choice: Choice) -> Bool {
   motion = choice.motion
   angle = course.apparent(motion.speed).heeled(motion.heel).angle()
@@ -62,7 +62,7 @@ pub fn solve(boat: Boat, course: Course) -> Cell {
   claim if result is :sailing(choice) { keeps_limits(boat, course, choice) }
   claim if result is :sailing(choice) { is_within_data(boat, course, choice) }
 
-  // The forces that balance are those of the named combination's sails, and of no others.
+  // The balance is checked for a rig that has the named combination's sails, and no others.
   claim if result is :sailing(choice) {
     rigs.is_permitted(boat, choice.rig)
       and forces.is_balanced(boat, choice.rig, course, choice.power, choice.motion)
@@ -79,7 +79,7 @@ pub fn solve(boat: Boat, course: Course) -> Cell {
     }
   }
 
-  // A cell is only unsolved if a trim that she may really use is, and for the reason that it gives.
+  // A cell is only unsolved if the search gave up on a rig that may be set, for the reason given.
   claim if result is :unsolved(reason) {
     any rig: Rig {
       may_set(boat, rig, course.wind) and is_unsolved(boat, rig, course, reason)
