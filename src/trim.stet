@@ -36,8 +36,8 @@ pub spec fn is_unsolved_at(
   false
 }
 
-// Tries evenly spaced powers, and then closes in on the best. Returns none if no power is within
-// the limits. It fails if any trial is unsolved, since that one might have been the fastest.
+// Closes in on each trial power that does better than its neighbors. Returns none if no power is
+// within the limits. It fails if any trial is unsolved, since that one might have been the fastest.
 pub fn fastest(boat: Boat, rig: Rig, course: Course) -> Trim? {
   claim if succeeds and result is some(trim) {
     may_ease_to(boat, rig, trim.power)
@@ -48,27 +48,64 @@ pub fn fastest(boat: Boat, rig: Rig, course: Course) -> Trim? {
     any power: F64 { is_unsolved_at(boat, rig, course, power, reason) }
   }
 
-  min_power = rig.min_power(boat)
-  var best = Trial { power: 1.0, outcome: balance.solve(boat, rig, course, 1.0) }
-  var step = (1.0 - min_power) / F64(coarse_steps)
-  for steps in 0..coarse_steps {
-    _ = best.challenge(boat, rig, course, min_power + step * F64(steps))
-  }
-
-  if best.outcome is :no_drive { return none }
-
-  for _ in 0..halvings {
+  step = (1.0 - rig.min_power(boat)) / F64(coarse_steps)
+  trials = survey(boat, rig, course, step)
+  var best = copy trials[trials.size - 1]
+  for at, trial in trials {
     invariant best.is_sound(boat, rig, course)
 
-    step /= 2.0
-    center = best.power
-    _ = best.challenge(boat, rig, course, center + step)
-    _ = best.challenge(boat, rig, course, center - step)
+    neighbors = trials[max(at - 1, 0)..min(at + 2, trials.size)]
+    if trial.outcome is :no_drive or neighbors.any(other => other.beats(trial)) { continue }
+    var peak = copy trial
+    peak.close_in(boat, rig, course, step)
+    if peak.beats(best) { best = peak }
   }
 
-  if best.outcome is :held_back(_) { best.ease_to_plane(boat, rig, course) }
   motion = best.outcome.motion() else return none
   Trim { power: best.power, motion }
+}
+
+// Tries evenly spaced powers, from the least to full power.
+fn survey(boat: Boat, rig: Rig, course: Course, step: F64) -> List<Trial> {
+  proved require may_ease_to(boat, rig, 1.0)
+  claim if succeeds {
+    every trial in result { trial.is_sound(boat, rig, course) }
+  }
+
+  claim if fails reason {
+    any power: F64 { is_unsolved_at(boat, rig, course, power, reason) }
+  }
+
+  full = attempt(boat, rig, course, 1.0)
+  var trials = List<Trial>()
+  for steps in 0..coarse_steps {
+    invariant every trial in trials { trial.is_sound(boat, rig, course) }
+
+    power = rig.min_power(boat) + step * F64(steps)
+    if eased(boat, rig, course, power) is some(trial) { trials.push(trial) }
+  }
+
+  trials + [full]
+}
+
+// Looks for a better power within `coarse_step` of this one.
+fn Trial.close_in(edit self, boat: Boat, rig: Rig, course: Course, coarse_step: F64) {
+  claim if (old self).is_sound(boat, rig, course) { @is_sound(boat, rig, course) }
+  claim if fails reason {
+    any power: F64 { is_unsolved_at(boat, rig, course, power, reason) }
+  }
+
+  var step = coarse_step
+  for _ in 0..halvings {
+    invariant if (old self).is_sound(boat, rig, course) { @is_sound(boat, rig, course) }
+
+    step /= 2.0
+    center = @power
+    _ = @challenge(boat, rig, course, center + step)
+    _ = @challenge(boat, rig, course, center - step)
+  }
+
+  if @outcome is :held_back(_) { @ease_to_plane(boat, rig, course) }
 }
 
 // She's below a hump, since planing would break a limit. With less power she may plane within the
@@ -100,20 +137,41 @@ fn Trial.challenge(edit self, boat: Boat, rig: Rig, course: Course, power: F64) 
   claim if (old self).is_sound(boat, rig, course) { @is_sound(boat, rig, course) }
   claim if fails reason { is_unsolved_at(boat, rig, course, power, reason) }
 
+  trial = try eased(boat, rig, course, power)
+  if trial.beats(self) { self = copy trial }
+  trial.outcome
+}
+
+// Returns none if the sails can't be eased to this power.
+fn eased(boat: Boat, rig: Rig, course: Course, power: F64) -> Trial? {
+  claim if succeeds and result is some(trial) { trial.is_sound(boat, rig, course) }
+  claim if fails reason { is_unsolved_at(boat, rig, course, power, reason) }
+
   if not (rig.min_power(boat) <= power < 1.0) { return none }
-  outcome = balance.solve(boat, rig, course, power)
-  if is_better(outcome, @outcome) { self = Trial { power, outcome } }
-  outcome
+  attempt(boat, rig, course, power)
+}
+
+fn attempt(boat: Boat, rig: Rig, course: Course, power: F64) -> Trial {
+  proved require may_ease_to(boat, rig, power)
+  claim if succeeds { result.is_sound(boat, rig, course) }
+  claim if fails reason { is_unsolved_at(boat, rig, course, power, reason) }
+
+  Trial { power, outcome: balance.solve(boat, rig, course, power) }
 }
 
 // Ranking the trials that break a limit leads the search into a narrow range of powers that don't.
-fn is_better(outcome: Outcome, other: Outcome) -> Bool {
-  match (outcome, other) {
+// Those tie when they all press her to the end of the resistance table, and then less power is the
+// way out.
+fn Trial.beats(self, other: Trial) -> Bool {
+  match (@outcome, other.outcome) {
     (:sailing(motion) | :held_back(motion), _) => {
-      other_motion = other.motion() else return true
+      other_motion = other.outcome.motion() else return true
       motion.speed > other_motion.speed
+        or (motion.speed == other_motion.speed and @power > other.power)
     }
-    (:over_limit(excess), :over_limit(other_excess)) => excess < other_excess
+    (:over_limit(excess), :over_limit(other_excess)) => {
+      excess < other_excess or (excess == other_excess and @power < other.power)
+    }
     (:over_limit(_), :no_drive) => true
     (:over_limit(_), :sailing(_) | :held_back(_)) | (:no_drive, _) => false
   }
