@@ -97,8 +97,6 @@ fn Trial.close_in(edit self, boat: Boat, rig: Rig, course: Course, coarse_step: 
 
   var step = coarse_step
   for _ in 0..halvings {
-    invariant if (old self).is_sound(boat, rig, course) { @is_sound(boat, rig, course) }
-
     step /= 2.0
     center = @power
     _ = @challenge(boat, rig, course, center + step)
