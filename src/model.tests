@@ -151,7 +151,8 @@ fn Model.steady_speed_above(self, floor: F64) -> F64? {
     next_speed = min(speed + if state.surplus() > -0.3 { 0.05 } else { 1.0 }, @top_speed())
     next = @held_at(next_speed)
     if state.is_allowed and next.is_allowed and state.surplus() > 0.0 >= next.surplus() {
-      return speed
+      // `is_allowed` has some slack for the program's answer, but a rival mustn't win by using it.
+      if state.heel.abs() <= @boat.crew.max_heel { return speed }
     }
 
     (speed, state) = (next_speed, next)
