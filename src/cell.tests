@@ -114,3 +114,13 @@ test "absurd sizes end in a marked cell or a finite answer" (
     expect choice.motion.heel.abs() <= 30.0 and choice.motion.leeway.abs() <= 10.0
   }
 }
+
+// Her sails can't be eased. She balances at 16.5 knots, and again past 18, where she heels too far.
+// In between, the drag is never more than a little over the drive.
+test "a balance is found on a long, level stretch of resistance" {
+  var boat = fleet.flyer(2400.0, 2400.0, 2600.0, 3600.0)
+  boat.combinations = [boat.combinations[0]]
+  boat.sails[0].min_power = 1.0
+  expect solve(boat, Course { wind: 12.0, angle: 93.0 }) is :sailing(choice)
+    and choice.motion.speed.is_near(16.49, 0.01)
+}

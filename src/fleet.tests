@@ -6,6 +6,24 @@ pub const petrel_json: [u8] = embed "../examples/petrel.json"
 
 pub fn petrel() -> Boat { boat_file.read(petrel_json) }
 
+// The example's rig with no reefs, on a hull that planes or foils from 12 knots. The arguments are
+// her resistance at those speeds.
+pub fn flyer(at_12: F64, at_14: F64, at_18: F64, at_24: F64) -> Boat {
+  var boat = petrel()
+  boat.sails[0].reefs = []
+  boat.hull.resistance = [
+    (0.0, 0.0),
+    (6.0, 400.0),
+    (12.0, at_12),
+    (14.0, at_14),
+    (18.0, at_18),
+    (24.0, at_24),
+    (45.0, 14000.0),
+    (60.0, 90000.0),
+  ]
+  boat
+}
+
 // One sail with the simplest of tables, so that her forces can be worked out by hand.
 pub const plain_json = """
   \{
