@@ -72,6 +72,13 @@ fn draw_hull(edit rng: Rng, example: Hull) -> Hull {
   hull
 }
 
+// Past a hump at 12 knots she lifts out, and her resistance stays almost level for a long way.
+pub fn draw_flying_resistance(edit rng: Rng) -> Curve {
+  hump = number(edit rng, 1000.0, 3000.0)
+  flying = hump * number(edit rng, 0.6, 1.05)
+  fleet.flyer(hump, flying, 1.1 * flying, 1.5 * flying).hull.resistance
+}
+
 fn draw_sail(edit rng: Rng, name: Str, pattern: Sail) -> Sail {
   size = shrunk(pattern.size, number(edit rng, 0.5, 1.2))
   var reefs = List<SailSize>()
@@ -106,7 +113,7 @@ fn shrunk(size: SailSize, share: F64) -> SailSize {
   }
 }
 
-fn scaled(rows: Curve, factor: F64) -> Curve { rows.map(((x, y)) => (x, y * factor)) }
+pub fn scaled(rows: Curve, factor: F64) -> Curve { rows.map(((x, y)) => (x, y * factor)) }
 
 fn cut(rows: Curve, from: F64, to: F64) -> Curve {
   (first, last) = (max(from, curve.start(rows)), min(to, curve.end(rows)))
@@ -115,6 +122,6 @@ fn cut(rows: Curve, from: F64, to: F64) -> Curve {
 }
 
 // It has two decimal places, which is more than most of the page has.
-fn number(edit rng: Rng, low: F64, high: F64) -> F64 {
+pub fn number(edit rng: Rng, low: F64, high: F64) -> F64 {
   ((low + (high - low) * rng.float()) * 100.0).round() / 100.0
 }

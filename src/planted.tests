@@ -1,0 +1,87 @@
+// Builds a boat around an answer. It picks a trim and a speed, scales her resistance until the
+// model balances there, and draws her limits in close around that. A random cell seldom has a trim
+// that's hard to find, and brute force may miss it too. Here it's known, however narrow it is.
+import random { Rng }
+import ./boat { Boat, Sail }
+import ./boatyard
+import ./cell
+import ./forces { Course }
+import ./model { Model }
+
+// She's known to hold `speed` on this course, steadily and within her limits.
+data Planted { boat: Boat, course: Course, speed: F64 }
+
+// She has to be steady, and within her limits, at this many knots to either side of her speed.
+const margin: F64 = 0.05
+
+// `reshape` changes a drawn boat into the kind that's wanted.
+fn plant(edit rng: Rng, reshape: fn(edit Rng, edit Boat)) -> Planted {
+  loop {
+    var boat = boatyard.draw_boat(edit rng)
+    reshape(edit rng, edit boat)
+    for _ in 0..20 {
+      if try_planting(edit rng, boat) is some(planted) { return planted }
+    }
+  }
+}
+
+fn try_planting(edit rng: Rng, take boat: Boat) -> Planted? {
+  boat.combinations.truncate(1)
+  boat.sails.retain(sail => boat.combinations[0].sails.has(sail.name))
+  for edit sail in boat.sails { sail = Sail { ..sail, on_board: true, reefs: [] } }
+
+  least = boat.sails.map(sail => F64(sail.min_power)).max() else panic("she has sails")
+  power = min(least + (1.0 - least) * rng.float(), 1.0)
+  course = Course { wind: boatyard.number(edit rng, 5.0, 35.0), angle: F64(rng.between(20, 180)) }
+  speed = boatyard.number(edit rng, 3.0, 20.0)
+
+  state = trimmed(boat, course, power).held_at(speed)
+  factor = (state.drive - state.keel_drag) / state.hull_drag
+  if not (state.is_allowed and 0.3 < factor < 3.0) { return none }
+  boat.hull.resistance = boatyard.scaled(boat.hull.resistance, factor)
+
+  sailed = trimmed(boat, course, power)
+  (slower, faster) = (sailed.held_at(speed - margin), sailed.held_at(speed + margin))
+  is_steady = slower.surplus() > 0.0 > faster.surplus()
+  if not (is_steady and slower.is_allowed and faster.is_allowed) { return none }
+
+  if rng.chance(0.5) {
+    boat.crew.max_heel = min(max(slower.heel.abs(), faster.heel.abs()) + 0.01, boat.crew.max_heel)
+  }
+
+  if rng.chance(0.3) {
+    boat.keel.stall_leeway = max(slower.leeway.abs(), faster.leeway.abs()) + 0.01
+  }
+
+  if rng.chance(0.3) {
+    boat.sails[0].max_apparent_wind = max(slower.apparent, faster.apparent)
+  }
+
+  Planted { boat, course, speed }
+}
+
+fn trimmed(boat: Boat, course: Course, power: F64) -> Model {
+  sails = boat.sails.map(sail => (sail, sail.size))
+  Model { boat, sails, wind: course.wind, angle: course.angle, power }
+}
+
+// The cell is at least as fast as the planted trim, unless the model agrees that it's unsolved.
+fn Planted.expect_found(self) {
+  found = cell.solve(@boat, @course)
+  if found == :unsolved(:beyond_table) {
+    model.expect_outrun(model.trims(@boat, @course.wind, @course.angle))
+  } else {
+    expect found is :sailing(choice) and choice.motion.speed >= @speed - margin
+  }
+}
+
+test "a known speed is matched on a hull that flies, with sails that can't be eased" (seed: u64) {
+  set_time_limit(120s)
+  var rng = random.new(seed)
+  for _ in 0..20 {
+    plant(edit rng, (edit dice, edit boat) => {
+      boat.hull.resistance = boatyard.draw_flying_resistance(edit dice)
+      for edit sail in boat.sails { sail.min_power = 1.0 }
+    }).expect_found()
+  }
+}
