@@ -27,8 +27,10 @@ pub fn Outcome.motion(self) -> Motion? {
   }
 }
 
-// Each trial speed is at least this share of the one before, until she has all but stopped.
-const speed_step = 0.9
+// Each trial speed is less than the one before by a share in this range, until she has all but
+// stopped.
+const least_step = 0.002
+const most_step = 0.1
 const slowest_trial = 0.1
 const peak_halvings = 12
 
@@ -81,7 +83,7 @@ pub fn solve(boat: Boat, rig: Rig, course: Course, power: F64) -> Outcome {
   }
 
   while current.motion.speed > 0.0 {
-    slower = problem.probe(next_trial_speed(boat, current.motion.speed))
+    slower = problem.probe(next_trial_speed(boat, current.motion.speed, current.imbalance()))
     match problem.search_near(slower, current, faster) {
       :steady(steady) => if problem.excess(steady) is some(excess) {
         outcome = nearer_miss(outcome, excess)
@@ -125,10 +127,14 @@ fn Problem.is_ruled_out_for_good(self, probe: Probe) -> Bool {
       or not limits.may_carry(@boat, combination, @course, probe.motion))
 }
 
+// `miss` is how far she is from a balance at `speed`, as a share. The nearer she is, the shorter
+// the step, since drive and drag may then cross more than once.
+//
 // A hump in resistance, or the dip after it, may hide a balance between two trials. So no row is
 // stepped over if resistance falls to it or from it, or starts or stops leveling off there.
-fn next_trial_speed(boat: Boat, speed: F64) -> F64 {
-  stepped = if speed > slowest_trial { speed * speed_step } else { 0.0 }
+fn next_trial_speed(boat: Boat, speed: F64, miss: F64) -> F64 {
+  step = (miss / 2.0).clamp(least_step, most_step)
+  stepped = if speed > slowest_trial { speed * (1.0 - step) } else { 0.0 }
   rows = boat.hull.resistance
   for at in reverse 1..rows.partition_point(row => row.0 < speed) {
     if rows[at].0 <= stepped { break }
@@ -150,7 +156,7 @@ fn is_level(slower: Row, faster: Row) -> Bool {
 fn Problem.search_near(self, slower: Probe, current: Probe, faster: Probe) -> Finding {
   claim if fails { fails :no_convergence }
 
-  if current.surplus > 0.0 { return @search_trough(slower, current) }
+  if current.surplus > 0.0 { return @search_trough(slower, current, faster) }
   if slower.surplus > 0.0 { return :steady(@steady_between(slower, current)) }
 
   // When she's pinching, the speeds with drive to spare may all lie between two trials.
@@ -159,15 +165,19 @@ fn Problem.search_near(self, slower: Probe, current: Probe, faster: Probe) -> Fi
   if peak.surplus > 0.0 { :steady(@steady_between(peak, faster)) } else { :short(peak) }
 }
 
-// Where resistance levels off, she may have barely enough drive at two trials, and too little
-// between them.
-fn Problem.search_trough(self, slower: Probe, faster: Probe) -> Finding {
-  if not (slower.has_little_to_spare() and faster.has_little_to_spare()) { return :nothing }
-  trough = @peak(slower.motion.speed, faster, faster.motion.speed, -1.0)
+// Where resistance levels off, she may have drive to spare at every trial, and too little beside
+// the one where she has least.
+fn Problem.search_trough(self, slower: Probe, current: Probe, faster: Probe) -> Finding {
+  if current.surplus > min(slower.surplus, faster.surplus) { return :nothing }
+  trough = @peak(slower.motion.speed, current, faster.motion.speed, -1.0)
   if trough.surplus > 0.0 { :nothing } else { :steady(@steady_between(slower, trough)) }
 }
 
-fn Probe.has_little_to_spare(self) -> Bool { 0.0 < @surplus < 0.02 * @air.drive }
+// The share by which the greater of drive and drag is over the other.
+fn Probe.imbalance(self) -> F64 {
+  (drive, drag) = (@air.drive, @air.drive - @surplus)
+  overshoot(max(drive, drag), min(drive, drag))
+}
 
 // Climbs from `start` to the most surplus between two speeds, or with a `sign` of -1, the least.
 fn Problem.peak(self, low: F64, start: Probe, high: F64, sign: F64) -> Probe {

@@ -14,6 +14,9 @@ data Planted { boat: Boat, course: Course, speed: F64 }
 // She has to be steady, and within her limits, at this many knots to either side of her speed.
 const margin: F64 = 0.05
 
+// Drive and drag have to differ there by this much, since within it they count as balanced.
+const least_share: F64 = 1e-5
+
 // `reshape` changes a drawn boat into the kind that's wanted.
 fn plant(edit rng: Rng, reshape: fn(edit Rng, edit Boat)) -> Planted {
   loop {
@@ -42,17 +45,18 @@ fn try_planting(edit rng: Rng, take boat: Boat) -> Planted? {
 
   sailed = trimmed(boat, course, power)
   (slower, faster) = (sailed.held_at(speed - margin), sailed.held_at(speed + margin))
-  is_steady = slower.surplus() > 0.0 > faster.surplus()
+  is_steady = slower.surplus() > least_share and faster.surplus() < -least_share
   if not (is_steady and slower.is_allowed and faster.is_allowed) { return none }
 
-  if rng.chance(0.5) {
-    boat.crew.max_heel = min(max(slower.heel.abs(), faster.heel.abs()) + 0.01, boat.crew.max_heel)
+  var heel: F64 = 0.0, leeway: F64 = 0.0
+  for step in -5..=5 {
+    near = sailed.held_at(speed + margin * F64(step) / 5.0)
+    (heel, leeway) = (max(heel, near.heel.abs()), max(leeway, near.leeway.abs()))
   }
 
-  if rng.chance(0.3) {
-    boat.keel.stall_leeway = max(slower.leeway.abs(), faster.leeway.abs()) + 0.01
-  }
-
+  if heel + 0.01 > boat.crew.max_heel { return none }
+  if rng.chance(0.5) { boat.crew.max_heel = heel + 0.01 }
+  if rng.chance(0.3) { boat.keel.stall_leeway = leeway + 0.01 }
   if rng.chance(0.3) {
     boat.sails[0].max_apparent_wind = max(slower.apparent, faster.apparent)
   }
