@@ -124,3 +124,21 @@ test "a balance is found on a long, level stretch of resistance" {
   expect solve(boat, Course { wind: 12.0, angle: 93.0 }) is :sailing(choice)
     and choice.motion.speed.is_near(16.49, 0.01)
 }
+
+// At full power she'd either stay below the hump at 10.7 knots, or fly and heel too far. She flies
+// within her heel limit only at about 78% of full power.
+test "a narrow range of powers in which she flies is found" {
+  var boat = fleet.flyer(2800.0, 2000.0, 2200.0, 2900.0)
+  boat.combinations = [boat.combinations[0]]
+  boat.crew.max_heel = 10.0
+  expect solve(boat, Course { wind: 12.0, angle: 112.0 }) is :sailing(choice)
+    and choice.motion.speed.is_near(17.21, 0.01)
+}
+
+// She has drive to spare only right at the dip after the hump, and only at about 85% of full power.
+test "so is one that lies around her best power, with no limit near" {
+  var boat = fleet.flyer(1800.0, 1100.0, 1200.0, 1600.0)
+  boat.combinations = [boat.combinations[5]]
+  expect solve(boat, Course { wind: 14.0, angle: 45.0 }) is :sailing(choice)
+    and choice.motion.speed >= 14.0
+}
