@@ -89,3 +89,21 @@ test "a known speed is matched on a hull that flies, with sails that can't be ea
     }).expect_found()
   }
 }
+
+test "so is one on a hull that flies, with sails that can be eased" (seed: u64) {
+  set_time_limit(120s)
+  var rng = random.new(seed)
+  for _ in 0..20 {
+    plant(edit rng, (edit dice, edit boat) => {
+      boat.hull.resistance = boatyard.draw_flying_resistance(edit dice)
+    }).expect_found()
+  }
+}
+
+test "so is one on the boatyard's own hulls" (seed: u64) {
+  set_time_limit(120s)
+  var rng = random.new(seed)
+  for _ in 0..20 {
+    plant(edit rng, (edit _dice, edit _boat) => {}).expect_found()
+  }
+}
