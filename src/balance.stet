@@ -3,6 +3,8 @@
 // At any trial speed, the heeling moment settles the heel, and the side force then settles the
 // leeway. The speed is searched until the drive that's left equals the drag that they cause. Each
 // search is bracketed, so it needs no first guess, and takes none from another cell.
+part sweep
+
 import ./boat { Boat }
 import ./curve { Row }
 import ./forces { AirLoad, Apparent, Course, Motion }
@@ -20,6 +22,8 @@ pub table Unsolved | explanation: Str {
 // search which way to ease. She's `held_back` if she could go faster by breaking a limit.
 pub type Outcome = sailing(Motion) | held_back(Motion) | over_limit(excess: F64) | no_drive
 
+pub data Trim { power: F64, motion: Motion }
+
 pub fn Outcome.motion(self) -> Motion? {
   match self {
     :sailing(motion) | :held_back(motion) => motion
@@ -32,7 +36,6 @@ pub fn Outcome.motion(self) -> Motion? {
 const least_step = 0.002
 const most_step = 0.1
 const slowest_trial = 0.1
-const peak_halvings = 12
 
 data Problem { boat: read Boat, rig: read Rig, course: Course, power: F64 }
 
@@ -181,17 +184,8 @@ fn Probe.imbalance(self) -> F64 {
 
 // Climbs from `start` to the most surplus between two speeds, or with a `sign` of -1, the least.
 fn Problem.peak(self, low: F64, start: Probe, high: F64, sign: F64) -> Probe {
-  var best = start, step = max(start.motion.speed - low, high - start.motion.speed)
-  for _ in 0..peak_halvings {
-    step /= 2.0
-    for speed in [best.motion.speed - step, best.motion.speed + step] {
-      if not (low < speed < high) { continue }
-      trial = @probe(speed)
-      if sign * trial.surplus > sign * best.surplus { best = trial }
-    }
-  }
-
-  best
+  sample = Sample { x: start.motion.speed, y: sign * start.surplus }
+  @probe(roots.peak(low, sample, high, speed => sign * @probe(speed).surplus).x)
 }
 
 fn Problem.steady_between(self, slower: Probe, faster: Probe) -> Probe {

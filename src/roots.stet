@@ -1,4 +1,4 @@
-// Finds where a function crosses zero, between two points that lie on either side of the crossing.
+// Finds where a function crosses zero, or where it peaks, between two points.
 
 pub data Sample { x: F64, y: F64 }
 
@@ -6,6 +6,7 @@ pub data Sample { x: F64, y: F64 }
 pub data NoConvergence {}
 
 const max_steps = 200
+const peak_halvings = 12
 
 // Returns a point where `f` is within `tolerance` of zero. It uses the Illinois form of false
 // position, whose guesses stay in the bracket. A function that jumps across zero makes it fail.
@@ -27,4 +28,19 @@ pub fn find<E>(positive: Sample, negative: Sample, tolerance: F64, f: fn(F64) ->
   }
 
   fail NoConvergence {}
+}
+
+// Climbs from `start` toward the most that `f` reaches between `low` and `high`.
+pub fn peak<E>(low: F64, start: Sample, high: F64, f: fn(F64) -> F64 fails E) -> Sample fails E {
+  var best = start, step = max(start.x - low, high - start.x)
+  for _ in 0..peak_halvings {
+    step /= 2.0
+    for x in [best.x - step, best.x + step] {
+      if not (low < x < high) { continue }
+      y = f(x)
+      if y > best.y { best = Sample { x, y } }
+    }
+  }
+
+  best
 }

@@ -1,16 +1,13 @@
 // Finds how far to ease one rig.
-import ./balance { Outcome, Unsolved }
+import ./balance { Outcome, Trim, Unsolved }
 import ./boat { Boat }
-import ./forces { Course, Motion }
+import ./forces { Course }
 import ./rig { Rig }
-
-pub data Trim { power: F64, motion: Motion }
 
 data Trial { power: F64, outcome: Outcome }
 
 const coarse_steps = 6
 const halvings = 10
-const planing_halvings = 13  // As fine as the coarse steps and the halvings together.
 
 // No sail is eased further than it can be, or asked for more lift than its table gives.
 pub spec fn may_ease_to(boat: Boat, rig: Rig, power: F64) -> Bool {
@@ -36,8 +33,9 @@ pub spec fn is_unsolved_at(
   false
 }
 
-// Closes in on each trial power that does better than its neighbors. Returns none if no power is
-// within the limits. It fails if any trial is unsolved, since that one might have been the fastest.
+// Closes in on each trial power that does better than its neighbors, and then tries the speeds
+// above the best. Returns none if no power is within the limits. It fails if any trial is unsolved,
+// since that one might have been the fastest.
 pub fn fastest(boat: Boat, rig: Rig, course: Course) -> Trim? {
   claim if succeeds and result is some(trim) {
     may_ease_to(boat, rig, trim.power)
@@ -58,9 +56,11 @@ pub fn fastest(boat: Boat, rig: Rig, course: Course) -> Trim? {
     if trial.outcome is :no_drive or neighbors.any(other => other.beats(trial)) { continue }
     var peak = copy trial
     peak.close_in(boat, rig, course, step)
-    if peak.beats(best) { best = peak }
+    if peak.beats(best) { best = copy peak }
   }
 
+  to_beat = best.outcome.motion()?.speed else 0.0
+  if balance.faster_trim(boat, rig, course, to_beat) is some(faster) { return faster }
   motion = best.outcome.motion() else return none
   Trim { power: best.power, motion }
 }
@@ -101,27 +101,6 @@ fn Trial.close_in(edit self, boat: Boat, rig: Rig, course: Course, coarse_step: 
     center = @power
     _ = @challenge(boat, rig, course, center + step)
     _ = @challenge(boat, rig, course, center - step)
-  }
-
-  if @outcome is :held_back(_) { @ease_to_plane(boat, rig, course) }
-}
-
-// She's below a hump, since planing would break a limit. With less power she may plane within the
-// limits, though only over a narrow range. That range ends where she's first held back.
-fn Trial.ease_to_plane(edit self, boat: Boat, rig: Rig, course: Course) {
-  claim if (old self).is_sound(boat, rig, course) { @is_sound(boat, rig, course) }
-  claim if fails reason {
-    any power: F64 { is_unsolved_at(boat, rig, course, power, reason) }
-  }
-
-  var low = rig.min_power(boat), high = @power
-  for _ in 0..planing_halvings {
-    middle = (low + high) / 2.0
-    if @challenge(boat, rig, course, middle) is some(:held_back(_)) {
-      high = middle
-    } else {
-      low = middle
-    }
   }
 }
 
