@@ -19,14 +19,14 @@ pub table Unsolved | explanation: Str {
 }
 
 // `excess` measures by how much the limits are broken or the drive falls short, which tells a
-// search which way to ease. She's `held_back` if she could go faster by breaking a limit.
-pub type Outcome = sailing(Motion) | held_back(Motion) | over_limit(excess: F64) | no_drive
+// search which way to ease.
+pub type Outcome = sailing(Motion) | over_limit(excess: F64) | no_drive
 
 pub data Trim { power: F64, motion: Motion }
 
 pub fn Outcome.motion(self) -> Motion? {
   match self {
-    :sailing(motion) | :held_back(motion) => motion
+    :sailing(motion) => motion
     :over_limit(_) | :no_drive => none
   }
 }
@@ -79,7 +79,6 @@ pub fn solve(boat: Boat, rig: Rig, course: Course, power: F64) -> Outcome {
   problem = Problem { boat, rig, course, power }
   var outcome: Outcome = :no_drive
   var current = problem.probe(curve.end(boat.hull.resistance)), faster = current
-  var is_held_back = current.surplus > 0.0
   if current.surplus > 0.0 {
     if not problem.is_ruled_out_for_good(current) { fail Unsolved.beyond_table }
     if problem.excess(current) is some(excess) { outcome = :over_limit(excess) }
@@ -90,9 +89,8 @@ pub fn solve(boat: Boat, rig: Rig, course: Course, power: F64) -> Outcome {
     match problem.search_near(slower, current, faster) {
       :steady(steady) => if problem.excess(steady) is some(excess) {
         outcome = nearer_miss(outcome, excess)
-        is_held_back = true
       } else if problem.has_converged(steady.motion) {
-        return if is_held_back { :held_back(steady.motion) } else { :sailing(steady.motion) }
+        return :sailing(steady.motion)
       } else {
         fail Unsolved.no_convergence
       }

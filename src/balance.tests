@@ -105,14 +105,14 @@ test "past a hump in resistance, she takes the fastest speed that the limits all
   boat.hull.resistance = [(0.0, 0.0), (5.0, 3000.0), (9.9, 3000.0), (10.0, 500.0), (10.1, 3000.0)]
   expect motion_of(at_full_power(boat, 20.0, 90.0)).speed > 10.0
   boat.sails[0].max_apparent_wind = 21.0
-  expect at_full_power(boat, 20.0, 90.0) is :held_back(motion) and motion.speed < 5.0
+  expect at_full_power(boat, 20.0, 90.0) is :sailing(motion) and motion.speed < 5.0
 }
 
 test "a balance is found at the foot of a hump, though she may not sail beyond it" {
   var boat = fleet.plain()
   boat.hull.resistance = [(0.0, 0.0), (9.7, 1000.0), (10.0, 1500.0), (10.7, 1000.0), (20.0, 3000.0)]
   boat.sails[0].max_apparent_wind = 23.0
-  expect at_full_power(boat, 20.0, 90.0) is :held_back(motion) and 9.7 < motion.speed < 10.0
+  expect at_full_power(boat, 20.0, 90.0) is :sailing(motion) and 9.7 < motion.speed < 10.0
 }
 
 test "a balance is found at the end of a level stretch of resistance" {
@@ -126,7 +126,7 @@ test "a balance is found where drive and drag run almost together" {
   var boat = fleet.plain()
   boat.hull.resistance = [(0.0, 0.0), (9.0, 1304.55), (10.0, 1317.0), (20.0, 20000.0)]
   boat.sails[0].max_apparent_wind = 22.35
-  expect at_full_power(boat, 20.0, 90.0) is :held_back(motion) and 9.0 < motion.speed < 9.5
+  expect at_full_power(boat, 20.0, 90.0) is :sailing(motion) and 9.0 < motion.speed < 9.5
 }
 
 test "she settles at the first angle that holds her, even if stability then falls away" {

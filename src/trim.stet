@@ -99,8 +99,8 @@ fn Trial.close_in(edit self, boat: Boat, rig: Rig, course: Course, coarse_step: 
   for _ in 0..halvings {
     step /= 2.0
     center = @power
-    _ = @challenge(boat, rig, course, center + step)
-    _ = @challenge(boat, rig, course, center - step)
+    @challenge(boat, rig, course, center + step)
+    @challenge(boat, rig, course, center - step)
   }
 }
 
@@ -109,14 +109,13 @@ spec fn Trial.is_sound(self, boat: Boat, rig: Rig, course: Course) -> Bool {
     and if @outcome.motion() is some(motion) { balance.is_sound(boat, rig, course, @power, motion) }
 }
 
-// Returns how she does at this power, or none if the sails can't be trimmed to it.
-fn Trial.challenge(edit self, boat: Boat, rig: Rig, course: Course, power: F64) -> Outcome? {
+// Changes to this power if the sails can be trimmed to it, and she does better there.
+fn Trial.challenge(edit self, boat: Boat, rig: Rig, course: Course, power: F64) {
   claim if (old self).is_sound(boat, rig, course) { @is_sound(boat, rig, course) }
   claim if fails reason { is_unsolved_at(boat, rig, course, power, reason) }
 
-  trial = try eased(boat, rig, course, power)
+  trial = eased(boat, rig, course, power) else return
   if trial.beats(self) { self = copy trial }
-  trial.outcome
 }
 
 // Returns none if the sails can't be eased to this power.
@@ -141,7 +140,7 @@ fn attempt(boat: Boat, rig: Rig, course: Course, power: F64) -> Trial {
 // way out.
 fn Trial.beats(self, other: Trial) -> Bool {
   match (@outcome, other.outcome) {
-    (:sailing(motion) | :held_back(motion), _) => {
+    (:sailing(motion), _) => {
       other_motion = other.outcome.motion() else return true
       motion.speed > other_motion.speed
         or (motion.speed == other_motion.speed and @power > other.power)
@@ -150,6 +149,6 @@ fn Trial.beats(self, other: Trial) -> Bool {
       excess < other_excess or (excess == other_excess and @power < other.power)
     }
     (:over_limit(_), :no_drive) => true
-    (:over_limit(_), :sailing(_) | :held_back(_)) | (:no_drive, _) => false
+    (:over_limit(_), :sailing(_)) | (:no_drive, _) => false
   }
 }
