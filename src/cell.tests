@@ -142,3 +142,11 @@ test "so is one that lies around her best power, with no limit near" {
   expect solve(boat, Course { wind: 14.0, angle: 45.0 }) is :sailing(choice)
     and choice.motion.speed >= 14.0
 }
+
+// A catamaran is stiffest as her windward hull leaves the water, well short of the heel limit.
+test "a boat whose stability peaks is eased to stay below the peak" {
+  var boat = fleet.petrel()
+  boat.hull.righting_moment = [(0.0, 13000.0), (10.0, 60000.0), (40.0, 40000.0)]
+  course = Course { wind: each(12.0, 16.0, 25.0), angle: each(45.0, 60.0, 90.0) }
+  expect solve(boat, course) is :sailing(choice) and choice.motion.heel <= 10.0
+}
