@@ -79,6 +79,14 @@ pub fn draw_flying_resistance(edit rng: Rng) -> Curve {
   fleet.flyer(hump, flying, 1.1 * flying, 1.5 * flying).hull.resistance
 }
 
+// It peaks early. After that it falls away, as a catamaran's does, or dips and then rises again.
+pub fn draw_peaked_righting_moment(edit rng: Rng) -> Curve {
+  (heel, peak) = (number(edit rng, 3.0, 15.0), number(edit rng, 30000.0, 120000.0))
+  upright = if rng.chance(0.5) { 0.2 * peak } else { 0.0 }
+  dip = peak * number(edit rng, 0.8, 1.0)
+  [(0.0, upright), (heel, peak), (heel + 5.0, dip), (40.0, dip * number(edit rng, 0.4, 2.0))]
+}
+
 fn draw_sail(edit rng: Rng, name: Str, pattern: Sail) -> Sail {
   size = shrunk(pattern.size, number(edit rng, 0.5, 1.2))
   var reefs = List<SailSize>()

@@ -93,15 +93,28 @@ fn Model.pull(self, speed: F64, heel: F64) -> Pull {
   pull
 }
 
+// She sits at the least heel that holds her.
 pub fn Model.held_at(self, speed: F64) -> State {
   var low: F64 = 0.0, high: F64 = 60.0
-  for _ in 0..18 {
+  for (heel, _) in @boat.hull.righting_moment {
+    if not @heels_on(speed, heel) {
+      high = heel
+      break
+    }
+
+    low = heel
+  }
+
+  while high - low > 0.0002 {
     middle = (low + high) / 2.0
-    heels_on = @pull(speed, middle).moment.abs() > look_up(@boat.hull.righting_moment, middle)
-    if heels_on { low = middle } else { high = middle }
+    if @heels_on(speed, middle) { low = middle } else { high = middle }
   }
 
   @held_over(speed, low)
+}
+
+fn Model.heels_on(self, speed: F64, heel: F64) -> Bool {
+  @pull(speed, heel).moment.abs() > look_up(@boat.hull.righting_moment, heel)
 }
 
 fn Model.held_over(self, speed: F64, heel: F64) -> State {
@@ -159,6 +172,28 @@ fn Model.steady_speed_above(self, floor: F64) -> F64? {
   }
 
   none
+}
+
+// Her spare drive runs out all at once, as her heel jumps to an angle that's still within the
+// limits.
+pub fn Model.tips_within_limits(self) -> Bool {
+  var speed: F64 = 0.5
+  while speed < @top_speed() {
+    var low = speed, high = speed + 0.01
+    speed = high
+    if not (@held_at(low).surplus() > 0.0 >= @held_at(high).surplus()) { continue }
+    for _ in 0..20 {
+      middle = (low + high) / 2.0
+      if @held_at(middle).surplus() > 0.0 { low = middle } else { high = middle }
+    }
+
+    (slower, faster) = (@held_at(low), @held_at(high))
+    if (faster.heel - slower.heel).abs() > 0.001 and slower.is_allowed and faster.is_allowed {
+      return true
+    }
+  }
+
+  false
 }
 
 // At the table's last speed she's within every limit, and still gathering way.

@@ -33,7 +33,7 @@ fn try_planting(edit rng: Rng, take boat: Boat) -> Planted? {
   boat.sails.retain(sail => boat.combinations[0].sails.has(sail.name))
   for edit sail in boat.sails { sail = Sail { ..sail, on_board: true, reefs: [] } }
 
-  least = boat.sails.map(sail => F64(sail.min_power)).max() else panic("she has sails")
+  least = least_power(boat)
   power = min(least + (1.0 - least) * rng.float(), 1.0)
   course = Course { wind: boatyard.number(edit rng, 5.0, 35.0), angle: F64(rng.between(20, 180)) }
   speed = boatyard.number(edit rng, 3.0, 20.0)
@@ -64,6 +64,10 @@ fn try_planting(edit rng: Rng, take boat: Boat) -> Planted? {
   Planted { boat, course, speed }
 }
 
+fn least_power(boat: Boat) -> F64 {
+  boat.sails.map(sail => F64(sail.min_power)).max() else panic("she has sails")
+}
+
 fn trimmed(boat: Boat, course: Course, power: F64) -> Model {
   sails = boat.sails.map(sail => (sail, sail.size))
   Model { boat, sails, wind: course.wind, angle: course.angle, power }
@@ -74,6 +78,8 @@ fn Planted.expect_found(self) {
   found = cell.solve(@boat, @course)
   if found == :unsolved(:beyond_table) {
     model.expect_outrun(model.trims(@boat, @course.wind, @course.angle))
+  } else if found == :unsolved(:no_convergence) {
+    expect trimmed(@boat, @course, least_power(@boat)).tips_within_limits()
   } else {
     expect found is :sailing(choice) and choice.motion.speed >= @speed - margin
   }
@@ -105,5 +111,15 @@ test "so is one on the boatyard's own hulls" (seed: u64) {
   var rng = random.new(seed)
   for _ in 0..20 {
     plant(edit rng, (edit _dice, edit _boat) => {}).expect_found()
+  }
+}
+
+test "so is one on a hull whose stability peaks" (seed: u64) {
+  set_time_limit(120s)
+  var rng = random.new(seed)
+  for _ in 0..20 {
+    plant(edit rng, (edit dice, edit boat) => {
+      boat.hull.righting_moment = boatyard.draw_peaked_righting_moment(edit dice)
+    }).expect_found()
   }
 }
