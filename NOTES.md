@@ -26,6 +26,9 @@
 - If she can balance at several speeds, as when planing, the fastest stable one within the limits is
   given, even if she'd need a wave or a gust to reach it.
 - A trim that would stall the keel isn't sailable.
+- She sits at the least heel that holds her. A trim that tips her past a peak in her righting moment,
+  and so takes away all her spare drive, isn't sailable. If that happens with the sails eased all the
+  way, and leaves her within the limits, the cell is unsolved.
 - A trim that would outrun the resistance table doesn't make its cell unsolved if it already breaks the
   heel or apparent wind limit at the last row, with the apparent wind ahead of the beam. More speed is
   taken to make that worse. Nor does it if that wind is already too far ahead for a sail's tables.

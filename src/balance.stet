@@ -39,12 +39,14 @@ const slowest_trial = 0.1
 
 data Problem { boat: read Boat, rig: read Rig, course: Course, power: F64 }
 
-// The boat held at one speed. Heel and leeway are capped, which keeps `surplus` continuous and
-// finite. `overload` is more than 0 if she'd heel past the crew's limit or stall her keel.
+// The boat held at one speed. Heel and leeway are capped, which keeps `surplus` finite, and
+// continuous unless she tips. `overload` is more than 0 if she'd heel past the crew's limit or
+// stall her keel.
 data Probe { motion: Motion, air: AirLoad, surplus: F64, overload: F64 }
 
-// `short` is the speed at which the drive comes nearest to matching the drag.
-type Finding = steady(Probe) | short(Probe) | nothing
+// `short` is the speed at which the drive comes nearest to matching the drag. She's `tipped` if she
+// loses her spare drive all at once, by falling past a peak in her righting moment.
+type Finding = steady(Probe) | short(Probe) | tipped(Probe) | nothing
 
 pub spec fn is_sound(boat: Boat, rig: Rig, course: Course, power: F64, motion: Motion) -> Bool {
   is_allowed(boat, rig, course, motion)
@@ -97,6 +99,13 @@ pub fn solve(boat: Boat, rig: Rig, course: Course, power: F64) -> Outcome {
       :short(peak) => {
         shortfall = overshoot(forces.water_drag(boat, peak.motion), max(peak.air.drive, 0.0))
         outcome = nearer_miss(outcome, shortfall + (problem.excess(peak) else 0.0))
+      }
+      :tipped(fallen) => {
+        // She may settle at her new heel, but easing until she doesn't tip is faster. If she can't
+        // be eased any further, that leaves her speed unknown.
+        excess = problem.excess(fallen)
+        if excess is none and power <= rig.min_power(boat) { fail Unsolved.no_convergence }
+        outcome = nearer_miss(outcome, excess else 0.0)
       }
       :nothing => {}
     }
@@ -158,12 +167,12 @@ fn Problem.search_near(self, slower: Probe, current: Probe, faster: Probe) -> Fi
   claim if fails { fails :no_convergence }
 
   if current.surplus > 0.0 { return @search_trough(slower, current, faster) }
-  if slower.surplus > 0.0 { return :steady(@steady_between(slower, current)) }
+  if slower.surplus > 0.0 { return @search_between(slower, current) }
 
   // When she's pinching, the speeds with drive to spare may all lie between two trials.
   if current.surplus < max(slower.surplus, faster.surplus) { return :nothing }
   peak = @peak(slower.motion.speed, current, faster.motion.speed, 1.0)
-  if peak.surplus > 0.0 { :steady(@steady_between(peak, faster)) } else { :short(peak) }
+  if peak.surplus > 0.0 { @search_between(peak, faster) } else { :short(peak) }
 }
 
 // Where resistance levels off, she may have drive to spare at every trial, and too little beside
@@ -171,7 +180,7 @@ fn Problem.search_near(self, slower: Probe, current: Probe, faster: Probe) -> Fi
 fn Problem.search_trough(self, slower: Probe, current: Probe, faster: Probe) -> Finding {
   if current.surplus > min(slower.surplus, faster.surplus) { return :nothing }
   trough = @peak(slower.motion.speed, current, faster.motion.speed, -1.0)
-  if trough.surplus > 0.0 { :nothing } else { :steady(@steady_between(slower, trough)) }
+  if trough.surplus > 0.0 { :nothing } else { @search_between(slower, trough) }
 }
 
 // The share by which the greater of drive and drag is over the other.
@@ -186,17 +195,27 @@ fn Problem.peak(self, low: F64, start: Probe, high: F64, sign: F64) -> Probe {
   @probe(roots.peak(low, sample, high, speed => sign * @probe(speed).surplus).x)
 }
 
-fn Problem.steady_between(self, slower: Probe, faster: Probe) -> Probe {
+// Finds where the spare drive runs out. She has some at `slower`, and none at `faster`.
+fn Problem.search_between(self, slower: Probe, faster: Probe) -> Finding {
+  var below = slower, above = faster
   speed = roots.find(
     Sample { x: slower.motion.speed, y: slower.surplus },
     Sample { x: faster.motion.speed, y: faster.surplus },
     1e-7 * slower.air.drive,
-    trial => @probe(trial).surplus,
+    trial => {
+      probe = @probe(trial)
+      if probe.surplus > 0.0 { below = probe } else { above = probe }
+      probe.surplus
+    },
   ) catch roots.NoConvergence(_) {
-    fail Unsolved.no_convergence
+    (heel_below, heel_above) = (below.motion.heel.abs(), above.motion.heel.abs())
+    is_jump =
+      above.motion.speed - below.motion.speed < 1e-9 and (heel_above - heel_below).abs() > 0.001
+    if not is_jump { fail Unsolved.no_convergence }
+    return :tipped(if heel_above > heel_below { above } else { below })
   }
 
-  @probe(speed)
+  :steady(@probe(speed))
 }
 
 // Returns none if she may sail like this.

@@ -150,3 +150,18 @@ test "a boat whose stability peaks is eased to stay below the peak" {
   course = Course { wind: each(12.0, 16.0, 25.0), angle: each(45.0, 60.0, 90.0) }
   expect solve(boat, course) is :sailing(choice) and choice.motion.heel <= 10.0
 }
+
+// At full power she's still gathering way when she tips over the peak, and then she slows.
+test "if she can't be eased out of tipping, and might sail on at her new heel, that's unsolved" {
+  var boat = fleet.petrel()
+  boat.hull.righting_moment = [(0.0, 13000.0), (10.0, 60000.0), (15.0, 55000.0), (40.0, 120000.0)]
+  boat.combinations = [boat.combinations[1]]
+  boat.sails[0].reefs = []
+  course = Course { wind: 14.0, angle: 58.0 }
+  expect solve(boat, course) is :sailing(choice) and choice.motion.heel.is_near(10.0, 0.01)
+
+  boat.sails[0].min_power = 1.0
+  expect solve(boat, course) == :unsolved(:no_convergence)
+  boat.crew.max_heel = 12.0
+  expect solve(boat, course) == :unsailable(:no_trim)
+}

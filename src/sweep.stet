@@ -71,7 +71,7 @@ fn Problem.press(self, slower: F64, faster: F64, found: Trim?) -> Trim? {
 
 fn Problem.hold(self, speed: F64) -> Hold {
   var miss = F64.infinity(), samples = List<Sample>()
-  for power in @trial_powers() {
+  for power in @trial_powers(speed) {
     probe = @at_power(power).probe(speed)
     miss = min(miss, probe.imbalance() + (@excess(probe) else 0.0))
     samples.push(Sample { x: power, y: probe.spare() })
@@ -109,13 +109,44 @@ fn Problem.climb_to_best(self, edit samples: List<Sample>, speed: F64) {
   }
 }
 
-fn Problem.trial_powers(self) -> List<F64> {
+// These are evenly spaced, with one more just short of each heel where her drive may peak sharply.
+fn Problem.trial_powers(self, speed: F64) -> List<F64> {
   least = @rig.min_power(@boat)
-  List.filled_by(power_steps, step => least + (1.0 - least) * F64(step) / F64(power_steps)) + [1.0]
+  var powers =
+    List.filled_by(power_steps, step => { least + (1.0 - least) * F64(step) / F64(power_steps) })
+
+  apparent = @course.apparent(speed)
+  for heel in critical_heels(@boat) {
+    eased = Sample { x: least, y: @at_power(least).unmet_moment(apparent, heel) }
+    full = Sample { x: 1.0, y: @at_power(1.0).unmet_moment(apparent, heel) }
+    tolerance = 1e-9 * (full.y - eased.y).abs()
+    if @between(eased, full, tolerance, trial => trial.unmet_moment(apparent, heel)) is some(edge) {
+      powers.push(max(edge.power - 1e-6, least))
+    }
+  }
+
+  powers.push(1.0)
+  powers.sort_by(power => power)
+  powers.dedup()
+  powers
 }
 
+// The crew's limit, and each heel below it at which the righting moment peaks or levels off.
+fn critical_heels(boat: Boat) -> List<F64> {
+  rows = boat.hull.righting_moment
+  var heels: List<F64> = [boat.crew.max_heel]
+  for at in 1..rows.partition_point(row => row.0 < boat.crew.max_heel) {
+    (before, after) = (slope(rows[at - 1], rows[at]), slope(rows[at], rows[at + 1]))
+    if before > 0.0 and after < before / 2.0 { heels.push(rows[at].0) }
+  }
+
+  heels
+}
+
+fn slope(from: Row, to: Row) -> F64 { (to.1 - from.1) / (to.0 - from.0) }
+
 // Finds the power between two at which `f` is zero. There's none if `f` has the same sign at both,
-// or jumps across zero.
+// or jumps across zero, as it does where she tips.
 fn Problem.between(
   self,
   one: Sample,
