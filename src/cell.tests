@@ -165,3 +165,22 @@ test "if she can't be eased out of tipping, and might sail on at her new heel, t
   boat.crew.max_heel = 12.0
   expect solve(boat, course) == :unsailable(:no_trim)
 }
+
+// At 4 knots her keel's drag is more than she can drive. It falls as she speeds up.
+test "a table that ends before she can pinch along leaves the cell unsolved" {
+  var boat = fleet.petrel()
+  course = Course { wind: 30.0, angle: 28.0 }
+  expect solve(boat, course) is :sailing(choice) and choice.motion.speed > 6.0
+  boat.hull.resistance = boat.hull.resistance.filter(row => row.0 <= 4.0)
+  expect solve(boat, course) == :unsolved(:beyond_table)
+}
+
+// At 4 knots she heels too far. More speed draws the wind ahead, where eased sails have less drag.
+test "so does one that ends before her heel comes back within the limit" {
+  var boat = fleet.petrel()
+  boat.crew.max_heel = 8.0
+  course = Course { wind: 44.0, angle: 92.0 }
+  expect solve(boat, course) is :sailing(choice) and choice.motion.speed > 8.0
+  boat.hull.resistance = boat.hull.resistance.filter(row => row.0 <= 4.0)
+  expect solve(boat, course) == :unsolved(:beyond_table)
+}
