@@ -123,7 +123,7 @@ fn shrunk(size: SailSize, share: F64) -> SailSize {
 
 pub fn scaled(rows: Curve, factor: F64) -> Curve { rows.map(((x, y)) => (x, y * factor)) }
 
-fn cut(rows: Curve, from: F64, to: F64) -> Curve {
+pub fn cut(rows: Curve, from: F64, to: F64) -> Curve {
   (first, last) = (max(from, curve.start(rows)), min(to, curve.end(rows)))
   inside = rows.filter(row => first < row.0 < last)
   [(first, curve.at(rows, first))] + inside + [(last, curve.at(rows, last))]

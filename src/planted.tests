@@ -5,6 +5,7 @@ import random { Rng }
 import ./boat { Boat, Sail }
 import ./boatyard
 import ./cell
+import ./fleet
 import ./forces { Course }
 import ./model { Model }
 
@@ -121,5 +122,28 @@ test "so is one on a hull whose stability peaks" (seed: u64) {
     plant(edit rng, (edit dice, edit boat) => {
       boat.hull.righting_moment = boatyard.draw_peaked_righting_moment(edit dice)
     }).expect_found()
+  }
+}
+
+// This needs no rule for what lies beyond the table. The hull mustn't plane, since nothing short of
+// a hump could tell of the dip after it.
+test "a table that ends short of a known speed leaves the cell unsolved" (seed: u64) {
+  set_time_limit(120s)
+  var rng = random.new(seed)
+  resistance = fleet.petrel().hull.resistance
+  for _ in 0..20 {
+    var planted = plant(edit rng, (edit dice, edit boat) => {
+      boat.hull.resistance = resistance
+
+      // Her sails are already eased, and no other trim can make the cell unsolved for her.
+      power = boatyard.number(edit dice, 0.3, 1.0)
+      for edit sail in boat.sails {
+        (sail.lift, sail.min_power) = (boatyard.scaled(sail.lift, power), 1.0)
+      }
+    })
+
+    end = planted.speed * boatyard.number(edit rng, 0.5, 0.98)
+    planted.boat.hull.resistance = boatyard.cut(planted.boat.hull.resistance, 0.0, end)
+    expect cell.solve(planted.boat, planted.course) == :unsolved(:beyond_table)
   }
 }
