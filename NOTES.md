@@ -29,10 +29,11 @@
 - She sits at the least heel that holds her. A trim that tips her past a peak in her righting moment,
   and so takes away all her spare drive, isn't sailable. If that happens with the sails eased all the
   way, and leaves her within the limits, the cell is unsolved.
-- A trim that would outrun the resistance table doesn't make its cell unsolved if it already breaks the
-  heel or apparent wind limit at the last row, with the apparent wind ahead of the beam. More speed is
-  taken to make that worse. Nor does it if that wind is already too far ahead for a sail's tables.
-  If it breaks any other limit there, such as the keel's stall, the cell is unsolved.
+- A trim would outrun the resistance table if she has drive to spare at the last row. So would one
+  where only the keel's drag holds her back there, if the keel is stalled or more speed is helping.
+- Such a trim doesn't make its cell unsolved if more speed would only make it worse. That's taken to
+  be so if, at the last row, the apparent wind is ahead of the beam, and is over a sail's limit, or is
+  too far ahead for a sail's tables, or heels her past the limit and harder the faster she goes.
 - Best angles are whole degrees, and 90° is on neither leg. If some angles on a leg are unsolved, the
   best of the rest is given and marked uncertain.
 - Heel and leeway to windward are printed as negative.

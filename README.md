@@ -91,7 +91,7 @@ Proved of the cells, for any boat and wind:
   says that no combination may be set exactly when none may.
 - A cell only says unsolved if the search gave up, for the reason given, on sails that may be set, at
   a power that they can be eased to. If it says that she would outrun the resistance table, the solver
-  found drive to spare at the last row.
+  found drive to spare at the last row, or that she may have some beyond it.
 - A best angle is one of the solved cells, and no solved whole degree on that leg has a higher VMG.
 
 The proofs stop at the cells and best angles, before they're printed. They take the formulas for

@@ -61,12 +61,14 @@ spec fn is_allowed(boat: Boat, rig: Rig, course: Course, motion: Motion) -> Bool
     and rig.sets_at(boat, course.apparent(motion.speed).heeled(motion.heel).angle())
 }
 
-// Held at the last speed in the resistance table, she has drive to spare, and might go faster.
+// Held at the last speed in the resistance table, she has drive to spare, or may have some beyond
+// it, and might go faster.
 pub spec fn outruns_table(boat: Boat, rig: Rig, course: Course, power: F64) -> Bool {
   problem = Problem { boat, rig, course, power }
   top = problem.probe(curve.end(boat.hull.resistance)) catch _ { return false }
   is_ruled_out = problem.is_ruled_out_for_good(top) catch _ { return false }
-  top.surplus > 0.0 and not is_ruled_out
+  may_pick_up = problem.may_pick_up(top) catch _ { return false }
+  (top.surplus > 0.0 or may_pick_up) and not is_ruled_out
 }
 
 // A hull with a hump in its resistance may balance at several speeds. This returns the fastest one
@@ -81,7 +83,7 @@ pub fn solve(boat: Boat, rig: Rig, course: Course, power: F64) -> Outcome {
   problem = Problem { boat, rig, course, power }
   var outcome: Outcome = :no_drive
   var current = problem.probe(curve.end(boat.hull.resistance)), faster = current
-  if current.surplus > 0.0 {
+  if current.surplus > 0.0 or problem.may_pick_up(current) {
     if not problem.is_ruled_out_for_good(current) { fail Unsolved.beyond_table }
     if problem.excess(current) is some(excess) { outcome = :over_limit(excess) }
   }
@@ -126,16 +128,30 @@ fn nearer_miss(outcome: Outcome, excess: F64) -> Outcome {
   :over_limit(if outcome is :over_limit(least) { min(least, excess) } else { excess })
 }
 
+// Only her keel's drag holds her back, and that falls with speed. So although she's short of drive
+// here, she may have enough further on.
+fn Problem.may_pick_up(self, probe: Probe) -> Bool {
+  hull_drag = forces.water_drag(@boat, Motion { ..probe.motion, leeway: 0.0 })
+  probe.air.drive > hull_drag
+    and (probe.motion.leeway.abs() > @boat.keel.stall_leeway
+      or probe.surplus > @just_below(probe).surplus)
+}
+
 // With the apparent wind ahead of the beam, more speed only makes it blow harder, and from further
-// ahead. Any other limit that's broken at the end of the resistance table might be kept beyond it.
+// ahead. That needn't heel her more, since an eased sail's drag falls as the wind draws ahead. Any
+// other limit that's broken at the end of the resistance table might be kept beyond it.
 fn Problem.is_ruled_out_for_good(self, probe: Probe) -> Bool {
   apparent = @course.apparent(probe.motion.speed)
   combination = @boat.combinations[@rig.combination]
   apparent.ahead > 0.0
     and (apparent.angle() < @rig.closest_angle(@boat)
-      or @lean(apparent) is none
-      or not limits.may_carry(@boat, combination, @course, probe.motion))
+      or not limits.may_carry(@boat, combination, @course, probe.motion)
+      or (@lean(apparent) is none
+        and probe.air.moment.abs() >= @just_below(probe).air.moment.abs()))
 }
+
+// Shows which way things are going at a probe.
+fn Problem.just_below(self, probe: Probe) -> Probe { @probe(0.9999 * probe.motion.speed) }
 
 // `miss` is how far she is from a balance at `speed`, as a share. The nearer she is, the shorter
 // the step, since drive and drag may then cross more than once.

@@ -46,7 +46,7 @@ pub data State {
   leeway: F64,
   apparent: F64,
   is_allowed: Bool,
-  is_overpressed: Bool,
+  is_overblown: Bool,
 }
 
 pub fn State.surplus(self) -> F64 { @drive / (@hull_drag + @keel_drag) - 1.0 }
@@ -126,9 +126,10 @@ fn Model.held_over(self, speed: F64, heel: F64) -> State {
   leeway =
     (coefficient * (aspect + 2.0) / (2.0 * pi * aspect) / heel.to_radians().cos()).to_degrees()
 
-  is_overpressed = heel > @boat.crew.max_heel + 0.001
-    or @sails.any(((sail, _)) => pull.apparent > (sail.max_apparent_wind else 999.0) + 1e-6)
-  is_allowed = not is_overpressed
+  is_overblown =
+    @sails.any(((sail, _)) => pull.apparent > (sail.max_apparent_wind else 999.0) + 1e-6)
+  is_allowed = not is_overblown
+    and heel <= @boat.crew.max_heel + 0.001
     and leeway.abs() <= keel.stall_leeway + 0.001
     and speed <= @top_speed()
     and @sails.all(((sail, _)) => {
@@ -147,7 +148,7 @@ fn Model.held_over(self, speed: F64, heel: F64) -> State {
     leeway,
     apparent: pull.apparent,
     is_allowed,
-    is_overpressed,
+    is_overblown,
   }
 }
 
@@ -202,19 +203,26 @@ fn Model.surely_outruns(self) -> Bool {
   state.is_allowed and state.surplus() > 0.001
 }
 
-// She has drive to spare at the table's last speed, and NOTES.md doesn't rule this trim out. More
-// speed might bring her back within her heel limit or her keel's stall, so she's held at those.
+// She has drive to spare at the table's last speed, or might have beyond it, and NOTES.md doesn't
+// rule this trim out. More speed might bring her back within her heel limit, so she's held at that.
 fn Model.may_outrun(self) -> Bool {
-  speed = @top_speed()
+  (speed, max_heel) = (@top_speed(), @boat.crew.max_heel)
   state = @held_at(speed)
   upright = @pull(speed, 0.0)
   is_too_close = @sails.any(((sail, _)) => upright.angle < max(sail.lift[0].0, sail.drag[0].0))
-  if upright.angle < 90.0 and (state.is_overpressed or is_too_close) { return false }
+  heels_ever_further = state.heel.abs() > max_heel + 0.001
+    and @pull(speed, max_heel).moment.abs() > @pull(speed - 0.001, max_heel).moment.abs()
+  if upright.angle < 90.0 and (state.is_overblown or heels_ever_further or is_too_close) {
+    return false
+  }
 
-  held = @held_over(speed, min(state.heel.abs(), @boat.crew.max_heel))
-  share_of_lift = min(1.0, @boat.keel.stall_leeway / held.leeway.abs())
-  held.drive > 0.999 * (held.hull_drag + held.keel_drag * share_of_lift * share_of_lift)
+  held = @held_over(speed, min(state.heel.abs(), max_heel))
+  slower = @held_over(speed - 0.005, min(@held_at(speed - 0.005).heel.abs(), max_heel))
+  may_gain = held.leeway.abs() > @boat.keel.stall_leeway or held.spare() > slower.spare()
+  held.drive > 0.999 * (held.hull_drag + if may_gain { 0.0 } else { held.keel_drag })
 }
+
+fn State.spare(self) -> F64 { @drive - @hull_drag - @keel_drag }
 
 // The powers that outrun the table without breaking a limit may all lie between two steps of 2%.
 fn Model.may_outrun_nearby(self) -> Bool {

@@ -85,7 +85,7 @@ fn Problem.hold(self, speed: F64) -> Hold {
     probe = balanced.probe(speed)
     if @excess(probe) is some(excess) {
       miss = min(miss, excess)
-    } else if balanced.probe(0.9999 * speed).surplus > probe.surplus {
+    } else if balanced.just_below(probe).surplus > probe.surplus {
       return :steady(Trim { power: balanced.power, motion: probe.motion })
     } else {
       is_unsteady = true
