@@ -67,8 +67,7 @@ pub spec fn outruns_table(boat: Boat, rig: Rig, course: Course, power: F64) -> B
   problem = Problem { boat, rig, course, power }
   top = problem.probe(curve.end(boat.hull.resistance)) catch _ { return false }
   is_ruled_out = problem.is_ruled_out_for_good(top) catch _ { return false }
-  may_pick_up = problem.may_pick_up(top) catch _ { return false }
-  (top.surplus > 0.0 or may_pick_up) and not is_ruled_out
+  not is_ruled_out and (top.surplus > 0.0 or (problem.may_pick_up(top) catch _ { false }))
 }
 
 // A hull with a hump in its resistance may balance at several speeds. This returns the fastest one

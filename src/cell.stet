@@ -82,7 +82,7 @@ pub fn solve(boat: Boat, course: Course) -> Cell {
   // A cell is only unsolved if the search gave up on a rig that may be set, for the reason given.
   claim if result is :unsolved(reason) {
     any rig: Rig {
-      may_set(boat, rig, course.wind) and is_unsolved(boat, rig, course, reason)
+      may_set(boat, rig, course.wind) and trim.is_unsolved(boat, rig, course, reason)
     }
   }
 
@@ -118,10 +118,6 @@ spec fn is_no_faster(boat: Boat, rig: Rig, course: Course, rival: Choice?) -> Bo
   rival is some(choice) and not (found.motion.speed > choice.motion.speed)
 }
 
-spec fn is_unsolved(boat: Boat, rig: Rig, course: Course, reason: Unsolved) -> Bool {
-  any power: F64 { trim.is_unsolved_at(boat, rig, course, power, reason) }
-}
-
 // A tie goes to the earlier rig.
 fn fastest(boat: Boat, usable: [Rig], course: Course) -> Choice? {
   claim if succeeds and result is some(choice) { is_from(boat, usable, course, choice) }
@@ -130,7 +126,7 @@ fn fastest(boat: Boat, usable: [Rig], course: Course) -> Choice? {
   }
 
   claim if fails reason {
-    any rig in usable { is_unsolved(boat, rig, course, reason) }
+    any rig in usable { trim.is_unsolved(boat, rig, course, reason) }
   }
 
   var best: Choice? = none

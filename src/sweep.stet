@@ -19,7 +19,10 @@ type Hold = steady(Trim) | unsteady | out_of_reach(miss: F64)
 pub fn faster_trim(boat: Boat, rig: Rig, course: Course, to_beat: F64) -> Trim? {
   claim if succeeds and result is some(trim) {
     is_sound(boat, rig, course, trim.power, trim.motion)
+      and rig.min_power(boat) <= trim.power <= 1.0
   }
+
+  claim if fails { fails :no_convergence }
 
   full = Problem { boat, rig, course, power: 1.0 }
   trim = try full.sweep(to_beat + least_gain)
@@ -27,9 +30,8 @@ pub fn faster_trim(boat: Boat, rig: Rig, course: Course, to_beat: F64) -> Trim? 
   // No answer is given unless it passes the same checks as in `solve`.
   problem = Problem { boat, rig, course, power: trim.power }
   probe = problem.probe(trim.motion.speed)
-  if problem.excess(probe) is not none or not problem.has_converged(probe.motion) {
-    fail Unsolved.no_convergence
-  }
+  keeps_limits = rig.min_power(boat) <= trim.power <= 1.0 and problem.excess(probe) is none
+  if not (keeps_limits and problem.has_converged(probe.motion)) { fail Unsolved.no_convergence }
 
   Trim { power: trim.power, motion: probe.motion }
 }
@@ -113,7 +115,7 @@ fn Problem.climb_to_best(self, edit samples: List<Sample>, speed: F64) {
 fn Problem.trial_powers(self, speed: F64) -> List<F64> {
   least = @rig.min_power(@boat)
   var powers =
-    List.filled_by(power_steps, step => { least + (1.0 - least) * F64(step) / F64(power_steps) })
+    List.filled_by(power_steps, step => least + (1.0 - least) * F64(step) / F64(power_steps))
 
   apparent = @course.apparent(speed)
   for heel in critical_heels(@boat) {

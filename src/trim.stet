@@ -16,14 +16,20 @@ pub spec fn may_ease_to(boat: Boat, rig: Rig, power: F64) -> Bool {
   }
 }
 
+// One of the two searches gives up on this rig, for this reason.
+pub spec fn is_unsolved(boat: Boat, rig: Rig, course: Course, reason: Unsolved) -> Bool {
+  (any power: F64 { is_unsolved_at(boat, rig, course, power, reason) })
+    or (reason is :no_convergence
+      and any speed: F64 { is_unsolved_above(boat, rig, course, speed) })
+}
+
+spec fn is_unsolved_above(boat: Boat, rig: Rig, course: Course, speed: F64) -> Bool {
+  _ = balance.faster_trim(boat, rig, course, speed) catch _ { return true }
+  false
+}
+
 // The sails can be eased to this power, and the search for her speed there gives up.
-pub spec fn is_unsolved_at(
-  boat: Boat,
-  rig: Rig,
-  course: Course,
-  power: F64,
-  reason: Unsolved,
-) -> Bool {
+spec fn is_unsolved_at(boat: Boat, rig: Rig, course: Course, power: F64, reason: Unsolved) -> Bool {
   _ = balance.solve(boat, rig, course, power) catch cause {
     return cause == reason
       and may_ease_to(boat, rig, power)
@@ -42,9 +48,7 @@ pub fn fastest(boat: Boat, rig: Rig, course: Course) -> Trim? {
       and balance.is_sound(boat, rig, course, trim.power, trim.motion)
   }
 
-  claim if fails reason {
-    any power: F64 { is_unsolved_at(boat, rig, course, power, reason) }
-  }
+  claim if fails reason { is_unsolved(boat, rig, course, reason) }
 
   step = (1.0 - rig.min_power(boat)) / F64(coarse_steps)
   trials = survey(boat, rig, course, step)
