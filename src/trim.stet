@@ -50,6 +50,11 @@ pub fn fastest(boat: Boat, rig: Rig, course: Course) -> Trim? {
 
   claim if fails reason { is_unsolved(boat, rig, course, reason) }
 
+  // No trial that gave up is passed over.
+  claim if succeeds {
+    balance.solve never failed and balance.faster_trim never failed
+  }
+
   step = (1.0 - rig.min_power(boat)) / F64(coarse_steps)
   trials = survey(boat, rig, course, step)
   var best = copy trials[trials.size - 1]
@@ -76,6 +81,7 @@ fn survey(boat: Boat, rig: Rig, course: Course, step: F64) -> List<Trial> {
     every trial in result { trial.is_sound(boat, rig, course) }
   }
 
+  claim if succeeds { balance.solve never failed }
   claim if fails reason {
     any power: F64 { is_unsolved_at(boat, rig, course, power, reason) }
   }
@@ -95,6 +101,7 @@ fn survey(boat: Boat, rig: Rig, course: Course, step: F64) -> List<Trial> {
 // Looks for a better power within `coarse_step` of this one.
 fn Trial.close_in(edit self, boat: Boat, rig: Rig, course: Course, coarse_step: F64) {
   claim if (old self).is_sound(boat, rig, course) { @is_sound(boat, rig, course) }
+  claim if succeeds { balance.solve never failed }
   claim if fails reason {
     any power: F64 { is_unsolved_at(boat, rig, course, power, reason) }
   }
@@ -116,6 +123,7 @@ spec fn Trial.is_sound(self, boat: Boat, rig: Rig, course: Course) -> Bool {
 // Changes to this power if the sails can be trimmed to it, and she does better there.
 fn Trial.challenge(edit self, boat: Boat, rig: Rig, course: Course, power: F64) {
   claim if (old self).is_sound(boat, rig, course) { @is_sound(boat, rig, course) }
+  claim if succeeds { balance.solve never failed }
   claim if fails reason { is_unsolved_at(boat, rig, course, power, reason) }
 
   trial = eased(boat, rig, course, power) else return
@@ -125,6 +133,7 @@ fn Trial.challenge(edit self, boat: Boat, rig: Rig, course: Course, power: F64) 
 // Returns none if the sails can't be eased to this power.
 fn eased(boat: Boat, rig: Rig, course: Course, power: F64) -> Trial? {
   claim if succeeds and result is some(trial) { trial.is_sound(boat, rig, course) }
+  claim if succeeds { balance.solve never failed }
   claim if fails reason { is_unsolved_at(boat, rig, course, power, reason) }
 
   if not (rig.min_power(boat) <= power < 1.0) { return none }
@@ -134,6 +143,7 @@ fn eased(boat: Boat, rig: Rig, course: Course, power: F64) -> Trial? {
 fn attempt(boat: Boat, rig: Rig, course: Course, power: F64) -> Trial {
   proved require may_ease_to(boat, rig, power)
   claim if succeeds { result.is_sound(boat, rig, course) }
+  claim if succeeds { balance.solve never failed }
   claim if fails reason { is_unsolved_at(boat, rig, course, power, reason) }
 
   Trial { power, outcome: balance.solve(boat, rig, course, power) }
