@@ -5,6 +5,7 @@ import system
 import ./boat { Boat }
 import ./boat_file
 import ./cell { Choice }
+import ./forces { Course }
 import ./options { Options }
 import ./polar { Polar }
 import ./report
@@ -17,9 +18,13 @@ fn report_error(exit_code: u8, message: Str) -> u8 {
 // do without, or more heel than she said to allow.
 spec fn honors(options: Options, boat: Boat, polars: [Polar]) -> Bool {
   polars.size == options.winds.knots.size and every at, polar in polars {
-    identical(polar.wind, options.winds.knots[at]) and every angle in 0..181 {
-      if polar.cells[angle] is :sailing(choice) { allows(options, boat, choice) }
-    }
+    identical(polar.wind, options.winds.knots[at]) and allows_all(options, boat, polar)
+  }
+}
+
+spec fn allows_all(options: Options, boat: Boat, polar: Polar) -> Bool {
+  every angle in 0..181 {
+    if polar.cells[angle] is :sailing(choice) { allows(options, boat, choice) }
   }
 }
 
@@ -29,10 +34,28 @@ spec fn allows(options: Options, boat: Boat, choice: Choice) -> Bool {
     and if options.max_heel is some(limit) { -limit <= choice.motion.heel <= limit }
 }
 
+// Each cell is what solving it alone gives, for the boat that was read.
+spec fn is_as_solved(boat: Boat, polar: Polar) -> Bool {
+  any boat_file.read returned accepted { identical(boat, accepted) } and every angle in 0..181 {
+    identical(polar.cells[angle], cell.solve(boat, Course { wind: polar.wind, angle: F64(angle) }))
+  }
+}
+
 fn main() -> u8 {
   claim before report.summary(boat, polars, _) {
     any cli.read<Options>(_, _, _, _, _) returned options { honors(options, boat, polars) }
   }
+
+  claim before report.details(boat, polar, _) {
+    any cli.read<Options>(_, _, _, _, _) returned options { allows_all(options, boat, polar) }
+  }
+
+  // Nothing is filled in or smoothed on its way to either part of the report.
+  claim before report.summary(boat, polars, _) {
+    every polar in polars { is_as_solved(boat, polar) }
+  }
+
+  claim before report.details(boat, polar, _) { is_as_solved(boat, polar) }
 
   options = cli.read<Options>("sailspeed", reject_repeats: true) catch e { return cli.report(e) }
   source = io.read(options.boat.path()) catch e { return report_error(2, "{e}") }
