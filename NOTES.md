@@ -7,6 +7,10 @@
   the cell is unsolved. It doesn't name the runner-up as the best.
 - **What if the boat would outrun her resistance table?** The table isn't extended by guesswork, so
   the cell is unsolved.
+- **Should a sail's lift be allowed below zero?** Some published tables go a little negative on a run.
+  Such a file is refused, and so is a righting moment that's tabled past the point where it vanishes.
+- **May she sail beyond a dip in her righting moment, if a lesser heel would hold her too?** Only the
+  least heel is solved. Solving both would settle the few cells that are unsolved because she tips.
 
 ## Rules that must always hold
 1. Every chart cell names one combination that I permitted, with all its sails on board, or says

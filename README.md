@@ -36,13 +36,14 @@ This is the chart from `tmp/sailspeed examples/petrel.json --winds 8,16,25,60 --
   that's left after easing.
 
 It exits with 0 once the tables are printed, even if some cells are unsolved, with 2 for a bad file or
-option, and with 3 if the output couldn't be written.
+option, and with 3 if the output couldn't be written. A closed pipe ends it quietly, with 141.
 
 ## Describing a boat
 
 Copy [examples/petrel.json](examples/petrel.json), whose numbers are invented. Speeds are in knots,
 angles in degrees, and the rest in meters and newtons. Heights and depths are from the waterline. A
 table is a list of `[x, y]` rows in rising order of x, and is read by straight lines between them.
+No number in a table may be negative.
 
 | Field | Meaning |
 |-|-|
@@ -86,12 +87,13 @@ Proved of the cells, for any boat and wind:
 - Its leeway is within the keel's stall. Its power is at most 100%, and no less than any of its sails
   can be eased to. The apparent wind angle at its heel is within each sail's lift and drag tables.
 - Each cell is exactly what solving that wind and angle alone gives, so none comes from a neighbor.
+  The report is handed those same cells.
 - Unless a cell says unsolved, the search finished for every choice of sails and reefs that may be set
-  in that wind, and found none faster. If it says unsailable, the search found nothing for any. It
-  says that no combination may be set exactly when none may.
-- A cell only says unsolved if the search gave up, for the reason given, on sails that may be set, at
-  a power that they can be eased to. If it says that she would outrun the resistance table, the solver
-  found drive to spare at the last row, or that she may have some beyond it.
+  in that wind, passed over no trial that gave up, and found none faster. If it says unsailable, the
+  search found nothing for any. It says that no combination may be set exactly when none may.
+- A cell only says unsolved if the search gave up, for the reason given, on sails that may be set. If
+  it says that she would outrun the resistance table, that's at a power that they can be eased to, where
+  the solver found drive to spare at the last row, or judged that she may have some beyond it.
 - A best angle is one of the solved cells, and no solved whole degree on that leg has a higher VMG.
 
 The proofs stop at the cells and best angles, before they're printed. They take the formulas for
@@ -105,10 +107,14 @@ out again. A cell is unsolved unless each holds to 1 part in 100,000, plus a tho
 Only tested:
 - The physics, against hand calculations and a separately written model. It hasn't been compared with
   a real boat.
-- That the search finds the fastest ease and speed, that it converges on ordinary boats, and that it
-  judges outrunning the table as NOTES.md says. It samples and then refines, so it could miss a very
-  narrow peak, most likely on a hull that planes. It's compared with the model's brute-force search on
-  generated boats, which have their own sails, reefs, limits and combinations.
+- That the search finds the fastest ease and speed, that it converges on ordinary boats, when a trial
+  gives up, and that it judges tipping and outrunning the table as NOTES.md says. It's compared with
+  the model's brute-force search on generated boats, which have their own sails, reefs, limits and
+  combinations. Others are built around a known speed, which it has to match, and include hulls that
+  fly and hulls whose stability peaks.
+- The search samples and then refines, so it can miss a trim that only holds over a very narrow range
+  of both power and speed. On a hull that flies, such a trim can be some knots faster than the one
+  that's given, or the only one in a cell that says unsailable.
 - The printed page. A test runs the command on generated boats and options, and reads every table
   back. It holds each cell to the limits, to the model's balance and to the other tables, and a few
   cells in each wind to the brute-force search.
