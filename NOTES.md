@@ -31,8 +31,8 @@
   given, even if she'd need a wave or a gust to reach it.
 - A trim that would stall the keel isn't sailable.
 - She sits at the least heel that holds her. A trim that tips her past a peak in her righting moment,
-  and so takes away all her spare drive, isn't sailable. If that happens with the sails eased all the
-  way, and leaves her within the limits, the cell is unsolved.
+  and so takes away all her spare drive, isn't sailable. If it leaves her within the limits, the cell
+  is unsolved, unless those sails and reefs can be eased further and some other ease is faster.
 - A trim would outrun the resistance table if she has drive to spare at the last row. So would one
   where only the keel's drag holds her back there, if the keel is stalled or more speed is helping.
 - Such a trim doesn't make its cell unsolved if more speed would only make it worse. That's taken to

@@ -36,6 +36,7 @@ pub fn Outcome.motion(self) -> Motion? {
 const least_step = 0.002
 const most_step = 0.1
 const slowest_trial = 0.1
+const hair = 1e-9
 
 data Problem { boat: read Boat, rig: read Rig, course: Course, power: F64 }
 
@@ -102,8 +103,8 @@ pub fn solve(boat: Boat, rig: Rig, course: Course, power: F64) -> Outcome {
         outcome = nearer_miss(outcome, shortfall + (problem.excess(peak) else 0.0))
       }
       :tipped(fallen) => {
-        // She may settle at her new heel, but easing until she doesn't tip is faster. If she can't
-        // be eased any further, that leaves her speed unknown.
+        // She may settle at her new heel, at less than this speed. If she can be eased, it's for
+        // the search by speed to say whether that matters.
         excess = problem.excess(fallen)
         if excess is none and power <= rig.min_power(boat) { fail Unsolved.no_convergence }
         outcome = nearer_miss(outcome, excess else 0.0)
@@ -212,25 +213,24 @@ fn Problem.peak(self, low: F64, start: Probe, high: F64, sign: F64) -> Probe {
 
 // Finds where the spare drive runs out. She has some at `slower`, and none at `faster`.
 fn Problem.search_between(self, slower: Probe, faster: Probe) -> Finding {
-  var below = slower, above = faster
   speed = roots.find(
     Sample { x: slower.motion.speed, y: slower.surplus },
     Sample { x: faster.motion.speed, y: faster.surplus },
     1e-7 * slower.air.drive,
-    trial => {
-      probe = @probe(trial)
-      if probe.surplus > 0.0 { below = probe } else { above = probe }
-      probe.surplus
-    },
-  ) catch roots.NoConvergence(_) {
-    (heel_below, heel_above) = (below.motion.heel.abs(), above.motion.heel.abs())
-    is_jump =
-      above.motion.speed - below.motion.speed < 1e-9 and (heel_above - heel_below).abs() > 0.001
-    if not is_jump { fail Unsolved.no_convergence }
-    return :tipped(if heel_above > heel_below { above } else { below })
+    trial => @probe(trial).surplus,
+  ) catch roots.NoConvergence(jump) {
+    return :tipped(fallen_side(@probe(jump.near - hair), @probe(jump.near + hair)))
   }
 
   :steady(@probe(speed))
+}
+
+// Of two probes a hair apart, returns the one where she has tipped. It fails if she hasn't, since
+// nothing else explains a search that stopped between them.
+fn fallen_side(one: Probe, other: Probe) -> Probe {
+  fall = other.motion.heel.abs() - one.motion.heel.abs()
+  if fall.abs() <= 0.001 { fail Unsolved.no_convergence }
+  if fall > 0.0 { other } else { one }
 }
 
 // Returns none if she may sail like this.

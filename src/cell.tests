@@ -166,6 +166,17 @@ test "if she can't be eased out of tipping, and might sail on at her new heel, t
   expect solve(boat, course) == :unsailable(:no_trim)
 }
 
+// Eased below the peak, she's too fast for the sail's apparent wind limit, so that's no way out.
+test "so is tipping at a speed that no other trim matches" {
+  var boat = fleet.petrel()
+  boat.hull.righting_moment = [(0.0, 0.0), (10.0, 80000.0), (15.0, 70000.0), (40.0, 80000.0)]
+  boat.hull.resistance = boat.hull.resistance.map(((x, y)) => (x, y / 2.0))
+  boat.combinations = [boat.combinations[3]]
+  boat.sails[0].reefs = []
+  boat.sails[0].max_apparent_wind = 18.0
+  expect solve(boat, Course { wind: 16.0, angle: 107.0 }) == :unsolved(:no_convergence)
+}
+
 // At 4 knots her keel's drag is more than she can drive. It falls as she speeds up.
 test "a table that ends before she can pinch along leaves the cell unsolved" {
   var boat = fleet.petrel()

@@ -164,7 +164,8 @@ fn Model.steady_speed_above(self, floor: F64) -> F64? {
   while speed < @top_speed() {
     next_speed = min(speed + if state.surplus() > -0.3 { 0.05 } else { 1.0 }, @top_speed())
     next = @held_at(next_speed)
-    if state.is_allowed and next.is_allowed and state.surplus() > 0.0 >= next.surplus() {
+    is_smooth = state.is_allowed and next.is_allowed and (next.heel - state.heel).abs() < 1.0
+    if is_smooth and state.surplus() > 0.0 >= next.surplus() {
       // `is_allowed` has some slack for the program's answer, but a rival mustn't win by using it.
       if state.heel.abs() <= @boat.crew.max_heel { return speed }
     }
@@ -175,12 +176,12 @@ fn Model.steady_speed_above(self, floor: F64) -> F64? {
   none
 }
 
-// Her spare drive runs out all at once, as her heel jumps to an angle that's still within the
-// limits.
-pub fn Model.tips_within_limits(self) -> Bool {
-  var speed: F64 = 0.5
+// Looks above `floor` for where her spare drive runs out all at once, as her heel jumps to an angle
+// that's still within the limits.
+pub fn Model.tipping_speed(self, floor: F64) -> F64? {
+  var speed = floor
   while speed < @top_speed() {
-    var low = speed, high = speed + 0.01
+    var low = speed, high = speed + 0.02
     speed = high
     if not (@held_at(low).surplus() > 0.0 >= @held_at(high).surplus()) { continue }
     for _ in 0..20 {
@@ -190,11 +191,11 @@ pub fn Model.tips_within_limits(self) -> Bool {
 
     (slower, faster) = (@held_at(low), @held_at(high))
     if (faster.heel - slower.heel).abs() > 0.001 and slower.is_allowed and faster.is_allowed {
-      return true
+      return high
     }
   }
 
-  false
+  none
 }
 
 // At the table's last speed she's within every limit, and still gathering way.

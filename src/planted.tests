@@ -80,10 +80,21 @@ fn Planted.expect_found(self) {
   if found == :unsolved(:beyond_table) {
     model.expect_outrun(model.trims(@boat, @course.wind, @course.angle))
   } else if found == :unsolved(:no_convergence) {
-    expect trimmed(@boat, @course, least_power(@boat)).tips_within_limits()
+    @expect_tipping()
   } else {
     expect found is :sailing(choice) and choice.motion.speed >= @speed - margin
   }
+}
+
+// She tips with the sails eased all the way, or else at a speed that no trim beats.
+fn Planted.expect_tipping(self) {
+  least = least_power(@boat)
+  if trimmed(@boat, @course, least).tipping_speed(0.5) is not none { return }
+  powers = List.filled_by(201, step => min(least + (1.0 - least) * F64(step) / 200.0, 1.0))
+  fastest =
+    powers.filter_map(power => trimmed(@boat, @course, power).tipping_speed(@speed - margin)).max()
+  expect fastest is not none
+  model.expect_unbeaten(model.trims(@boat, @course.wind, @course.angle), fastest)
 }
 
 test "a known speed is matched on a hull that flies, with sails that can't be eased" (seed: u64) {
@@ -117,6 +128,13 @@ test "so is one on the boatyard's own hulls" (seed: u64) {
 
 test "so is one on a hull whose stability peaks" (seed: u64) {
   set_time_limit(120s)
+  expect_found_past_peaks(seed)
+}
+
+// A long run found this one, which was wrongly called unsailable.
+test "a known speed just past where she tips isn't lost" { expect_found_past_peaks(525) }
+
+fn expect_found_past_peaks(seed: u64) {
   var rng = random.new(seed)
   for _ in 0..20 {
     plant(edit rng, (edit dice, edit boat) => {

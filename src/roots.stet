@@ -2,8 +2,9 @@
 
 pub data Sample { x: F64, y: F64 }
 
-// The search didn't close in on a crossing, or met a value that isn't a number.
-pub data NoConvergence {}
+// The search didn't close in on a crossing, or met a value that isn't a number. `near` is its last
+// guess, so if the function jumps across zero, that's where.
+pub data NoConvergence { near: F64 }
 
 const max_steps = 200
 const peak_halvings = 12
@@ -12,7 +13,7 @@ const peak_halvings = 12
 // position, whose guesses stay in the bracket. A function that jumps across zero makes it fail.
 pub fn find<E>(positive: Sample, negative: Sample, tolerance: F64, f: fn(F64) -> F64 fails E) -> F64
     fails NoConvergence | E {
-  if not (positive.y - negative.y).is_finite() { fail NoConvergence {} }
+  if not (positive.y - negative.y).is_finite() { fail NoConvergence { near: negative.x } }
   if negative.y == 0.0 { return negative.x }
 
   var older = positive, newer = negative
@@ -27,7 +28,7 @@ pub fn find<E>(positive: Sample, negative: Sample, tolerance: F64, f: fn(F64) ->
     newer = Sample { x, y }
   }
 
-  fail NoConvergence {}
+  fail NoConvergence { near: newer.x }
 }
 
 // Climbs from `start` toward the most that `f` reaches between `low` and `high`.

@@ -11,10 +11,10 @@ test "finds a root, however the function bends" {
 test "finds a root at the end of the bracket" { expect root_between(0.0, 2.0, x => 2.0 - x) == 2.0 }
 
 test "a jump across zero isn't a root" {
-  expect root_between(0.0, 2.0, x => if x < 0.7 { 1.0 } else { -1.0 }) fails NoConvergence {}
+  expect root_between(0.0, 2.0, x => if x < 0.7 { 1.0 } else { -1.0 }) fails NoConvergence { .. }
 }
 
 test "a value that isn't finite ends the search" {
-  expect root_between(0.0, 2.0, x => 1.0 / x - 1.0) fails NoConvergence {}
-  expect root_between(-2.0, 3.0, x => -x * (x * x - 1.0).sqrt()) fails NoConvergence {}
+  expect root_between(0.0, 2.0, x => 1.0 / x - 1.0) fails NoConvergence { .. }
+  expect root_between(-2.0, 3.0, x => -x * (x * x - 1.0).sqrt()) fails NoConvergence { .. }
 }

@@ -82,8 +82,7 @@ fn Problem.hold(self, speed: F64) -> Hold {
   @climb_to_best(edit samples, speed)
   var is_unsteady = false
   for at in 1..samples.size {
-    balanced = @between(samples[at - 1], samples[at], 1e-7, trial => trial.probe(speed).spare())
-      else continue
+    balanced = @balance_between(samples[at - 1], samples[at], speed) else continue
     probe = balanced.probe(speed)
     if @excess(probe) is some(excess) {
       miss = min(miss, excess)
@@ -95,6 +94,17 @@ fn Problem.hold(self, speed: F64) -> Hold {
   }
 
   if is_unsteady { :unsteady } else { :out_of_reach(miss) }
+}
+
+// If she tips there, and stays within the limits, she may settle at her new heel. That might beat
+// every trim that's known, so it's unsolved.
+fn Problem.balance_between(self, one: Sample, other: Sample, speed: F64) -> Problem? {
+  @between(one, other, 1e-7, trial => trial.probe(speed).spare()) catch roots.NoConvergence(jump) {
+    (less, more) = (@at_power(jump.near - hair), @at_power(jump.near + hair))
+    fallen = fallen_side(less.probe(speed), more.probe(speed))
+    if @excess(fallen) is none { fail Unsolved.no_convergence }
+    none
+  }
 }
 
 // The surplus, as a share.
@@ -122,9 +132,16 @@ fn Problem.trial_powers(self, speed: F64) -> List<F64> {
     eased = Sample { x: least, y: @at_power(least).unmet_moment(apparent, heel) }
     full = Sample { x: 1.0, y: @at_power(1.0).unmet_moment(apparent, heel) }
     tolerance = 1e-9 * (full.y - eased.y).abs()
-    if @between(eased, full, tolerance, trial => trial.unmet_moment(apparent, heel)) is some(edge) {
-      powers.push(max(edge.power - 1e-6, least))
+    pressed = @between(
+      eased,
+      full,
+      tolerance,
+      trial => trial.unmet_moment(apparent, heel),
+    ) catch _ {
+      fail Unsolved.no_convergence
     }
+
+    if pressed is some(edge) { powers.push(max(edge.power - 1e-6, least)) }
   }
 
   powers.push(1.0)
@@ -147,8 +164,7 @@ fn critical_heels(boat: Boat) -> List<F64> {
 
 fn slope(from: Row, to: Row) -> F64 { (to.1 - from.1) / (to.0 - from.0) }
 
-// Finds the power between two at which `f` is zero. There's none if `f` has the same sign at both,
-// or jumps across zero, as it does where she tips.
+// Finds the power between two at which `f` is zero. There's none if `f` has the same sign at both.
 fn Problem.between(
   self,
   one: Sample,
@@ -158,16 +174,7 @@ fn Problem.between(
 ) -> Problem? {
   if (one.y > 0.0) == (other.y > 0.0) { return none }
   (positive, negative) = if one.y > 0.0 { (one, other) } else { (other, one) }
-  power = roots.find(
-    positive,
-    negative,
-    tolerance,
-    trial => f(@at_power(trial)),
-  ) catch roots.NoConvergence(_) {
-    return none
-  }
-
-  @at_power(power)
+  @at_power(roots.find(positive, negative, tolerance, trial => f(@at_power(trial))))
 }
 
 fn Problem.at_power(self, power: F64) -> Problem { Problem { ..self, power } }
