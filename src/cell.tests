@@ -1,4 +1,4 @@
-import ./boat { Combination, SailSize }
+import ./boat { Combination, Keel, SailSize, Windage }
 import ./fleet
 
 // Returns the combination's name, and the reef in its first sail.
@@ -194,4 +194,22 @@ test "so does one that ends before her heel comes back within the limit" {
   expect solve(boat, course) is :sailing(choice) and choice.motion.speed > 8.0
   boat.hull.resistance = boat.hull.resistance.filter(row => row.0 <= 4.0)
   expect solve(boat, course) == :unsolved(:beyond_table)
+}
+
+// Below 8.8 knots she's tipped past her heel limit, and above that she stands up. Each side has a
+// balance, and both lie within one long step in speed.
+test "the faster of two balances within one step is found" {
+  var boat = fleet.petrel()
+  boat.crew.max_heel = 17.69
+  boat.keel = Keel { area: 3.03, span: 2.29, depth: 1.72, stall_leeway: 5.2 }
+  boat.hull.windage = Windage { area: 3.18, height: 3.21 }
+  boat.hull.righting_moment = [(0.0, 0.0), (9.32, 43877.2), (40.0, 32469.0)]
+  boat.hull.resistance =
+    (boat.hull.resistance + [(40.0, 55000.0), (70.0, 200000.0)]).map(((x, y)) => (x, 1.14 * y))
+  boat.combinations = [Combination { name: "Jib", sails: ["Light jib"] }]
+  edit sail = boat.sails[2]
+  sail.size = SailSize { area: 52.36, center: 7.42, head: 19.09 }
+  (sail.min_power, sail.max_true_wind, sail.max_apparent_wind) = (0.55, 60.0, none)
+  expect solve(boat, Course { wind: 31.68, angle: 115.0 }) is :sailing(choice)
+    and choice.motion.speed.is_near(9.05, 0.01)
 }
