@@ -89,7 +89,7 @@ pub fn solve(boat: Boat, rig: Rig, course: Course, power: F64) -> Outcome {
   }
 
   while current.motion.speed > 0.0 {
-    slower = problem.probe(next_trial_speed(boat, current.motion.speed, current.imbalance()))
+    slower = problem.step_down(current)
     match problem.search_near(slower, current, faster) {
       :steady(steady) => if problem.excess(steady) is some(excess) {
         outcome = nearer_miss(outcome, excess)
@@ -152,6 +152,19 @@ fn Problem.is_ruled_out_for_good(self, probe: Probe) -> Bool {
 
 // Shows which way things are going at a probe.
 fn Problem.just_below(self, probe: Probe) -> Probe { @probe(0.9999 * probe.motion.speed) }
+
+// A long step that crosses one balance may have crossed three, so it's shortened. That way the
+// fastest of them is met first.
+fn Problem.step_down(self, from: Probe) -> Probe {
+  speed = from.motion.speed
+  var slower = @probe(next_trial_speed(@boat, speed, from.imbalance()))
+  if speed <= slowest_trial { return slower }
+  while from.surplus <= 0.0 < slower.surplus and slower.motion.speed < 0.97 * speed {
+    slower = @probe((slower.motion.speed + speed) / 2.0)
+  }
+
+  slower
+}
 
 // `miss` is how far she is from a balance at `speed`, as a share. The nearer she is, the shorter
 // the step, since drive and drag may then cross more than once.
