@@ -207,15 +207,16 @@ fn Problem.search_near(self, slower: Probe, current: Probe, faster: Probe) -> Fi
 // Where resistance levels off, she may have drive to spare at every trial, and too little beside
 // the one where she has least.
 fn Problem.search_trough(self, slower: Probe, current: Probe, faster: Probe) -> Finding {
-  if current.surplus > min(slower.surplus, faster.surplus) { return :nothing }
+  if current.surplus >= slower.surplus or current.surplus > faster.surplus { return :nothing }
   trough = @peak(slower.motion.speed, current, faster.motion.speed, -1.0)
   if trough.surplus > 0.0 { :nothing } else { @search_between(slower, trough) }
 }
 
-// The share by which the greater of drive and drag is over the other.
+// The share by which the greater of drive and drag is over the other. With no drive, she's as far
+// from a balance as she can be, even if there's no drag either.
 fn Probe.imbalance(self) -> F64 {
   (drive, drag) = (@air.drive, @air.drive - @surplus)
-  overshoot(max(drive, drag), min(drive, drag))
+  if drive > 0.0 { overshoot(max(drive, drag), min(drive, drag)) } else { 1.0 }
 }
 
 // Climbs from `start` to the most surplus between two speeds, or with a `sign` of -1, the least.

@@ -115,6 +115,16 @@ test "absurd sizes end in a marked cell or a finite answer" (
   }
 }
 
+// Drive and drag are both zero at every speed. The shortest steps would take minutes to get
+// through.
+test "no drive at all isn't taken for being near a balance" {
+  var boat = fleet.plain()
+  boat.sails[0].lift = [(0.0, 0.0), (180.0, 0.0)]
+  boat.sails[0].drag = [(0.0, 0.0), (180.0, 0.0)]
+  boat.hull.resistance = [(0.0, 0.0), (1e150, 0.0)]
+  expect solve(boat, Course { wind: 10.0, angle: 90.0 }) == :unsailable(:no_trim)
+}
+
 // Her sails can't be eased. She balances at 16.5 knots, and again past 18, where she heels too far.
 // In between, the drag is never more than a little over the drive.
 test "a balance is found on a long, level stretch of resistance" {
