@@ -65,7 +65,7 @@ pub fn fastest(boat: Boat, rig: Rig, course: Course) -> Trim? {
     if trial.outcome is :no_drive or neighbors.any(other => other.beats(trial)) { continue }
     var peak = copy trial
     peak.close_in(boat, rig, course, step)
-    if peak.beats(best) { best = copy peak }
+    if peak.beats(best) { best = peak }
   }
 
   to_beat = best.outcome.motion()?.speed else 0.0
