@@ -1,16 +1,8 @@
 # Notes
 
 ## Open questions about the spec
-- **Is a sail's wind limit a true or an apparent wind speed?** Sailmakers give both. Each sail has to
-  have a true wind limit, and may have an apparent one too. Both are kept.
-- **What if one combination solves and another doesn't?** The one that didn't may be the faster, so
-  the cell is unsolved. It doesn't name the runner-up as the best.
-- **What if the boat would outrun her resistance table?** The table isn't extended by guesswork, so
-  the cell is unsolved.
 - **Should a sail's lift be allowed below zero?** Some published tables go a little negative on a run.
   Such a file is refused, and so is a righting moment that's tabled past the point where it vanishes.
-- **May she sail beyond a dip in her righting moment, if a lesser heel would hold her too?** Only the
-  least heel is solved. Solving both would settle the few cells that are unsolved because she tips.
 
 ## Rules that must always hold
 1. Every chart cell names one combination that I permitted, with all its sails on board, or says
@@ -23,6 +15,9 @@
 7. A best angle is one that was really solved, and no solved angle makes better progress.
 
 ## Other rules
+- Each sail has a true wind limit, and may have an apparent one too. Both are kept.
+- One unsolved choice of sails leaves its cell unsolved, since it may be the fastest.
+- The resistance table is never extended. If she would outrun it, the cell is unsolved.
 - A limit may be met exactly: a sail rated for 22 knots is used in 22.
 - If two choices are equally fast, the combination that's listed first wins, and then the shallower
   reef. If two angles tie, the smaller wins.
@@ -30,9 +25,10 @@
 - If she can balance at several speeds, as when planing, the fastest stable one within the limits is
   given, even if she'd need a wave or a gust to reach it.
 - A trim that would stall the keel isn't sailable.
-- She sits at the least heel that holds her. A trim that tips her past a peak in her righting moment,
-  and so takes away all her spare drive, isn't sailable. If it leaves her within the limits, the cell
-  is unsolved, unless those sails and reefs can be eased further and some other ease is faster.
+- She sits at the least heel that holds her. A greater heel that would hold her too isn't solved.
+- A trim that tips her past a peak in her righting moment, and so takes away all her spare drive,
+  isn't sailable. If it leaves her within the limits, the cell is unsolved, unless those sails and
+  reefs can be eased further and some other ease is faster.
 - A trim would outrun the resistance table if she has drive to spare at the last row. So would one
   where only the keel's drag holds her back there, if the keel is stalled or more speed is helping.
 - Such a trim doesn't make its cell unsolved if more speed would only make it worse. That's taken to
