@@ -62,6 +62,10 @@ test "a combination has a clear name, and known sails" {
     == `combination "A2" has "A2", which isn't in sails`
 }
 
+test "J3 can't be listed again with a zero-width space after it" {
+  expect refusal(`"J1"`, `"J3\u200b"`).contains("invisible")
+}
+
 test "a damaged file is refused, or gives a boat that can be solved" (position: u16, byte: u8?) {
   var source = copy fleet.petrel_json
   at = Int(position) % source.size
