@@ -66,6 +66,51 @@ test "J3 can't be listed again with a zero-width space after it" {
   expect refusal(`"J1"`, `"J3\u200b"`).contains("invisible")
 }
 
+// Default_Ignorable_Code_Point, as first and last code points, from Unicode's own list.
+const invisible: List<(u32, u32)> = [
+  (0xad, 0xad),
+  (0x34f, 0x34f),
+  (0x61c, 0x61c),
+  (0x115f, 0x1160),
+  (0x17b4, 0x17b5),
+  (0x180b, 0x180f),
+  (0x200b, 0x200f),
+  (0x202a, 0x202e),
+  (0x2060, 0x206f),
+  (0x3164, 0x3164),
+  (0xfe00, 0xfe0f),
+  (0xfeff, 0xfeff),
+  (0xffa0, 0xffa0),
+  (0xfff0, 0xfff8),
+  (0x1bca0, 0x1bca3),
+  (0x1d173, 0x1d17a),
+  (0xe0000, 0xe0fff),
+]
+
+fn character(code: u32) -> Char { Char.of(code) else panic("not a character") }
+
+test "no invisible character gets into a combination's name, wherever it stands" {
+  for (first, last) in invisible {
+    for code in first..=last {
+      c = character(code)
+      for name in ["{c}", "{c}J3", "J{c}3", "J3{c}"] {
+        expect refusal(`"J1"`, "\"{name}\"").contains("invisible")
+      }
+    }
+
+    for code in [first - 1, last + 1] {
+      expect not refusal(`"J1"`, "\"J{character(code)}\"").contains("invisible")
+    }
+  }
+}
+
+test "names that only look alike are accepted, and so is an invisible character in other names" {
+  expect refusal(`"J1"`, each(`"\u04083"`, `"Ge\u0301nois"`, `"\u5e06"`)) == "accepted"
+  expect refusal("Trysail", `Try\u00adsail`) == "accepted"
+  expect refusal("Petrel", `Petrel \u26f5\ufe0f`) == "accepted"
+  expect refusal(`"J1"`, each(`""`, `"J\t1"`)).contains("blank or hold control characters")
+}
+
 test "a damaged file is refused, or gives a boat that can be solved" (position: u16, byte: u8?) {
   var source = copy fleet.petrel_json
   at = Int(position) % source.size
