@@ -39,4 +39,6 @@
 - Heel and leeway to windward are printed as negative.
 - Heel, leeway, power and apparent wind speed are never rounded past their limits: with a limit of
   12.26°, a heel of 12.26° is printed as 12.2°.
+- A character is invisible if it has Unicode's property Default_Ignorable_Code_Point. Only a
+  combination's name is refused for one. Names that merely look alike are accepted.
 - An unknown field in the boat file, or an unknown sail after `--without`, is refused.

@@ -60,7 +60,7 @@ No number in a table may be negative.
 | `sails[].reefs` | Optional. A smaller size for each reef, or each roll of a furling sail |
 | `sails[].lift`, `drag` | Coefficients by apparent wind angle. Leave induced drag out, as it's added for you. The sail is only used at angles that both tables cover |
 | `sails[].min_power` | The share of its lift that's left when it's eased all the way, 0.4 by default |
-| `combinations` | The sails that may be set together: a one-word `name`, and the names of its `sails` |
+| `combinations` | The sails that may be set together: a one-word `name` with no invisible characters, and the names of its `sails` |
 
 ## The model
 

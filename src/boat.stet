@@ -1,6 +1,7 @@
 // The boat as her navigator describes her. Speeds are in knots, angles in degrees, and the rest in
 // meters and newtons. Heights and depths are from the waterline.
 import json { Json }
+import unicode
 import ./curve { Curve }
 
 pub type Magnitude = F64 where curve.is_magnitude(it), "must be zero or more"
@@ -8,6 +9,12 @@ pub type Positive = F64 where it.is_finite() and it > 0.0, "must be more than ze
 pub type Acute = F64 where 0.0 < it < 90.0, "must be between 0 and 90 degrees"
 pub type Share = F64 where 0.0 <= it <= 1.0, "must be from 0 to 1"
 pub type Name = Text where is_name(it), "can't be blank or hold control characters"
+
+// A name that the chart has to tell from others. A mark that changes the direction of text breaks
+// both rules, and is reported as invisible.
+pub type Label = Text
+  where not it.char_list().any(c => unicode.is_default_ignorable(c)), "has an invisible character",
+    is_name(it), "can't be blank or hold control characters"
 
 pub data Boat is Json {
   name: Name,
@@ -50,7 +57,7 @@ pub data SailSize { area: Positive, center: Positive, head: Positive }
   where center <= head, "can't have its center above its head"
 
 // Sails that may be set together, under the name that the chart shows.
-pub data Combination { name: Name, sails: List<Text> }
+pub data Combination { name: Label, sails: List<Text> }
 
 fn is_name(text: Str) -> Bool {
   not text.is_blank() and not text.char_list().any(c => c < ' ' or c.is_unsafe_to_print())
