@@ -41,6 +41,10 @@ test "the hull's tables have to reach from rest to the heel limit" {
   expect refusal("[0, 1], ", "").starts_with("hull.heel_drag must run from 0 degrees")
 }
 
+test "a whole stability curve is accepted, though it ends below zero" {
+  expect refusal("[40, 85000]", "[40, 85000], [120, 0], [150, -30000], [180, 0]") == "accepted"
+}
+
 test "a sail that makes no sense is refused" {
   expect refusal(`"name": "Trysail"`, `"name": "Main"`) == `"Main" is in sails twice`
   expect refusal(`"name": "Trysail"`, `"name": "a\nb"`).contains("control characters")
