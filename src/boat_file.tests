@@ -1,3 +1,6 @@
+import json
+import random
+import ./boatyard
 import ./cell
 import ./fleet
 import ./forces { Course }
@@ -43,6 +46,84 @@ test "the hull's tables have to reach from rest to the heel limit" {
 
 test "a whole stability curve is accepted, though it ends below zero" {
   expect refusal("[40, 85000]", "[40, 85000], [120, 0], [150, -30000], [180, 0]") == "accepted"
+}
+
+// Her file with this text for its righting moment.
+fn with_stability(boat: Boat, rows: Str) -> Text {
+  json.encode(boat).replace(json.encode(boat.hull.righting_moment), rows)
+}
+
+fn is_stable_to(rows: Str, max_heel: F64) -> Bool {
+  _ = read(with_stability(fleet.plain(), rows), max_heel: max_heel) catch e {
+    expect e.message.starts_with("hull.righting_moment can't be negative")
+    return false
+  }
+
+  true
+}
+
+test "a righting moment may reach zero within the limit in force, but not go below it" {
+  (rows, last_stable) = each(
+    ("[[0, 13000], [10, 60000], [40, 40000], [60, 0], [70, -20000]]", 60.0),
+    ("[[0, 13000], [20, 10000], [30, -10000], [90, 50000]]", 25.0),
+    ("[[0, 0], [10, 0], [20, -1], [21, 9000], [90, 9000]]", 10.0),
+  )
+  expect is_stable_to(rows, last_stable - 1.0) and is_stable_to(rows, last_stable)
+  expect not is_stable_to(rows, last_stable + each(1e-9, 1.0, 25.0))
+}
+
+test "a righting moment that's below zero when she's upright is refused" {
+  expect not is_stable_to("[[0, -1], [40, 40000]]", 30.0)
+}
+
+// The line crosses zero exactly at the limit. Its heels are in tenths, which floats have to round.
+test "rounding doesn't refuse a righting moment of exactly zero at the limit" (seed: u64) {
+  var rng = random.new(seed)
+  for _ in 0..50 {
+    (limit, slope) = (rng.between(20, 890), rng.between(1, 900))
+    (before, after) = (rng.between(1, limit - 1), rng.between(1, 900))
+    above = "[{F64(limit - before) / 10.0}, {slope * before}]"
+    below = "[{F64(limit + after) / 10.0}, {-slope * after}]"
+    expect is_stable_to("[[0, 0], {above}, {below}]", F64(limit) / 10.0)
+    expect not is_stable_to("[[0, 0], {above}, {below}]", F64(limit) / 10.0 + 1e-9)
+  }
+}
+
+test "negative moments beyond the heel limit change no cell" (seed: u64) {
+  set_time_limit(120s)
+  var rng = random.new(seed), boat = boatyard.draw_boat(edit rng)
+  if rng.chance(0.5) {
+    boat.hull.righting_moment = boatyard.draw_peaked_righting_moment(edit rng)
+  }
+
+  if rng.chance(0.3) { boat.crew.max_heel = 40.0 }
+
+  var rows: List<(F64, F64)> = copy boat.hull.righting_moment
+  for heel in [boatyard.number(edit rng, 40.01, 80.0), 120.0, 180.0] {
+    rows.push((heel, boatyard.number(edit rng, -90000.0, 30000.0)))
+  }
+
+  whole = read(with_stability(boat, json.encode(rows)))
+  expect whole.hull.righting_moment == rows
+  for _ in 0..10 {
+    course = Course { wind: boatyard.draw_wind(edit rng, boat), angle: F64(rng.between(15, 180)) }
+    expect cell.solve(whole, course) == cell.solve(boat, course)
+  }
+}
+
+test "every other negative number is refused" {
+  (before, after, path) = each(
+    ("[2, 55]", "[2, -55]", "resistance"),
+    ("[0, 0], [1, 15]", "[-1, 0], [0, 0], [1, 15]", "resistance"),
+    ("[40, 1.8]", "[40, 1.8], [150, -1]", "heel_drag"),
+    ("[0, 1], ", "[-5, 1], [0, 1], ", "heel_drag"),
+    ("[0, 13000]", "[-10, 0], [0, 13000]", "righting_moment"),
+    ("[0, 0], [7, 0.86]", "[-7, 0], [7, 0.86]", "lift"),
+    ("[180, 1.3]", "[180, -0.1]", "drag"),
+    ("[0, 0.04]", "[-1, 0.04]", "drag"),
+  )
+  expect refusal(before, after).contains("{path}\": can't hold a negative number")
+  expect refusal(`"depth": 1.1`, `"depth": -1.1`) == `"keel.depth": must be zero or more`
 }
 
 test "a sail that makes no sense is refused" {
