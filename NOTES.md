@@ -2,7 +2,7 @@
 
 ## Open questions about the spec
 - **Should a sail's lift be allowed below zero?** Some published tables go a little negative on a run.
-  Such a file is refused, and so is a righting moment that's tabled past the point where it vanishes.
+  Such a file is refused.
 
 ## Rules that must always hold
 1. Every chart cell names one combination that I permitted, with all its sails on board, or says
@@ -13,6 +13,7 @@
 5. A speed is only printed if drive, side force and heeling moment all balance at it.
 6. The sails, reefs and ease that I'm given are the fastest that keep those limits.
 7. A best angle is one that was really solved, and no solved angle makes better progress.
+8. I'm never given a heel at which the righting moment is below zero.
 
 ## Other rules
 - Each sail has a true wind limit, and may have an apparent one too. Both are kept.
@@ -39,6 +40,8 @@
 - Heel and leeway to windward are printed as negative.
 - Heel, leeway, power and apparent wind speed are never rounded past their limits: with a limit of
   12.26°, a heel of 12.26° is printed as 12.2°.
+- A righting moment that's below zero at the heel limit by no more than the rounding of its numbers,
+  about 2 parts in 10^15 of the heel, counts as exactly zero, and is accepted.
 - A character is invisible if it has Unicode's property Default_Ignorable_Code_Point. Only a
   combination's name is refused for one. Names that merely look alike are accepted.
 - An unknown field in the boat file, or an unknown sail after `--without`, is refused.

@@ -43,7 +43,8 @@ option, and with 3 if the output couldn't be written. A closed pipe ends it quie
 Copy [examples/petrel.json](examples/petrel.json), whose numbers are invented. Speeds are in knots,
 angles in degrees, and the rest in meters and newtons. Heights and depths are from the waterline. A
 table is a list of `[x, y]` rows in rising order of x, and is read by straight lines between them.
-No number in a table may be negative.
+No number in a table may be negative, except a righting moment beyond the heel limit in force. Read by
+straight lines, that moment has to be zero or more from upright to the limit.
 
 | Field | Meaning |
 |-|-|

@@ -73,6 +73,15 @@ test "she's only balanced upright if the crew's weight can hold her there" {
   expect not forces.is_balanced(boat, rig, course, 1.0, motion)
 }
 
+test "a righting moment that's below zero balances nothing" {
+  var boat = fleet.plain()
+  course = Course { wind: 12.0, angle: 70.0 }
+  rig = rigs.all(boat)[0]
+  motion = motion_of(solve(boat, rig, course, 1.0))
+  boat.hull.righting_moment = [(0.0, 0.0), (40.0, -40000.0)]
+  expect not forces.is_balanced(boat, rig, course, 1.0, motion)
+}
+
 test "lift on a run heels her to windward" {
   var boat = fleet.plain()
   boat.sails[0].lift = [(0.0, 1.0), (180.0, 1.0)]

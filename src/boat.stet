@@ -2,7 +2,7 @@
 // meters and newtons. Heights and depths are from the waterline.
 import json { Json }
 import unicode
-import ./curve { Curve }
+import ./curve { Curve, SignedCurve }
 
 pub type Magnitude = F64 where curve.is_magnitude(it), "must be zero or more"
 pub type Positive = F64 where it.is_finite() and it > 0.0, "must be more than zero"
@@ -30,7 +30,7 @@ pub data Crew { max_heel: Acute }
 pub data Hull {
   resistance: Curve,  // Upright resistance, by speed.
   heel_drag: Curve = [(0.0, 1.0), (90.0, 1.0)],  // What resistance is multiplied by, by heel.
-  righting_moment: Curve,  // By heel. At no heel, it's what the crew can hold flat by their weight.
+  righting_moment: SignedCurve,  // By heel. Upright, it's what the crew's weight can hold flat.
   windage: Windage = Windage { area: 0.0, height: 0.0 },
 }
 

@@ -1,7 +1,7 @@
 // Reads a boat from JSON, and refuses one whose parts don't fit together.
 import json
 import ./boat { Acute, Boat, Combination, Sail }
-import ./curve { Curve }
+import ./curve { SignedCurve }
 
 pub data Invalid { message: Text }
 
@@ -72,7 +72,7 @@ spec fn are_distinct(names: [Text]) -> Bool {
   }
 }
 
-spec fn covers_heel(rows: Curve, max_heel: F64) -> Bool {
+spec fn covers_heel(rows: SignedCurve, max_heel: F64) -> Bool {
   rows[0].0 <= 0.0 and max_heel <= rows[rows.size - 1].0
 }
 
@@ -82,6 +82,7 @@ fn check(boat: Boat) {
   demand(curve.start(boat.hull.resistance) == 0.0, "hull.resistance must start at 0 knots")
   demand(boat.hull.resistance[0].1 == 0.0, "hull.resistance must be 0 at 0 knots")
   check_heel_table("hull.righting_moment", boat.hull.righting_moment, boat.crew.max_heel)
+  check_stability(boat.hull.righting_moment, boat.crew.max_heel)
   check_heel_table("hull.heel_drag", boat.hull.heel_drag, boat.crew.max_heel)
   check_distinct("sails", boat.sails.map(sail => sail.name))
   for sail in boat.sails { check_sail(sail) }
@@ -91,10 +92,20 @@ fn check(boat: Boat) {
   for combination in boat.combinations { check_combination(combination, boat.sails) }
 }
 
-fn check_heel_table(name: Str, rows: Curve, max_heel: F64) {
+fn check_heel_table(name: Str, rows: SignedCurve, max_heel: F64) {
   demand(
     curve.covers(rows, 0.0) and curve.covers(rows, max_heel),
     "{name} must run from 0 degrees to the crew's heel limit of {max_heel}",
+  )
+}
+
+// Read by straight lines, the moment is least at a row or at the limit. If it's exactly zero at the
+// limit, rounding may put it to either side, so it's read a few units in the last place short.
+fn check_stability(rows: SignedCurve, max_heel: F64) {
+  demand(
+    rows.all(row => row.0 > max_heel or row.1 >= 0.0)
+      and curve.at(rows, max_heel * (1.0 - 8.0 * F64.epsilon())) >= 0.0,
+    "hull.righting_moment can't be negative from 0 degrees to the crew's heel limit of {max_heel}",
   )
 }
 

@@ -64,7 +64,7 @@ fn is_stable_to(rows: Str, max_heel: F64) -> Bool {
 
 test "a righting moment may reach zero within the limit in force, but not go below it" {
   (rows, last_stable) = each(
-    ("[[0, 13000], [10, 60000], [40, 40000], [60, 0], [70, -20000]]", 60.0),
+    ("[[0, 13000], [10, 60000], [40, 40000], [60, 0], [70, -20000], [90, 0]]", 60.0),
     ("[[0, 13000], [20, 10000], [30, -10000], [90, 50000]]", 25.0),
     ("[[0, 0], [10, 0], [20, -1], [21, 9000], [90, 9000]]", 10.0),
   )

@@ -4,7 +4,7 @@ import json
 import random { Rng }
 import ./boat { Boat, Combination, Crew, Hull, Keel, Sail, SailSize, Windage }
 import ./boat_file
-import ./curve { Curve }
+import ./curve { Curve, SignedCurve }
 import ./fleet
 
 // She's read back from a file, so she's a boat that the program accepts.
@@ -121,7 +121,9 @@ fn shrunk(size: SailSize, share: F64) -> SailSize {
   }
 }
 
-pub fn scaled(rows: Curve, factor: F64) -> Curve { rows.map(((x, y)) => (x, y * factor)) }
+pub fn scaled(rows: SignedCurve, factor: F64) -> SignedCurve {
+  rows.map(((x, y)) => (x, y * factor))
+}
 
 pub fn cut(rows: Curve, from: F64, to: F64) -> Curve {
   (first, last) = (max(from, curve.start(rows)), min(to, curve.end(rows)))

@@ -62,6 +62,11 @@ pub fn solve(boat: Boat, course: Course) -> Cell {
   claim if result is :sailing(choice) { keeps_limits(boat, course, choice) }
   claim if result is :sailing(choice) { is_within_data(boat, course, choice) }
 
+  // She's never put at a heel where her righting moment would capsize her.
+  claim if result is :sailing(choice) {
+    curve.at(boat.hull.righting_moment, choice.motion.heel.abs()) >= 0.0
+  }
+
   // The balance is checked for a rig that has the named combination's sails, and no others.
   claim if result is :sailing(choice) {
     rigs.is_permitted(boat, choice.rig)

@@ -104,7 +104,8 @@ pub fn is_balanced(boat: Boat, rig: Rig, course: Course, power: F64, motion: Mot
     most_righting.copysign(motion.heel)
   }
 
-  agree(air.drive, water_drag(boat, motion))
+  most_righting >= 0.0
+    and agree(air.drive, water_drag(boat, motion))
     and agree(air.side, keel_lift(boat.keel, motion))
     and agree(air.moment, righting)
 }
