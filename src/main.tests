@@ -88,6 +88,29 @@ test "the details are added on request" with scenarios {
   })
 }
 
+test "a cell where she tips says so, in the list and in the details" with scenarios {
+  var boat = fleet.petrel()
+  boat.hull.righting_moment = [
+    (0.0, 13000.0),
+    (10.0, 38000.0),
+    (12.0, 37500.0),
+    (20.0, 59000.0),
+    (30.0, 75000.0),
+  ]
+  boat.sails[0].reefs = []
+  boat.combinations = [boat.combinations[1], boat.combinations[2]]
+  scenarios.run(main, autostart: false, files: [("dip.json", json.encode(boat))], () => {
+    printed = run_command("dip.json --winds 10 --angles 68,69,70 --details").stdout
+    reason = "she would tip past a peak in her stability"
+    expect page.section(printed, "UNSOLVED") == [["10 kn", "69°", reason]]
+    expect page.section(printed, "IN 10 KNOTS")[1..].map(row => row.join(" ")) == [
+      "68° 15.2 37.7° 8.24 18.5° 3.8° 100% C0",
+      "69° - - - - - - unsolved: {reason}",
+      "70° 15.0 38.7° 8.30 18.2° 3.6° 100% C0",
+    ]
+  })
+}
+
 test "a drawn boat's page keeps the rules, whatever the options" (seed: u64) with scenarios {
   set_time_limit(240s)
   var rng = random.new(seed)
