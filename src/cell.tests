@@ -187,6 +187,16 @@ test "so is tipping at a speed that no other trim matches" {
   expect solve(boat, Course { wind: 16.0, angle: 107.0 }) == :unsolved(:no_convergence)
 }
 
+// Heeling draws the wind ahead, to where her main has far more lift, and that heels her further.
+test "a jump in heel isn't blamed on a righting moment that has no peak there" {
+  var boat = fleet.petrel()
+  boat.combinations = [boat.combinations[1]]
+  boat.sails[0].reefs = []
+  boat.sails[0].lift = [(0.0, 0.0), (12.0, 1.35), (35.0, 1.35), (36.0, 0.5), (180.0, 0.0)]
+  if each(false, true) { boat.hull.righting_moment.push((90.0, 0.0)) }
+  expect solve(boat, Course { wind: 16.0, angle: 56.0 }) == :unsolved(:no_convergence)
+}
+
 // At 4 knots her keel's drag is more than she can drive. It falls as she speeds up.
 test "a table that ends before she can pinch along leaves the cell unsolved" {
   var boat = fleet.petrel()

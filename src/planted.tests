@@ -5,6 +5,7 @@ import random { Rng }
 import ./boat { Boat, Sail }
 import ./boatyard
 import ./cell
+import ./curve
 import ./fleet
 import ./forces { Course }
 import ./model { Model }
@@ -79,7 +80,8 @@ fn Planted.expect_found(self) {
   found = cell.solve(@boat, @course)
   if found == :unsolved(:beyond_table) {
     model.expect_outrun(model.trims(@boat, @course.wind, @course.angle))
-  } else if found == :unsolved(:no_convergence) {
+  } else if found is :unsolved(reason) {
+    expect reason.explanation == "she would tip past a peak in her stability"
     @expect_tipping()
   } else {
     expect found is :sailing(choice) and choice.motion.speed >= @speed - margin
@@ -140,6 +142,33 @@ fn expect_found_past_peaks(seed: u64) {
     plant(edit rng, (edit dice, edit boat) => {
       boat.hull.righting_moment = boatyard.draw_peaked_righting_moment(edit dice)
     }).expect_found()
+  }
+}
+
+// Few cells tip, so a dip is cut into her table just short of the heel that she sails at. Her other
+// tables are smooth, and give the search no other cause to give up.
+test "wherever a dip in her stability leaves a cell unsolved, it says that she tips" (seed: u64) {
+  set_time_limit(120s)
+  var rng = random.new(seed), tipped = 0
+  while tipped < 3 {
+    var planted = plant(edit rng, (edit _dice, edit boat) => {
+      boat.hull.resistance = fleet.petrel().hull.resistance
+      boat.crew.max_heel = 40.0
+    })
+
+    :sailing(choice) = cell.solve(planted.boat, planted.course) else continue
+    (heel, rows) = (choice.motion.heel.abs(), planted.boat.hull.righting_moment)
+    if not (1.0 < heel < 30.0) { continue }
+    peak = heel * (1.0 - 0.001 * rng.float())
+    dip = (peak + boatyard.number(edit rng, 0.5, 5.0), 0.9 * curve.at(rows, peak))
+    planted.boat.hull.righting_moment =
+      boatyard.cut(rows, 0.0, peak) + [dip, (40.0, 2.0 * curve.at(rows, 40.0))]
+    planted.boat.crew.max_heel = 40.0
+
+    :unsolved(reason) = cell.solve(planted.boat, planted.course) else continue
+    if reason == :beyond_table { continue }
+    expect reason.explanation == "she would tip past a peak in her stability"
+    tipped += 1
   }
 }
 
