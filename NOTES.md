@@ -30,6 +30,9 @@
 - A trim that tips her past a peak in her righting moment, and so takes away all her spare drive,
   isn't sailable. If it leaves her within the limits, the cell is unsolved, unless those sails and
   reefs can be eased further and some other ease is faster.
+- Such a cell says that she would tip if her heel jumps across a stretch where the righting moment
+  falls. A jump that's only due to a step in a sail's table says that the forces didn't converge. A
+  cell with several reasons gives the first that the search meets.
 - A trim would outrun the resistance table if she has drive to spare at the last row. So would one
   where only the keel's drag holds her back there, if the keel is stalled or more speed is helping.
 - Such a trim doesn't make its cell unsolved if more speed would only make it worse. That's taken to

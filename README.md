@@ -30,8 +30,9 @@ This is the chart from `tmp/sailspeed examples/petrel.json --winds 8,16,25,60 --
 
 - **`J3 r2`** is the combination named J3, with the second reef in.
 - **`unsailable`** means that no sails on board drive her within the limits.
-- **`unsolved`** means that the forces didn't converge, or that she would outrun the resistance table
-  under some sails that may be set. A list after the chart says which, and where.
+- **`unsolved`** means that, under some sails that may be set, she would tip past a peak in her
+  stability (see `hull.righting_moment`), she would outrun the resistance table, or the forces didn't
+  converge for some other cause. A list after the chart says which, and where.
 - **VMG** is speed made good, straight upwind or downwind. **Power** is the share of the sails' lift
   that's left after easing.
 

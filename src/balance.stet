@@ -15,6 +15,7 @@ import ./roots { Sample }
 // Nobody knows how fast she'd go. That's different from knowing that she can't sail.
 pub table Unsolved | explanation: Str {
   no_convergence   | "the forces didn't converge"
+  tips             | "she would tip past a peak in her stability"
   beyond_table     | "she would outrun the resistance table"
 }
 
@@ -47,7 +48,10 @@ data Probe { motion: Motion, air: AirLoad, surplus: F64, overload: F64 }
 
 // `short` is the speed at which the drive comes nearest to matching the drag. She's `tipped` if she
 // loses her spare drive all at once, by falling past a peak in her righting moment.
-type Finding = steady(Probe) | short(Probe) | tipped(Probe) | nothing
+type Finding = steady(Probe) | short(Probe) | tipped(Fall) | nothing
+
+// Her heel jumps `from` that many degrees, to either side, and leaves her as `to`.
+data Fall { from: F64, to: Probe }
 
 pub spec fn is_sound(boat: Boat, rig: Rig, course: Course, power: F64, motion: Motion) -> Bool {
   is_allowed(boat, rig, course, motion)
@@ -71,6 +75,14 @@ pub spec fn outruns_table(boat: Boat, rig: Rig, course: Course, power: F64) -> B
   not is_ruled_out and (top.surplus > 0.0 or (problem.may_pick_up(top) catch _ { false }))
 }
 
+// Her righting moment falls from one row to the next, starting short of the heel limit.
+pub spec fn has_peak(boat: Boat) -> Bool {
+  rows = boat.hull.righting_moment
+  any at in 1..rows.size {
+    rows[at].1 < rows[at - 1].1 and rows[at - 1].0 < boat.crew.max_heel
+  }
+}
+
 // A hull with a hump in its resistance may balance at several speeds. This returns the fastest one
 // that's stable and within the limits.
 pub fn solve(boat: Boat, rig: Rig, course: Course, power: F64) -> Outcome {
@@ -79,6 +91,7 @@ pub fn solve(boat: Boat, rig: Rig, course: Course, power: F64) -> Outcome {
   }
 
   claim (fails :beyond_table) == outruns_table(boat, rig, course, power)
+  claim if fails :tips { has_peak(boat) }
 
   problem = Problem { boat, rig, course, power }
   var outcome: Outcome = :no_drive
@@ -102,11 +115,11 @@ pub fn solve(boat: Boat, rig: Rig, course: Course, power: F64) -> Outcome {
         shortfall = overshoot(forces.water_drag(boat, peak.motion), max(peak.air.drive, 0.0))
         outcome = nearer_miss(outcome, shortfall + (problem.excess(peak) else 0.0))
       }
-      :tipped(fallen) => {
+      :tipped(fall) => {
         // She may settle at her new heel, at less than this speed. If she can be eased, it's for
         // the search by speed to say whether that matters.
-        excess = problem.excess(fallen)
-        if excess is none and power <= rig.min_power(boat) { fail Unsolved.no_convergence }
+        excess = problem.excess(fall.to)
+        if excess is none and power <= rig.min_power(boat) { fail fall.reason(boat) }
         outcome = nearer_miss(outcome, excess else 0.0)
       }
       :nothing => {}
@@ -233,18 +246,29 @@ fn Problem.search_between(self, slower: Probe, faster: Probe) -> Finding {
     1e-7 * slower.air.drive,
     trial => @probe(trial).surplus,
   ) catch roots.NoConvergence(jump) {
-    return :tipped(fallen_side(@probe(jump.near - hair), @probe(jump.near + hair)))
+    return :tipped(fall_between(@probe(jump.near - hair), @probe(jump.near + hair)))
   }
 
   :steady(@probe(speed))
 }
 
-// Of two probes a hair apart, returns the one where she has tipped. It fails if she hasn't, since
-// nothing else explains a search that stopped between them.
-fn fallen_side(one: Probe, other: Probe) -> Probe {
-  fall = other.motion.heel.abs() - one.motion.heel.abs()
-  if fall.abs() <= 0.001 { fail Unsolved.no_convergence }
-  if fall > 0.0 { other } else { one }
+// The probes are a hair apart. It fails if her heel doesn't jump between them, since nothing else
+// explains a search that stopped there.
+fn fall_between(one: Probe, other: Probe) -> Fall {
+  jump = other.motion.heel.abs() - one.motion.heel.abs()
+  if jump.abs() <= 0.001 { fail Unsolved.no_convergence }
+  (before, after) = if jump > 0.0 { (one, other) } else { (other, one) }
+  Fall { from: before.motion.heel.abs(), to: after }
+}
+
+// A steep step in a sail's table can make her heel jump too, and then her stability isn't to blame.
+fn Fall.reason(self, boat: Boat) -> Unsolved {
+  rows = boat.hull.righting_moment
+  passes_peak = any at in 1..rows.size {
+    rows[at].1 < rows[at - 1].1 and @from < rows[at].0 and rows[at - 1].0 < @to.motion.heel.abs()
+  }
+
+  if passes_peak { :tips } else { :no_convergence }
 }
 
 // Returns none if she may sail like this.

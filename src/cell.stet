@@ -91,6 +91,9 @@ pub fn solve(boat: Boat, course: Course) -> Cell {
     }
   }
 
+  // She's never sent to a stability table that has no peak within her heel limit.
+  claim if result is :unsolved(:tips) { balance.has_peak(boat) }
+
   claim (result is :unsailable(:no_sails)) == every rig: Rig { not may_set(boat, rig, course.wind) }
 
   usable = usable_rigs(boat, course.wind)

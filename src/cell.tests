@@ -171,7 +171,7 @@ test "if she can't be eased out of tipping, and might sail on at her new heel, t
   expect solve(boat, course) is :sailing(choice) and choice.motion.heel.is_near(10.0, 0.01)
 
   boat.sails[0].min_power = 1.0
-  expect solve(boat, course) == :unsolved(:no_convergence)
+  expect solve(boat, course) == :unsolved(:tips)
   boat.crew.max_heel = 12.0
   expect solve(boat, course) == :unsailable(:no_trim)
 }
@@ -184,7 +184,7 @@ test "so is tipping at a speed that no other trim matches" {
   boat.combinations = [boat.combinations[3]]
   boat.sails[0].reefs = []
   boat.sails[0].max_apparent_wind = 18.0
-  expect solve(boat, Course { wind: 16.0, angle: 107.0 }) == :unsolved(:no_convergence)
+  expect solve(boat, Course { wind: 16.0, angle: 107.0 }) == :unsolved(:tips)
 }
 
 // Heeling draws the wind ahead, to where her main has far more lift, and that heels her further.

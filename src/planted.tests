@@ -80,8 +80,7 @@ fn Planted.expect_found(self) {
   found = cell.solve(@boat, @course)
   if found == :unsolved(:beyond_table) {
     model.expect_outrun(model.trims(@boat, @course.wind, @course.angle))
-  } else if found is :unsolved(reason) {
-    expect reason.explanation == "she would tip past a peak in her stability"
+  } else if found == :unsolved(:tips) {
     @expect_tipping()
   } else {
     expect found is :sailing(choice) and choice.motion.speed >= @speed - margin
@@ -167,7 +166,7 @@ test "wherever a dip in her stability leaves a cell unsolved, it says that she t
 
     :unsolved(reason) = cell.solve(planted.boat, planted.course) else continue
     if reason == :beyond_table { continue }
-    expect reason.explanation == "she would tip past a peak in her stability"
+    expect reason == :tips
     tipped += 1
   }
 }

@@ -22,7 +22,8 @@ pub fn faster_trim(boat: Boat, rig: Rig, course: Course, to_beat: F64) -> Trim? 
       and rig.min_power(boat) <= trim.power <= 1.0
   }
 
-  claim if fails { fails :no_convergence }
+  claim never (fails :beyond_table)
+  claim if fails :tips { has_peak(boat) }
 
   full = Problem { boat, rig, course, power: 1.0 }
   trim = try full.sweep(to_beat + least_gain)
@@ -101,8 +102,8 @@ fn Problem.hold(self, speed: F64) -> Hold {
 fn Problem.balance_between(self, one: Sample, other: Sample, speed: F64) -> Problem? {
   @between(one, other, 1e-7, trial => trial.probe(speed).spare()) catch roots.NoConvergence(jump) {
     (less, more) = (@at_power(jump.near - hair), @at_power(jump.near + hair))
-    fallen = fallen_side(less.probe(speed), more.probe(speed))
-    if @excess(fallen) is none { fail Unsolved.no_convergence }
+    fall = fall_between(less.probe(speed), more.probe(speed))
+    if @excess(fall.to) is none { fail fall.reason(@boat) }
     none
   }
 }

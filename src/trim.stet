@@ -19,12 +19,18 @@ pub spec fn may_ease_to(boat: Boat, rig: Rig, power: F64) -> Bool {
 // One of the two searches gives up on this rig, for this reason.
 pub spec fn is_unsolved(boat: Boat, rig: Rig, course: Course, reason: Unsolved) -> Bool {
   (any power: F64 { is_unsolved_at(boat, rig, course, power, reason) })
-    or (reason is :no_convergence
-      and any speed: F64 { is_unsolved_above(boat, rig, course, speed) })
+    or (reason is not :beyond_table
+      and any speed: F64 { is_unsolved_above(boat, rig, course, speed, reason) })
 }
 
-spec fn is_unsolved_above(boat: Boat, rig: Rig, course: Course, speed: F64) -> Bool {
-  _ = balance.faster_trim(boat, rig, course, speed) catch _ { return true }
+spec fn is_unsolved_above(
+  boat: Boat,
+  rig: Rig,
+  course: Course,
+  speed: F64,
+  reason: Unsolved,
+) -> Bool {
+  _ = balance.faster_trim(boat, rig, course, speed) catch cause { return cause == reason }
   false
 }
 
