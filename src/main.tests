@@ -88,6 +88,28 @@ test "the details are added on request" with scenarios {
   })
 }
 
+test "lift that goes below zero on a run is taken as it's published" with scenarios {
+  published = fleet.petrel_json
+    .replace("[150, 0.39], [180, 0]", "[150, 0.39], [180, -0.11]")
+    .replace("[150, 0], [180, 0]", "[150, 0], [180, -0.1]")
+  ashore = ["Light jib", "Storm jib", "Code zero", "Runner", "Heavy kite"]
+  without = ashore.map(name => "--without '{name}'").join(" ")
+  scenarios.run(main, autostart: false, files: [("published.json", published)], () => {
+    result =
+      run_command("published.json {without} --winds 10 --angles 150,170,175,178,180 --details")
+    expect result.stderr == ""
+    expect page.section(result.stdout, "BEST ANGLES DOWNWIND")[1].join(" ")
+      == "10 kn 180° 5.11 5.11 0.0° 0.1° 100% J3"
+    expect page.section(result.stdout, "IN 10 KNOTS")[1..].map(row => row.join(" ")) == [
+      "150° 5.8 120.1° 5.76 0.0° 0.3° 100% J3",
+      "170° 5.0 159.7° 5.16 0.0° 0.1° 100% J3",
+      "175° 4.9 169.8° 5.11 0.0° 0.1° 100% J3",
+      "178° 4.9 175.9° 5.10 0.0° 0.1° 100% J3",
+      "180° 4.9 180.0° 5.11 0.0° 0.1° 100% J3",
+    ]
+  })
+}
+
 test "a cell where she tips says so, in the list and in the details" with scenarios {
   var boat = fleet.petrel()
   boat.hull.righting_moment = [
