@@ -87,6 +87,24 @@ pub fn draw_peaked_righting_moment(edit rng: Rng) -> Curve {
   [(0.0, upright), (heel, peak), (heel + 5.0, dip), (40.0, dip * number(edit rng, 0.4, 2.0))]
 }
 
+// Takes some sails' lift below zero: on a run, when pinching, at any one row, or at many of them.
+pub fn draw_negative_lift(edit rng: Rng, edit boat: Boat) {
+  for at, edit sail in boat.sails {
+    if at > 0 and rng.chance(0.3) { continue }
+    var rows: List<(F64, F64)> = copy sail.lift
+    depth = number(edit rng, 0.01, 1.0)
+    match rng.below(5) {
+      0 => rows[rows.size - 1].1 = -depth
+      1 => rows[0].1 = -depth
+      2 => rows[rng.below(rows.size)].1 = -depth
+      3 => rows = rows.map(((x, y)) => (x, y - depth))
+      else => rows = rows.map(((x, y)) => (x, -depth * y))
+    }
+
+    sail.lift = rows
+  }
+}
+
 fn draw_sail(edit rng: Rng, name: Str, pattern: Sail) -> Sail {
   size = shrunk(pattern.size, number(edit rng, 0.5, 1.2))
   var reefs = List<SailSize>()

@@ -32,6 +32,28 @@ test "easing to half power halves the lift, and quarters the drag that it induce
   expect load.drive.is_near(162.1, 0.01) and load.side.is_near(37.58, 0.01)
 }
 
+test "lift below zero counts in full at every power, and so does the drag that it induces" {
+  var boat = fleet.plain()
+  boat.sails[0].lift = [(0.0, 1.0), (180.0, -3.0)]
+  load =
+    air_load(boat, rig.all(boat)[0], each(0.0, 0.5, 1.0), Apparent { ahead: 0.0, abeam: 10.0 }, 0.0)
+  expect load.drive.is_near(-324.2, 0.01) and load.side.is_near(53.06, 0.01)
+  expect load.moment.is_near(5.0 * load.side, 1e-9)
+}
+
+// The lifts are half of 20 m², and -5 m² at twice the arm. What's left of them induces the drag.
+test "the other sails are eased as usual" {
+  var boat = fleet.plain(), backed = copy boat.sails[0]
+  backed.name = "Backed"
+  backed.size.center = 9.0
+  (backed.lift, backed.drag) = ([(0.0, -0.25), (180.0, -0.25)], [(0.0, 0.0), (180.0, 0.0)])
+  boat.sails.push(backed)
+  boat.combinations[0].sails.push("Backed")
+  load = air_load(boat, rig.all(boat)[0], 0.5, Apparent { ahead: 10.0, abeam: 0.0 }, 0.0)
+  expect load.side.is_near(81.05, 0.01) and load.drive.is_near(-33.71, 0.01)
+  expect load.moment.is_near(0.0, 1e-9)
+}
+
 test "60 degrees of heel spills three quarters of a beam wind's force" {
   expect plain_load(1.0, 0.0, 10.0, 60.0).drive.is_near(324.2 / 4.0, 0.01)
 }

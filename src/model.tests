@@ -51,6 +51,9 @@ pub data State {
 
 pub fn State.surplus(self) -> F64 { @drive / (@hull_drag + @keel_drag) - 1.0 }
 
+// Easing takes away a share of the lift that's above zero, and none of what's below.
+fn Model.left_after_easing(self, lift: F64) -> F64 { lift - (1.0 - @power) * max(lift, 0.0) }
+
 fn Model.pull(self, speed: F64, heel: F64) -> Pull {
   (from, tilt) = (@angle.to_radians(), heel.to_radians())
   air = Vector { x: -(@wind * from.cos() + speed) * knot, y: @wind * from.sin() * knot, z: 0.0 }
@@ -64,7 +67,7 @@ fn Model.pull(self, speed: F64, heel: F64) -> Pull {
   // Each part has its lift, its drag and its height.
   var parts = @sails.map(
     ((sail, size)) => (
-      pressure * size.area * look_up(sail.lift, angle) * @power,
+      pressure * size.area * @left_after_easing(look_up(sail.lift, angle)),
       pressure * size.area * look_up(sail.drag, angle),
       F64(size.center),
     )
@@ -347,6 +350,15 @@ test "so does a cell of a boat with her own sails, limits and combinations" (see
   set_time_limit(240s)
   var rng = random.new(seed)
   boat = boatyard.draw_boat(edit rng)
+  for _ in 0..4 {
+    expect_agreement(boat, boatyard.draw_wind(edit rng, boat), F64(rng.between(15, 180)))
+  }
+}
+
+test "so does one whose sails have lift below zero" (seed: u64) {
+  set_time_limit(240s)
+  var rng = random.new(seed), boat = boatyard.draw_boat(edit rng)
+  boatyard.draw_negative_lift(edit rng, edit boat)
   for _ in 0..4 {
     expect_agreement(boat, boatyard.draw_wind(edit rng, boat), F64(rng.between(15, 180)))
   }

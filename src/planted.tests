@@ -132,6 +132,21 @@ test "so is one on a hull whose stability peaks" (seed: u64) {
   expect_found_past_peaks(seed)
 }
 
+test "so is one with lift below zero, on any of those hulls" (seed: u64) {
+  set_time_limit(120s)
+  var rng = random.new(seed)
+  for _ in 0..20 {
+    plant(edit rng, (edit dice, edit boat) => {
+      boatyard.draw_negative_lift(edit dice, edit boat)
+      match dice.below(4) {
+        0 => boat.hull.resistance = boatyard.draw_flying_resistance(edit dice)
+        1 => boat.hull.righting_moment = boatyard.draw_peaked_righting_moment(edit dice)
+        else => {}
+      }
+    }).expect_found()
+  }
+}
+
 // A long run found this one, which was wrongly called unsailable.
 test "a known speed just past where she tips isn't lost" { expect_found_past_peaks(525) }
 

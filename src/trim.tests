@@ -1,3 +1,6 @@
+import random
+import ./boatyard
+import ./curve
 import ./fleet
 import ./rig as rigs
 
@@ -55,6 +58,26 @@ test "she's eased until she can plane within the limits" {
   boat.sails[0].max_apparent_wind = 22.7
   expect fastest(boat, rigs.all(boat)[0], Course { wind: 20.0, angle: 90.0 }) is some(trim)
     and trim.motion.speed.is_near((22.7 * 22.7 - 400.0).sqrt(), 0.005)
+}
+
+// The trials at other powers pass through angles with lift to ease, so their last digits differ.
+test "where there's no lift to ease, she's at full power" (seed: u64) {
+  set_time_limit(120s)
+  var rng = random.new(seed), boat = fleet.petrel()
+  for edit sail in boat.sails {
+    (crossing, last) =
+      (boatyard.number(edit rng, 115.0, 150.0), boatyard.number(edit rng, -1.0, -0.01))
+    level = if rng.chance(0.5) { 0.0 } else { last }
+    sail.lift = [(0.0, 1.0), (110.0, 1.0), (crossing, 0.0), (160.0, level), (180.0, last)]
+  }
+
+  wind = boatyard.number(edit rng, 4.0, 25.0)
+  for degree in 130..=180 {
+    course = Course { wind, angle: F64(degree) }
+    trim = trim_of(boat, wind, course.angle) else continue
+    angle = course.apparent(trim.motion.speed).heeled(trim.motion.heel).angle()
+    if [0, 3].all(at => curve.at(boat.sails[at].lift, angle) <= 0.0) { expect trim.power == 1.0 }
+  }
 }
 
 test "no power in steps of 1% is faster" {
