@@ -1,8 +1,9 @@
 # Notes
 
 ## Open questions about the spec
-- **Should a sail's lift be allowed below zero?** Some published tables go a little negative on a run.
-  Such a file is refused.
+- **May the page change for a file with no negative lift?** Where all her sails' lift is exactly zero,
+  easing changes nothing, but such a file can print any Power there. "Power is 100%" clashes with "it
+  prints the same page", and the page is kept. With one negative lift anywhere in the file, it's 100%.
 
 ## Rules that must always hold
 1. Every chart cell names one combination that I permitted, with all its sails on board, or says
@@ -23,6 +24,8 @@
 - If two choices are equally fast, the combination that's listed first wins, and then the shallower
   reef. If two angles tie, the smaller wins.
 - The sails of a combination are eased together, and only as far as the one that can be eased least.
+  That holds even if that sail's lift is below zero, so that easing does nothing to it.
+- Induced drag comes from the sails' net lift, so lift below zero offsets the others' there.
 - If she can balance at several speeds, as when planing, the fastest stable one within the limits is
   given, even if she'd need a wave or a gust to reach it.
 - A trim that would stall the keel isn't sailable.

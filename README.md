@@ -34,7 +34,8 @@ This is the chart from `tmp/sailspeed examples/petrel.json --winds 8,16,25,60 --
   stability (see `hull.righting_moment`), she would outrun the resistance table, or the forces didn't
   converge for some other cause. A list after the chart says which, and where.
 - **VMG** is speed made good, straight upwind or downwind. **Power** is the share of the sails' lift
-  that's left after easing.
+  that's left after easing. Lift below zero can't be eased, and counts in full at every power. Where
+  that leaves no sail with lift to ease, Power is 100%.
 
 It exits with 0 once the tables are printed, even if some cells are unsolved, with 2 for a bad file or
 option, and with 3 if the output couldn't be written. A closed pipe ends it quietly, with 141.
@@ -44,8 +45,8 @@ option, and with 3 if the output couldn't be written. A closed pipe ends it quie
 Copy [examples/petrel.json](examples/petrel.json), whose numbers are invented. Speeds are in knots,
 angles in degrees, and the rest in meters and newtons. Heights and depths are from the waterline. A
 table is a list of `[x, y]` rows in rising order of x, and is read by straight lines between them.
-No number in a table may be negative, except a righting moment beyond the heel limit in force. Read by
-straight lines, that moment has to be zero or more from upright to the limit.
+No number in a table may be negative, except a lift coefficient, or a righting moment beyond the heel
+limit in force. Read by straight lines, that moment has to be zero or more from upright to the limit.
 
 | Field | Meaning |
 |-|-|

@@ -131,6 +131,19 @@ pub fn solve(boat: Boat, rig: Rig, course: Course, power: F64) -> Outcome {
   outcome
 }
 
+// Returns the trim at full power for this speed, if she balances there with no lift to ease.
+pub fn trim_without_lift(boat: Boat, rig: Rig, course: Course, speed: F64) -> Trim? {
+  claim if result is some(trim) {
+    trim.power == 1.0 and is_sound(boat, rig, course, trim.power, trim.motion)
+  }
+
+  full = Problem { boat, rig, course, power: 1.0 }
+  probe = full.probe(speed) catch _ { return none }
+  if rig.has_lift_at(boat, course.apparent(speed).heeled(probe.motion.heel).angle()) { return none }
+  if not (full.excess(probe) is none and full.has_converged(probe.motion)) { return none }
+  Trim { power: full.power, motion: probe.motion }
+}
+
 // No answer is given unless it passes this, whatever the searches did.
 fn Problem.has_converged(self, motion: Motion) -> Bool {
   curve.covers(@boat.hull.resistance, motion.speed)

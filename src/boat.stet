@@ -48,7 +48,7 @@ pub data Sail {
   min_power: Share = 0.4,  // The share of its lift that's left when it's eased as far as it goes.
   size: SailSize,
   reefs: List<SailSize> = [],
-  lift: Curve,  // Coefficients by apparent wind angle. The sail only sets where both have data.
+  lift: SignedCurve,  // Coefficients by apparent wind angle. It only sets where both have data.
   drag: Curve,
 }
 

@@ -126,7 +126,7 @@ fn draw_sail(edit rng: Rng, name: Str, pattern: Sail) -> Sail {
 }
 
 // Lift and drag needn't cover the same angles. Every sail of the example covers 55° to 110°.
-fn draw_range(edit rng: Rng, rows: Curve) -> Curve {
+fn draw_range(edit rng: Rng, rows: SignedCurve) -> SignedCurve {
   if rng.chance(0.75) { return rows }
   cut(rows, number(edit rng, 0.0, 60.0), number(edit rng, 90.0, 180.0))
 }
@@ -143,7 +143,7 @@ pub fn scaled(rows: SignedCurve, factor: F64) -> SignedCurve {
   rows.map(((x, y)) => (x, y * factor))
 }
 
-pub fn cut(rows: Curve, from: F64, to: F64) -> Curve {
+pub fn cut(rows: SignedCurve, from: F64, to: F64) -> SignedCurve {
   (first, last) = (max(from, curve.start(rows)), min(to, curve.end(rows)))
   inside = rows.filter(row => first < row.0 < last)
   [(first, curve.at(rows, first))] + inside + [(last, curve.at(rows, last))]

@@ -1,7 +1,7 @@
 // Chooses the sails for one wind and one angle.
 import ./balance { Unsolved }
 import ./boat { Boat }
-import ./curve { Curve }
+import ./curve { SignedCurve }
 import ./forces { Course, Motion }
 import ./limits
 import ./rig as rigs { Rig }
@@ -48,7 +48,9 @@ pub spec fn is_within_data(boat: Boat, course: Course, choice: Choice) -> Bool {
     }
 }
 
-spec fn is_between_rows(rows: Curve, x: F64) -> Bool { rows[0].0 <= x <= rows[rows.size - 1].0 }
+spec fn is_between_rows(rows: SignedCurve, x: F64) -> Bool {
+  rows[0].0 <= x <= rows[rows.size - 1].0
+}
 
 // Any choice of reefs in a permitted combination, whose sails are on board and can take this wind.
 spec fn may_set(boat: Boat, rig: Rig, wind: F64) -> Bool {

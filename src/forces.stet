@@ -37,7 +37,8 @@ pub fn Apparent.heeled(self, heel: F64) -> Apparent {
   Apparent { ahead: @ahead, abeam: @abeam * heel.to_radians().cos() }
 }
 
-// `power` is the share of the tables' lift that's kept after easing.
+// `power` is the share of the tables' lift that's kept after easing. Lift below zero can't be
+// eased.
 pub fn air_load(boat: Boat, rig: Rig, power: F64, apparent: Apparent, heel: F64) -> AirLoad {
   flow = apparent.heeled(heel)
   angle = flow.angle()
@@ -50,7 +51,8 @@ pub fn air_load(boat: Boat, rig: Rig, power: F64, apparent: Apparent, heel: F64)
     sail = boat.sails[hoisted.sail]
     size = sail.size_at(hoisted.reef)
     arm = size.center + boat.keel.depth
-    sail_lift = size.area * curve.at(sail.lift, angle) * power
+    full_lift = size.area * curve.at(sail.lift, angle)
+    sail_lift = if full_lift > 0.0 { full_lift * power } else { full_lift }
     sail_drag = size.area * curve.at(sail.drag, angle)
     lift += sail_lift
     lift_moment += sail_lift * arm

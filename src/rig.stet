@@ -124,6 +124,11 @@ pub fn Rig.sets_at(self, boat: Boat, angle: F64) -> Bool {
   })
 }
 
+// Says whether any sail has lift above zero, which is all that easing takes away.
+pub fn Rig.has_lift_at(self, boat: Boat, angle: F64) -> Bool {
+  @sails.any(hoisted => curve.at(boat.sails[hoisted.sail].lift, angle) > 0.0)
+}
+
 // The closest to the apparent wind that all the sails set.
 pub fn Rig.closest_angle(self, boat: Boat) -> F64 {
   var closest: F64 = 0.0

@@ -77,6 +77,14 @@ pub fn fastest(boat: Boat, rig: Rig, course: Course) -> Trim? {
   to_beat = best.outcome.motion()?.speed else 0.0
   if balance.faster_trim(boat, rig, course, to_beat) is some(faster) { return faster }
   motion = best.outcome.motion() else return none
+
+  // With no lift to ease, every power is as fast, and only the trials' last digits chose this one.
+  // A boat with no negative lift has to print as she always has (see NOTES.md).
+  if boat.sails.any(sail => sail.lift.any(row => row.1 < 0.0))
+      and balance.trim_without_lift(boat, rig, course, motion.speed) is some(full) {
+    return full
+  }
+
   Trim { power: best.power, motion }
 }
 

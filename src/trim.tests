@@ -66,13 +66,13 @@ test "where there's no lift to ease, she's at full power" (seed: u64) {
   var rng = random.new(seed), boat = fleet.petrel()
   for edit sail in boat.sails {
     (crossing, last) =
-      (boatyard.number(edit rng, 115.0, 150.0), boatyard.number(edit rng, -1.0, -0.01))
+      (boatyard.number(edit rng, 100.0, 130.0), boatyard.number(edit rng, -1.0, -0.01))
     level = if rng.chance(0.5) { 0.0 } else { last }
-    sail.lift = [(0.0, 1.0), (110.0, 1.0), (crossing, 0.0), (160.0, level), (180.0, last)]
+    sail.lift = [(0.0, 1.0), (90.0, 1.0), (crossing, 0.0), (160.0, level), (180.0, last)]
   }
 
-  wind = boatyard.number(edit rng, 4.0, 25.0)
-  for degree in 130..=180 {
+  wind: F64 = each(6.0, 10.0, 16.0)
+  for degree in 110..=180 {
     course = Course { wind, angle: F64(degree) }
     trim = trim_of(boat, wind, course.angle) else continue
     angle = course.apparent(trim.motion.speed).heeled(trim.motion.heel).angle()
