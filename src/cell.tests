@@ -197,6 +197,25 @@ test "a jump in heel isn't blamed on a righting moment that has no peak there" {
   expect solve(boat, Course { wind: 16.0, angle: 56.0 }) == :unsolved(:no_convergence)
 }
 
+// At 60° of heel the wind would be so far ahead that her sails were aback, and pressed her the
+// other way. She never gets there, so allowing it changes nothing.
+test "sails that would be aback at the heel limit don't hide a lesser heel that holds her" {
+  var boat = fleet.petrel()
+  boat.hull.righting_moment.push((60.0, 88000.0))
+  boat.hull.heel_drag.push((60.0, 3.0))
+  boat.combinations = [boat.combinations[1]]
+  boat.sails[0].reefs = []
+  for edit sail in boat.sails {
+    sail.lift = [(20.0, -1.3), (26.0, 1.3), (90.0, 1.2), (180.0, 0.0)]
+  }
+
+  course = Course { wind: 25.0, angle: 45.0 }
+  :sailing(usual) = solve(boat, course) else panic("she should be sailing")
+  boat.crew.max_heel = 60.0
+  expect solve(boat, course) is :sailing(choice)
+    and choice.motion.speed >= usual.motion.speed - 0.005
+}
+
 // At 4 knots her keel's drag is more than she can drive. It falls as she speeds up.
 test "a table that ends before she can pinch along leaves the cell unsolved" {
   var boat = fleet.petrel()
