@@ -99,8 +99,9 @@ fn Model.pull(self, speed: F64, heel: F64) -> Pull {
 // She sits at the least heel that holds her.
 pub fn Model.held_at(self, speed: F64) -> State {
   var low: F64 = 0.0, high: F64 = 60.0
+  side = F64(1.0).copysign(@pull(speed, 0.0).moment)
   for (heel, _) in @boat.hull.righting_moment {
-    if not @heels_on(speed, heel) {
+    if not @heels_on(speed, side, heel) {
       high = heel
       break
     }
@@ -110,14 +111,15 @@ pub fn Model.held_at(self, speed: F64) -> State {
 
   while high - low > 0.0002 {
     middle = (low + high) / 2.0
-    if @heels_on(speed, middle) { low = middle } else { high = middle }
+    if @heels_on(speed, side, middle) { low = middle } else { high = middle }
   }
 
   @held_over(speed, low)
 }
 
-fn Model.heels_on(self, speed: F64, heel: F64) -> Bool {
-  @pull(speed, heel).moment.abs() > look_up(@boat.hull.righting_moment, heel)
+// She only goes further over while the wind presses her toward the side that she's heeled to.
+fn Model.heels_on(self, speed: F64, side: F64, heel: F64) -> Bool {
+  side * @pull(speed, heel).moment > look_up(@boat.hull.righting_moment, heel)
 }
 
 fn Model.held_over(self, speed: F64, heel: F64) -> State {

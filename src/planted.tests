@@ -10,8 +10,9 @@ import ./fleet
 import ./forces { Course }
 import ./model { Model }
 
-// She's known to hold `speed` on this course, steadily and within her limits.
-data Planted { boat: Boat, course: Course, speed: F64 }
+// She's known to hold `speed` on this course, steadily and within her limits. `heel` is the
+// most that she has near that speed.
+data Planted { boat: Boat, course: Course, speed: F64, heel: F64 }
 
 // She has to be steady, and within her limits, at this many knots to either side of her speed.
 const margin: F64 = 0.05
@@ -63,7 +64,7 @@ fn try_planting(edit rng: Rng, take boat: Boat) -> Planted? {
     boat.sails[0].max_apparent_wind = max(slower.apparent, faster.apparent)
   }
 
-  Planted { boat, course, speed }
+  Planted { boat, course, speed, heel }
 }
 
 fn least_power(boat: Boat) -> F64 {
@@ -144,6 +145,29 @@ test "so is one with lift below zero, on any of those hulls" (seed: u64) {
         else => {}
       }
     }).expect_found()
+  }
+}
+
+// The known trim never has the wind so far ahead, so it still holds.
+test "so is one whose sails would be aback if she heeled further" (seed: u64) {
+  set_time_limit(120s)
+  var rng = random.new(seed)
+  for _ in 0..20 {
+    var planted = plant(edit rng, (edit dice, edit boat) => {
+      boat.hull.heel_drag = [(0.0, 1.0), (90.0, 1.5)]
+      stiffness = boatyard.number(edit dice, 300.0, 1500.0)
+      boat.hull.righting_moment = [(0.0, 0.0), (40.0, 40.0 * stiffness), (90.0, 45.0 * stiffness)]
+    })
+
+    angle = planted.course.apparent(planted.speed + margin).heeled(planted.heel).angle()
+    if not (10.0 < angle < 85.0) { continue }
+    planted.boat.crew.max_heel = boatyard.number(edit rng, 40.0, 60.0)
+    for edit sail in planted.boat.sails {
+      aback = (angle - boatyard.number(edit rng, 2.0, 8.0), boatyard.number(edit rng, -2.0, -0.5))
+      sail.lift = [aback] + boatyard.cut(sail.lift, angle - 1.0, 180.0)
+    }
+
+    planted.expect_found()
   }
 }
 
