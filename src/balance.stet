@@ -337,7 +337,8 @@ fn Problem.probe(self, speed: F64) -> Probe {
 // limit. Stopping at each peak of the righting moment finds the first such angle, even if it falls
 // later.
 fn Problem.lean(self, apparent: Apparent) -> F64? {
-  var less = Sample { x: 0.0, y: @unmet_moment(apparent, 0.0) }
+  upright = @air_load(apparent, 0.0).moment
+  var less = Sample { x: 0.0, y: @over_righting(upright.abs(), 0.0) }
   if less.y <= 0.0 { return 0.0 }
   tolerance = 1e-11 * (less.y + @boat.hull.righting_moment[0].1) + 1e-9
 
@@ -345,9 +346,14 @@ fn Problem.lean(self, apparent: Apparent) -> F64? {
   for at in 1..rows.size {
     heel = min(rows[at].0, @boat.crew.max_heel)
     if heel < @boat.crew.max_heel and rows[at + 1].1 >= rows[at].1 { continue }
-    more = Sample { x: heel, y: @unmet_moment(apparent, heel) }
+    more = Sample { x: heel, y: @unmet_moment(apparent, heel, upright) }
     if more.y <= 0.0 {
-      return roots.find(less, more, tolerance, trial => @unmet_moment(apparent, trial)) catch _ {
+      return roots.find(
+        less,
+        more,
+        tolerance,
+        trial => @unmet_moment(apparent, trial, upright),
+      ) catch _ {
         fail Unsolved.no_convergence
       }
     }
@@ -359,8 +365,16 @@ fn Problem.lean(self, apparent: Apparent) -> F64? {
   none
 }
 
-fn Problem.unmet_moment(self, apparent: Apparent, heel: F64) -> F64 {
-  unmet = @air_load(apparent, heel).moment.abs() - curve.at(@boat.hull.righting_moment, heel)
+// She's heeled toward the sign of `side`, or if that's 0, whichever way she's pressed. Heel swings
+// the wind, which may take the sails aback, and then they help to right her.
+fn Problem.unmet_moment(self, apparent: Apparent, heel: F64, side: F64 = 0.0) -> F64 {
+  moment = @air_load(apparent, heel).moment
+  is_aback = moment * side < 0.0 and @boat.has_negative_lift()
+  @over_righting(if is_aback { -moment.abs() } else { moment.abs() }, heel)
+}
+
+fn Problem.over_righting(self, moment: F64, heel: F64) -> F64 {
+  unmet = moment - curve.at(@boat.hull.righting_moment, heel)
   if not unmet.is_finite() { fail Unsolved.no_convergence }
   unmet
 }

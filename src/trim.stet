@@ -79,8 +79,7 @@ pub fn fastest(boat: Boat, rig: Rig, course: Course) -> Trim? {
   motion = best.outcome.motion() else return none
 
   // With no lift to ease, every power is as fast, and only the trials' last digits chose this one.
-  // A boat with no negative lift has to print as she always has (see NOTES.md).
-  if boat.sails.any(sail => sail.lift.any(row => row.1 < 0.0))
+  if boat.has_negative_lift()
       and balance.trim_without_lift(boat, rig, course, motion.speed) is some(full) {
     return full
   }
