@@ -86,7 +86,7 @@ Proved of reading the boat, for any file and options that are accepted:
 Proved of the cells, for any boat and wind:
 - A cell that names sails names one of your combinations, and was solved for a rig with exactly its
   sails, each whole or with one of its own reefs. Each sail is on board and within its wind limits,
-  and the heel is within the crew's limit to either side.
+  and the heel is within the crew's limit to either side. The righting moment there isn't below zero.
 - Its leeway is within the keel's stall. Its power is at most 100%, and no less than any of its sails
   can be eased to. The apparent wind angle at its heel is within each sail's lift and drag tables.
 - Each cell is exactly what solving that wind and angle alone gives, so none comes from a neighbor.
@@ -96,16 +96,18 @@ Proved of the cells, for any boat and wind:
   search found nothing for any. It says that no combination may be set exactly when none may.
 - A cell only says unsolved if the search gave up, for the reason given, on sails that may be set. If
   it says that she would outrun the resistance table, that's at a power that they can be eased to, where
-  the solver found drive to spare at the last row, or judged that she may have some beyond it.
+  the solver found drive to spare at the last row, or judged that she may have some beyond it. If it
+  says that she would tip, her righting moment falls somewhere short of the heel limit.
 - A best angle is one of the solved cells, and no solved whole degree on that leg has a higher VMG.
 
 The proofs stop at the cells and best angles, before they're printed. They take the formulas for
-forces, apparent wind and VMG as they're written, and so too the decoding of JSON and of the command
-line. They're about runs that finish, so they don't rule out a crash.
+forces, apparent wind, VMG and reading a table as they're written, and so too the decoding of JSON and
+of the command line. They're about runs that finish, so they don't rule out a crash.
 
-Checked on every answer: the speed is within the resistance table, and the three balances are worked
-out again. A cell is unsolved unless each holds to 1 part in 100,000, plus a thousandth of a newton
-(or N·m). It's proved that no answer can skip that check. The check itself is only tested.
+Checked on every answer: the speed is within the resistance table, the righting moment isn't below
+zero, and the three balances are worked out again. A cell is unsolved unless each holds to 1 part in
+100,000, plus a thousandth of a newton (or N·m). It's proved that no answer can skip that check. The
+check itself is only tested.
 
 Only tested:
 - The physics, against hand calculations and a separately written model. It hasn't been compared with
@@ -114,11 +116,15 @@ Only tested:
   gives up, and that it judges tipping and outrunning the table as NOTES.md says. It's compared with
   the model's brute-force search on generated boats, which have their own sails, reefs, limits and
   combinations. Others are built around a known speed, which it has to match, and include hulls that
-  fly and hulls whose stability peaks.
+  fly and hulls whose stability peaks. Both kinds include sails with lift below zero.
+- That Power is 100% where there's no lift to ease, and that a negative righting moment beyond the
+  heel limit changes no cell. A file with no negative lift may print less than 100% at angles where
+  all her sails' lift is exactly zero.
 - The search samples and then refines, so it can miss a trim that only holds over a very narrow range
   of both power and speed. On a hull that flies, such a trim can be some knots faster than the one
   that's given, or the only one in a cell that says unsailable.
 - The printed page. A test runs the command on generated boats and options, and reads every table
   back. It holds each cell to the limits, to the model's balance and to the other tables, and a few
   cells in each wind to the brute-force search.
-- That a good file or option is accepted, and which choice wins a tie.
+- That a good file or option is accepted, that one is refused for a negative number or an invisible
+  character, and which choice wins a tie.

@@ -30,7 +30,10 @@ spec fn is_unsolved_above(
   speed: F64,
   reason: Unsolved,
 ) -> Bool {
-  _ = balance.faster_trim(boat, rig, course, speed) catch cause { return cause == reason }
+  _ = balance.faster_trim(boat, rig, course, speed) catch cause {
+    return cause == reason and (if reason is :tips { balance.has_peak(boat) })
+  }
+
   false
 }
 
@@ -40,6 +43,7 @@ spec fn is_unsolved_at(boat: Boat, rig: Rig, course: Course, power: F64, reason:
     return cause == reason
       and may_ease_to(boat, rig, power)
       and (if reason is :beyond_table { balance.outruns_table(boat, rig, course, power) })
+      and (if reason is :tips { balance.has_peak(boat) })
   }
 
   false
