@@ -1,7 +1,7 @@
 // These tests run the real main on a simulated machine.
 import json
 import random
-import server/scenarios { CommandResult, run_command }
+import server/scenarios { CommandResult, run_command, write_file }
 import ./boatyard
 import ./fleet
 import ./page { Request }
@@ -88,15 +88,24 @@ test "the details are added on request" with scenarios {
   })
 }
 
+// Runs the command on the example's main and heavy jib, with these changes to her file.
+fn run_changed(changes: [(Str, Str)], options: Str) -> CommandResult {
+  var boat = fleet.petrel()
+  boat.sails[0].reefs = []
+  boat.combinations = [boat.combinations[1]]
+  var source = json.encode(boat)
+  for (before, after) in changes { source = source.replace(before, after) }
+  write_file("changed.json", source)
+  run_command("changed.json --winds 10 {options}")
+}
+
 test "lift that goes below zero on a run is taken as it's published" with scenarios {
-  published = fleet.petrel_json
-    .replace("[150, 0.39], [180, 0]", "[150, 0.39], [180, -0.11]")
-    .replace("[150, 0], [180, 0]", "[150, 0], [180, -0.1]")
-  ashore = ["Light jib", "Storm jib", "Code zero", "Runner", "Heavy kite"]
-  without = ashore.map(name => "--without '{name}'").join(" ")
-  scenarios.run(main, autostart: false, files: [("published.json", published)], () => {
-    result =
-      run_command("published.json {without} --winds 10 --angles 150,170,175,178,180 --details")
+  changes: List<(Str, Str)> = [
+    ("[150,0.39],[180,0]", "[150,0.39],[180,-0.11]"),
+    ("[150,0],[180,0]", "[150,0],[180,-0.1]"),
+  ]
+  with_tool(() => {
+    result = run_changed(changes, "--angles 150,170,175,178,180 --details")
     expect result.stderr == ""
     expect page.section(result.stdout, "BEST ANGLES DOWNWIND")[1].join(" ")
       == "10 kn 180° 5.11 5.11 0.0° 0.1° 100% J3"
@@ -107,6 +116,42 @@ test "lift that goes below zero on a run is taken as it's published" with scenar
       "178° 4.9 175.9° 5.10 0.0° 0.1° 100% J3",
       "180° 4.9 180.0° 5.11 0.0° 0.1° 100% J3",
     ]
+  })
+}
+
+test "a whole stability curve prints the same page as one that's cut short" with scenarios {
+  whole = "[40,85000],[60,88000],[90,50000],[120,0],[150,-30000],[180,0]"
+  with_tool(() => {
+    result = run_changed([("[40,85000]", whole)], "--angles 45,90,150")
+    expect page.section(result.stdout, "BOAT SPEED")[1..].map(row => row[1])
+      == ["7.42", "8.14", "5.76"]
+    expect result == run_changed([], "--angles 45,90,150")
+  })
+}
+
+test "--max-heel may reach the heel where her stability vanishes, and no further" with scenarios {
+  changes: List<(Str, Str)> = [
+    ("[10,38000],[20,59000],[30,75000],[40,85000]", "[10,60000],[40,40000],[60,0],[70,-20000]"),
+    ("[40,1.8]", "[40,1.8],[90,3]"),
+  ]
+  with_tool(() => {
+    printed = run_changed(changes, "--angles 50,90,150 --max-heel 60").stdout
+    expect page.section(printed, "BOAT SPEED")[1..].map(row => row[1]) == ["7.71", "8.14", "5.76"]
+    expect page.section(printed, "BEST ANGLES UPWIND")[1].join(" ")
+      == "10 kn 39° 5.47 7.04 5.7° 3.8° 100% J3"
+
+    result = run_changed(changes, "--max-heel 61")
+    expect result.exit_code == 2 and result.stdout == ""
+    expect result.stderr.contains("hull.righting_moment can't be negative")
+  })
+}
+
+test "negative drag, or an invisible character in a name, prints no tables" with scenarios {
+  (before, after, complaint) =
+    each(("[180,0.6]", "[180,-0.1]", "drag"), ("J3", `J3\u200b`, "invisible"))
+  with_tool(() => {
+    result = run_changed([(before, after)], "")
+    expect result.exit_code == 2 and result.stdout == "" and result.stderr.contains(complaint)
   })
 }
 
