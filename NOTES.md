@@ -4,6 +4,8 @@
 - **May the page change for a file with no negative lift?** Where all her sails' lift is exactly zero,
   easing changes nothing, but such a file can print any Power there. "Power is 100%" clashes with "it
   prints the same page", and the page is kept. With one negative lift anywhere in the file, it's 100%.
+  For the same reason, only a file with negative lift has its heel search allow for a heeling moment
+  that turns around as she heels. If old pages may change, both can apply to every file.
 
 ## Rules that must always hold
 1. Every chart cell names one combination that I permitted, with all its sails on board, or says

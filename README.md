@@ -86,7 +86,7 @@ Proved of reading the boat, for any file and options that are accepted:
 Proved of the cells, for any boat and wind:
 - A cell that names sails names one of your combinations, and was solved for a rig with exactly its
   sails, each whole or with one of its own reefs. Each sail is on board and within its wind limits,
-  and the heel is within the crew's limit to either side. The righting moment there isn't below zero.
+  and the heel is within the crew's limit to either side.
 - Its leeway is within the keel's stall. Its power is at most 100%, and no less than any of its sails
   can be eased to. The apparent wind angle at its heel is within each sail's lift and drag tables.
 - Each cell is exactly what solving that wind and angle alone gives, so none comes from a neighbor.
