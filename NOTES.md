@@ -1,11 +1,7 @@
 # Notes
 
 ## Open questions about the spec
-- **May the page change for a file with no negative lift?** Where all her sails' lift is exactly zero,
-  easing changes nothing, but such a file can print any Power there. "Power is 100%" clashes with "it
-  prints the same page", and the page is kept. With one negative lift anywhere in the file, it's 100%.
-  For the same reason, only a file with negative lift has its heel search allow for a heeling moment
-  that turns around as she heels. If old pages may change, both can apply to every file.
+None.
 
 ## Rules that must always hold
 1. Every chart cell names one combination that I permitted, with all its sails on board, or says
@@ -14,9 +10,15 @@
 3. I'm never told to heel further than my crew's limit, to either side.
 4. A cell that didn't converge says so. No cell is ever filled in from its neighbors.
 5. A speed is only printed if drive, side force and heeling moment all balance at it.
-6. The sails, reefs and ease that I'm given are the fastest that keep those limits.
+6. The sails, reefs and ease that I'm given are the fastest that keep those limits. Only the plan of
+   sail changes may name slower sails and reefs, and they're still at their own fastest ease.
 7. A best angle is one that was really solved, and no solved angle makes better progress.
 8. I'm never given a heel at which the righting moment is below zero.
+9. At every whole knot from a row's From to its Hold, its choice is permitted, on board, solved in
+   that very wind, and within every wind and heel limit.
+10. Every wind of `--changes` is in exactly one row for each angle, and no row's choice costs me more
+    than my slack from From to To.
+11. No plan within my slack has fewer changes of combination.
 
 ## Other rules
 - Each sail has a true wind limit, and may have an apparent one too. Both are kept.
@@ -25,6 +27,11 @@
 - A limit may be met exactly: a sail rated for 22 knots is used in 22.
 - If two choices are equally fast, the combination that's listed first wins, and then the shallower
   reef. If two angles tie, the smaller wins.
+- If several sails can be reefed, the first in the key decides which reef is shallower, in the chart
+  and in the plan: `r0/2` comes before `r1/0`.
+- Two plans only tie on speed lost if their sums are equal to the last digit that a float holds.
+- An angle that's given twice is planned and printed twice, as in the other tables.
+- `--changes` takes digits and one dash, with no signs, spaces or decimal points.
 - The sails of a combination are eased together, and only as far as the one that can be eased least.
   That holds even if that sail's lift is below zero, so that easing does nothing to it.
 - Induced drag comes from the sails' net lift, so lift below zero offsets the others' there.
@@ -32,6 +39,7 @@
   given, even if she'd need a wave or a gust to reach it.
 - A trim that would stall the keel isn't sailable.
 - She sits at the least heel that holds her. A greater heel that would hold her too isn't solved.
+- Sails that go aback as she heels help to right her, whether or not they have lift below zero.
 - A trim that tips her past a peak in her righting moment, and so takes away all her spare drive,
   isn't sailable. If it leaves her within the limits, the cell is unsolved, unless those sails and
   reefs can be eased further and some other ease is faster.
