@@ -118,8 +118,7 @@ Only tested:
   combinations. Others are built around a known speed, which it has to match, and include hulls that
   fly and hulls whose stability peaks. Both kinds include sails with lift below zero.
 - That Power is 100% where there's no lift to ease, and that a negative righting moment beyond the
-  heel limit changes no cell. A file with no negative lift may print less than 100% at angles where
-  all her sails' lift is exactly zero.
+  heel limit changes no cell.
 - The search samples and then refines, so it can miss a trim that only holds over a very narrow range
   of both power and speed. On a hull that flies, such a trim can be some knots faster than the one
   that's given, or the only one in a cell that says unsailable.

@@ -369,7 +369,7 @@ fn Problem.lean(self, apparent: Apparent) -> F64? {
 // the wind, which may take the sails aback, and then they help to right her.
 fn Problem.unmet_moment(self, apparent: Apparent, heel: F64, side: F64 = 0.0) -> F64 {
   moment = @air_load(apparent, heel).moment
-  is_aback = moment * side < 0.0 and @boat.has_negative_lift()
+  is_aback = moment * side < 0.0
   @over_righting(if is_aback { -moment.abs() } else { moment.abs() }, heel)
 }
 

@@ -63,12 +63,6 @@ fn is_name(text: Str) -> Bool {
   not text.is_blank() and not text.char_list().any(c => c < ' ' or c.is_unsafe_to_print())
 }
 
-// What's done for the sake of negative lift is left undone without it, since it could change the
-// page of a file that has always been accepted. See the question in NOTES.md.
-pub fn Boat.has_negative_lift(self) -> Bool {
-  @sails.any(sail => sail.lift.any(row => row.1 < 0.0))
-}
-
 pub fn Combination.has(self, sail: Sail) -> Bool { @sails.has(sail.name) }
 
 // Reef 0 is the whole sail.

@@ -216,6 +216,20 @@ test "sails that would be aback at the heel limit don't hide a lesser heel that 
     and choice.motion.speed >= usual.motion.speed - 0.005
 }
 
+// On a broad reach lift presses her to windward and drag to leeward, and heel takes away the drag's
+// share. She's so tender that she'd seem to be knocked flat, if that were taken for more heel.
+test "nor do sails that go aback with no lift below zero" {
+  var boat = fleet.plain()
+  boat.hull.righting_moment = [(0.0, 0.0), (90.0, 900.0)]
+  boat.sails[0].lift = [(0.0, 1.0), (180.0, 1.0)]
+  boat.sails[0].drag = [(0.0, 1.0), (180.0, 1.0)]
+  boat.sails[0].min_power = 1.0
+  boat.crew.max_heel = each(40.0, 85.0)
+  expect solve(boat, Course { wind: 20.0, angle: 145.0 }) is :sailing(choice)
+    and choice.motion.speed.is_near(7.80, 0.01)
+    and choice.motion.heel.is_near(33.4, 0.1)
+}
+
 // At 4 knots her keel's drag is more than she can drive. It falls as she speeds up.
 test "a table that ends before she can pinch along leaves the cell unsolved" {
   var boat = fleet.petrel()

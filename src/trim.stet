@@ -83,10 +83,7 @@ pub fn fastest(boat: Boat, rig: Rig, course: Course) -> Trim? {
   motion = best.outcome.motion() else return none
 
   // With no lift to ease, every power is as fast, and only the trials' last digits chose this one.
-  if boat.has_negative_lift()
-      and balance.trim_without_lift(boat, rig, course, motion.speed) is some(full) {
-    return full
-  }
+  if balance.trim_without_lift(boat, rig, course, motion.speed) is some(full) { return full }
 
   Trim { power: best.power, motion }
 }

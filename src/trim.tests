@@ -80,6 +80,16 @@ test "where there's no lift to ease, she's at full power" (seed: u64) {
   }
 }
 
+test "so is she if her lift stops at zero, and never goes below it" {
+  var boat = fleet.petrel()
+  for edit sail in boat.sails {
+    sail.lift = [(0.0, 1.0), (90.0, 1.0), (110.0, 0.0), (180.0, 0.0)]
+  }
+
+  (wind, first): (F64, Int) = each((6.0, 136), (10.0, 134), (16.0, 132))
+  for degree in first..=180 { expect trim_of(boat, wind, F64(degree))?.power == 1.0 }
+}
+
 test "no power in steps of 1% is faster" {
   boat = fleet.petrel()
   rig = rigs.all(boat)[each(0, 5, 6, 9, 12, 18)]
