@@ -11,6 +11,10 @@ pub data Choice { rig: Rig, power: F64, motion: Motion }
 
 pub type Cell = sailing(Choice) | unsolved(Unsolved) | unsailable(Unsailable)
 
+// A cell, and all the choices that it was picked from, in the order that settles a tie. Each is at
+// its own fastest trim. There are none if the cell is unsolved or unsailable.
+pub data Menu { cell: Cell, choices: List<Choice> }
+
 pub table Unsailable | explanation: Str {
   no_sails           | "no combination on board may be set in this wind"
   no_trim            | "no trim drives her within the limits"
@@ -98,12 +102,20 @@ pub fn solve(boat: Boat, course: Course) -> Cell {
 
   claim (result is :unsailable(:no_sails)) == every rig: Rig { not may_set(boat, rig, course.wind) }
 
+  menu(boat, course).cell
+}
+
+pub fn menu(boat: Boat, course: Course) -> Menu {
   usable = usable_rigs(boat, course.wind)
-  if usable.is_empty() { return :unsailable(:no_sails) }
+  if usable.is_empty() { return Menu { cell: :unsailable(:no_sails), choices: [] } }
 
   // One unsolved rig leaves the whole cell unsolved, since it might have been the fastest.
-  best = fastest(boat, usable, course) catch reason { return :unsolved(reason) }
-  if best is some(choice) { :sailing(choice) } else { :unsailable(:no_trim) }
+  choices = trimmed(boat, usable, course) catch reason {
+    return Menu { cell: :unsolved(reason), choices: [] }
+  }
+
+  best = fastest(choices) else return Menu { cell: :unsailable(:no_trim), choices: [] }
+  Menu { cell: :sailing(best), choices }
 }
 
 fn usable_rigs(boat: Boat, wind: F64) -> List<Rig> {
@@ -128,22 +140,31 @@ spec fn is_no_faster(boat: Boat, rig: Rig, course: Course, rival: Choice?) -> Bo
   rival is some(choice) and not (found.motion.speed > choice.motion.speed)
 }
 
-// A tie goes to the earlier rig.
-fn fastest(boat: Boat, usable: [Rig], course: Course) -> Choice? {
-  claim if succeeds and result is some(choice) { is_from(boat, usable, course, choice) }
+// Leaves out the rigs that no trim drives within the limits.
+fn trimmed(boat: Boat, usable: [Rig], course: Course) -> List<Choice> {
   claim if succeeds {
-    every rig in usable { is_no_faster(boat, rig, course, result) }
+    every choice in result { is_from(boat, usable, course, choice) }
   }
 
   claim if fails reason {
     any rig in usable { trim.is_unsolved(boat, rig, course, reason) }
   }
 
-  var best: Choice? = none
+  var choices = List<Choice>()
   for rig in usable {
     found = trim.fastest(boat, rig, course) else continue
-    if best is some(leader) and not (found.motion.speed > leader.motion.speed) { continue }
-    best = Choice { rig, power: found.power, motion: found.motion }
+    choices.push(Choice { rig, power: found.power, motion: found.motion })
+  }
+
+  choices
+}
+
+// A tie goes to the earlier choice.
+fn fastest(choices: [Choice]) -> Choice? {
+  var best: Choice? = none
+  for choice in choices {
+    if best is some(leader) and not (choice.motion.speed > leader.motion.speed) { continue }
+    best = choice
   }
 
   best

@@ -51,6 +51,14 @@ test "a tie between reefs goes to the shallower" {
   expect chosen(boat, 10.0, 90.0) == ("Only", 0)
 }
 
+// The light jib and the code zero can't take this wind, and the kites can't be set so close to it.
+test "the menu has each choice that sails, by combination and then by reef" {
+  found = menu(fleet.petrel(), Course { wind: 20.0, angle: 45.0 })
+  expect found.choices.map(choice => (Int(choice.rig.combination), Int(choice.rig.sails[0].reef)))
+    == [(1, 0), (1, 1), (1, 2), (5, 0), (5, 1), (5, 2), (6, 0)]
+  expect found.cell is :sailing(best) and found.choices.has(best)
+}
+
 test "too much wind, no wind and head to wind are unsailable" {
   expect solve(fleet.petrel(), Course { wind: 55.1, angle: 120.0 }) == :unsailable(:no_sails)
   expect solve(fleet.petrel(), Course { wind: 0.0, angle: 120.0 }) == :unsailable(:no_trim)
@@ -63,6 +71,7 @@ test "a slower rig doesn't stand in for one that's unsolved" {
   course = Course { wind: 20.0, angle: 150.0 }
   expect trim.fastest(boat, rigs.all(boat)[3], course) is not none
   expect solve(boat, course) == :unsolved(:beyond_table)
+  expect menu(boat, course).choices.is_empty()
 }
 
 // The spinnaker's tables start at 55°. Their first row, carried on to the 35° that she'd have
