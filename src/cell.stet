@@ -20,6 +20,9 @@ pub table Unsailable | explanation: Str {
   no_trim            | "no trim drives her within the limits"
 }
 
+// In knots.
+pub fn Choice.loss_against(self, fastest: Choice) -> F64 { fastest.motion.speed - @motion.speed }
+
 // What the navigator relies on, in her terms: a combination from her list, in which every sail is
 // on board and within its wind limits, at a heel that her crew accepts on either side.
 pub spec fn keeps_limits(boat: Boat, course: Course, choice: Choice) -> Bool {
