@@ -23,6 +23,13 @@ pub table Unsailable | explanation: Str {
 // In knots.
 pub fn Choice.loss_against(self, fastest: Choice) -> F64 { fastest.motion.speed - @motion.speed }
 
+// The knots that a rig gives up against the fastest, or none if it isn't one of the choices.
+pub fn Menu.loss(self, rig: Rig) -> F64? {
+  :sailing(best) = @cell else return none
+  choice = try @choices.first_where(choice => choice.rig == rig)
+  choice.loss_against(best)
+}
+
 // What the navigator relies on, in her terms: a combination from her list, in which every sail is
 // on board and within its wind limits, at a heel that her crew accepts on either side.
 pub spec fn keeps_limits(boat: Boat, course: Course, choice: Choice) -> Bool {
