@@ -7,6 +7,7 @@ import ./boat_file
 import ./cell { Choice }
 import ./forces { Course }
 import ./options { Options }
+import ./plan { Changes }
 import ./polar { Polar }
 import ./report
 
@@ -41,8 +42,15 @@ spec fn is_as_solved(boat: Boat, polar: Polar) -> Bool {
   }
 }
 
+fn plan_changes(boat: Boat, options: Options) -> Changes? {
+  range = try options.changes
+  slack = options.slack_in_force()
+  plans = options.angles.degrees.map(angle => plan.solve(boat, angle, range, slack))
+  Changes { slack, plans }
+}
+
 fn main() -> u8 {
-  claim before report.summary(boat, polars, _) {
+  claim before report.summary(boat, polars, _, _) {
     any cli.read<Options>(_, _, _, _, _) returned options { honors(options, boat, polars) }
   }
 
@@ -51,7 +59,7 @@ fn main() -> u8 {
   }
 
   // Nothing is filled in or smoothed on its way to either part of the report.
-  claim before report.summary(boat, polars, _) {
+  claim before report.summary(boat, polars, _, _) {
     every polar in polars { is_as_solved(boat, polar) }
   }
 
@@ -64,7 +72,7 @@ fn main() -> u8 {
   }
 
   polars = options.winds.knots.map(wind => polar.solve(boat, wind))
-  var text = report.summary(boat, polars, options.angles.degrees)
+  var text = report.summary(boat, polars, options.angles.degrees, plan_changes(boat, options))
   if options.details {
     for polar in polars {
       text += "\n" + report.details(boat, polar, options.angles.degrees)

@@ -2,7 +2,9 @@
 import cli
 import ./boat { Acute }
 import ./curve
+import ./plan { Range }
 import ./polar { Angle }
+import ./schedule { Slack }
 
 // Predicts a yacht's speed on every course, her best angles, and when to change sails.
 pub data Options {
@@ -12,15 +14,22 @@ pub data Options {
   without: List<Text>,            // a sail that's ashore or blown out
   max_heel: Acute?,               // a heel limit in place of the file's
   details: Bool,                  // add each wind's heel, leeway, trim and apparent wind
-}
+  changes: Range?,                // add a plan of sail changes, for every whole knot in this range
+  slack: Slack?,                  // the speed to give up to save a change (1 by default)
+} where slack is none or changes is not none, "--slack needs --changes"
 
 pub Options is cli.Cli {
   boat as "BOAT",
   winds as "--winds KNOTS,...",
   angles as "--angles DEGREES,...",
   without as "--without SAIL",
-  max_heel as "--max-heel DEGREES"
+  max_heel as "--max-heel DEGREES",
+  changes as "--changes FROM-TO",
+  slack as "--slack PERCENT"
 }
+
+// -0 is in range, and mustn't be printed with its sign.
+pub fn Options.slack_in_force(self) -> Slack { (@slack else 1.0).abs() }
 
 const usual_winds = Winds { knots: [6.0, 8.0, 10.0, 12.0, 14.0, 16.0, 20.0, 25.0, 30.0, 35.0] }
 

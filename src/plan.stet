@@ -13,6 +13,24 @@ pub type Knots = Int where 0 <= it <= 100
 // Every whole knot of true wind from `first` to `last`.
 pub data Range { first: Knots, last: Knots } where first <= last
 
+pub Range is Shown {
+  fn text(self) -> Text { "{@first}-{@last}" }
+}
+
+pub Range is FromText {
+  misfit =
+    "must be two whole numbers from 0 to 100, the first no greater than the second, as in 4-40"
+
+  fn read(text: Str) -> Range? {
+    (low, high) = text.cut('-')
+    first = try Knots.of(try low.parse_digits(10))
+    last = try Knots.of(try (try high).parse_digits(10))
+    if first <= last { Range { first, last } } else { none }
+  }
+}
+
+// There's a plan for each angle that's printed.
+pub data Changes { slack: Slack, plans: List<Plan> }
 pub data Plan { angle: Angle, rows: List<Row> }
 pub data Row { from: Int, to: Int, advice: Advice }
 

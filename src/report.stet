@@ -1,20 +1,24 @@
 // Lays out the results as plain text.
 import unicode { Align }
+import ./balance { Unsolved }
 import ./boat { Boat }
-import ./cell { Cell, Choice }
+import ./cell { Cell, Choice, Unsailable }
 import ./forces { Course }
+import ./plan { Changes }
 import ./polar { Angle, Leg, Polar }
 import ./rig { Rig }
 
-pub fn summary(boat: Boat, polars: [Polar], angles: [Angle]) -> Text {
+pub fn summary(boat: Boat, polars: [Polar], angles: [Angle], changes: Changes? = none) -> Text {
   var sections: List<Text> = [
     "{boat.name}\nHeel limit {boat.crew.max_heel}°. Winds are true, and speeds are in knots.\n",
     "BOAT SPEED\n" + grid(polars, angles, :right, entry => speed_label(entry)),
     "BEST ANGLES UPWIND\n" + best_angles(boat, polars, :upwind),
     "BEST ANGLES DOWNWIND\n" + best_angles(boat, polars, :downwind),
     "SAIL CHART\n" + grid(polars, angles, :left, entry => chart_label(boat, entry)),
-    "KEY\n" + key(boat),
   ]
+
+  if changes is some(planned) { sections.push(sail_changes(boat, planned)) }
+  sections.push("KEY\n" + key(boat))
 
   gaps = polars.flat_map(polar => unsolved_ranges(polar))
   if not gaps.is_empty() {
@@ -38,8 +42,8 @@ pub fn details(boat: Boat, polar: Polar, angles: [Angle]) -> Text {
         [rounded_within(apparent.speed(), 10.0, 0.0, most).to_fixed(1), degrees(apparent.angle())]
           + choice_columns(boat, choice)
       }
-      :unsolved(reason) => blanks + ["unsolved: {reason.explanation}"]
-      :unsailable(reason) => blanks + ["unsailable: {reason.explanation}"]
+      :unsolved(reason) => blanks + [unsolved_label(reason)]
+      :unsailable(reason) => blanks + [unsailable_label(reason)]
     }
 
     rows.push(["{angle}°"] + columns)
@@ -47,6 +51,27 @@ pub fn details(boat: Boat, polar: Polar, angles: [Angle]) -> Text {
 
   "IN {polar.wind} KNOTS\n" + unicode.format_table(rows, List.filled(7, Align.right))
 }
+
+fn sail_changes(boat: Boat, changes: Changes) -> Text {
+  var rows: List<List<Text>> = [["Angle", "From", "To", "Hold", "Loss", "Sails"]]
+  for plan in changes.plans {
+    for row in plan.rows {
+      columns: List<Text> = match row.advice {
+        :carry(rig, hold, loss) => ["{hold}", loss.to_fixed(2), rig_label(boat, rig)]
+        :unsolved(reason) => ["-", "-", unsolved_label(reason)]
+        :unsailable(reason) => ["-", "-", unsailable_label(reason)]
+      }
+
+      rows.push(["{plan.angle}°", "{row.from}", "{row.to}"] + columns)
+    }
+  }
+
+  "SAIL CHANGES WITHIN {changes.slack}%\n" + unicode.format_table(rows, List.filled(5, Align.right))
+}
+
+fn unsolved_label(reason: Unsolved) -> Text { "unsolved: {reason.explanation}" }
+
+fn unsailable_label(reason: Unsailable) -> Text { "unsailable: {reason.explanation}" }
 
 // Covers every degree, and not just those that are printed, since they all bear on the best angles.
 fn unsolved_ranges(polar: Polar) -> List<List<Text>> {
