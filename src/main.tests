@@ -3,6 +3,7 @@ import json
 import random
 import server/scenarios { CommandResult, run_command, write_file }
 import ./boatyard
+import ./changes
 import ./fleet
 import ./page { Request }
 
@@ -315,11 +316,9 @@ test "the ends of both options' ranges are accepted" with scenarios {
   expect lines[2..].map(line => line.words().list()[1..3].join(" ")) == rows
 }
 
-test "a drawn boat's page keeps the rules, whatever the options" (seed: u64) with scenarios {
-  set_time_limit(240s)
-  var rng = random.new(seed)
-  written = boatyard.draw_boat(edit rng)
-  var boat = copy written, arguments = "drawn.json --details"
+// Changes her heel limit and leaves sails ashore, and returns the options that ask for the same.
+fn draw_restrictions(edit rng: random.Rng, edit boat: Boat) -> Text {
+  var arguments = ""
   if rng.chance(0.7) {
     boat.crew.max_heel = boatyard.draw_heel_limit(edit rng)
     arguments += " --max-heel {boat.crew.max_heel}"
@@ -332,6 +331,16 @@ test "a drawn boat's page keeps the rules, whatever the options" (seed: u64) wit
     }
   }
 
+  arguments
+}
+
+test "a drawn boat's page keeps the rules, whatever the options" (seed: u64) with scenarios {
+  set_time_limit(240s)
+  var rng = random.new(seed)
+  written = boatyard.draw_boat(edit rng)
+  var boat = copy written
+  var arguments = "drawn.json --details" + draw_restrictions(edit rng, edit boat)
+
   winds: List<F64> = [boatyard.draw_wind(edit rng, boat), boatyard.draw_wind(edit rng, boat)]
   var angles = List.filled_by(181, angle => Int(angle))
   rng.shuffle(edit angles)
@@ -342,6 +351,28 @@ test "a drawn boat's page keeps the rules, whatever the options" (seed: u64) wit
     result = run_command(arguments)
     expect result.exit_code == 0 and result.stderr == ""
     page.expect_rules_kept(result.stdout, Request { boat, winds, angles })
+  })
+}
+
+// The example has more combinations than a drawn boat, and so more changes to save.
+test "so does her plan of sail changes" (seed: u64) with scenarios {
+  set_time_limit(240s)
+  var rng = random.new(seed)
+  written = if rng.chance(0.3) { fleet.petrel() } else { boatyard.draw_boat(edit rng) }
+  var boat = copy written
+  var arguments = "drawn.json --winds 100" + draw_restrictions(edit rng, edit boat)
+
+  (first, last) = (rng.between(0, 15), rng.between(15, 45))
+  angles = [rng.between(20, 90), rng.between(91, 180)]
+  slack = if rng.chance(0.2) { 0.0 } else { boatyard.number(edit rng, 0.0, 4.4).powi(2) }
+  arguments += " --angles {angles[0]},{angles[1]} --changes {first}-{last} --slack {slack}"
+
+  scenarios.run(main, autostart: false, files: [("drawn.json", json.encode(written))], () => {
+    result = run_command(arguments)
+    expect result.exit_code == 0 and result.stderr == ""
+    for angle in angles {
+      changes.expect_rules_kept(result.stdout, changes.Request { boat, angle, first, last, slack })
+    }
   })
 }
 

@@ -121,7 +121,7 @@ fn expect_column(
 }
 
 // "C1 r1/0" has a reef for each sail that can be reefed, in the key's order.
-fn read_label(boat: Boat, label: Str) -> List<(Sail, SailSize)> {
+pub fn read_label(boat: Boat, label: Str) -> List<(Sail, SailSize)> {
   (name, suffix) = label.cut_text(" r")
   sails = sails_of(boat, name)
   digits = suffix else return sails.map(sail => (sail, sail.size))
