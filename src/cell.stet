@@ -112,10 +112,59 @@ pub fn solve(boat: Boat, course: Course) -> Cell {
 
   claim (result is :unsailable(:no_sails)) == every rig: Rig { not may_set(boat, rig, course.wind) }
 
+  // A plan of sail changes is measured against the same cell as the chart would show.
+  claim identical(result, menu(boat, course).cell)
+
   menu(boat, course).cell
 }
 
+// The choice is a rig that may be set, at the trim that was found for it on this very course.
+pub spec fn is_choice(boat: Boat, course: Course, choice: Choice) -> Bool {
+  may_set(boat, choice.rig, course.wind) and is_as_trimmed(boat, course, choice)
+}
+
+spec fn is_as_trimmed(boat: Boat, course: Course, choice: Choice) -> Bool {
+  outcome = trim.fastest(boat, choice.rig, course) catch _ { return false }
+  outcome is some(found)
+    and identical(found.power, choice.power)
+    and identical(found.motion, choice.motion)
+}
+
+// She can really sail like this, whichever way it was found.
+pub spec fn is_safe(boat: Boat, course: Course, choice: Choice) -> Bool {
+  rigs.is_permitted(boat, choice.rig)
+    and keeps_limits(boat, course, choice)
+    and is_within_data(boat, course, choice)
+    and forces.is_balanced(boat, choice.rig, course, choice.power, choice.motion)
+}
+
+// The rig's search ends, and whatever it finds is among the choices.
+spec fn is_listed(boat: Boat, rig: Rig, course: Course, choices: [Choice]) -> Bool {
+  outcome = trim.fastest(boat, rig, course) catch _ { return false }
+  found = outcome else return true
+  any choice in choices {
+    identical(choice, Choice { rig, power: found.power, motion: found.motion })
+  }
+}
+
 pub fn menu(boat: Boat, course: Course) -> Menu {
+  claim every choice in result.choices {
+    is_choice(boat, course, choice) and is_safe(boat, course, choice)
+  }
+
+  claim if result.cell is :sailing(best) {
+    is_fastest(best, result.choices)
+  } else {
+    result.choices.is_empty()
+  }
+
+  // Unless the cell says unsolved, no rig that sails is left out.
+  claim every rig: Rig {
+    if may_set(boat, rig, course.wind) and result.cell is not :unsolved(_) {
+      is_listed(boat, rig, course, result.choices)
+    }
+  }
+
   usable = usable_rigs(boat, course.wind)
   if usable.is_empty() { return Menu { cell: :unsailable(:no_sails), choices: [] } }
 
@@ -156,6 +205,14 @@ fn trimmed(boat: Boat, usable: [Rig], course: Course) -> List<Choice> {
     every choice in result { is_from(boat, usable, course, choice) }
   }
 
+  claim if succeeds {
+    every choice in result { is_as_trimmed(boat, course, choice) }
+  }
+
+  claim if succeeds {
+    every rig in usable { is_listed(boat, rig, course, result) }
+  }
+
   claim if fails reason {
     any rig in usable { trim.is_unsolved(boat, rig, course, reason) }
   }
@@ -169,8 +226,15 @@ fn trimmed(boat: Boat, usable: [Rig], course: Course) -> List<Choice> {
   choices
 }
 
+spec fn is_fastest(best: Choice, choices: [Choice]) -> Bool {
+  (any choice in choices { identical(choice, best) })
+    and every choice in choices { not (choice.motion.speed > best.motion.speed) }
+}
+
 // A tie goes to the earlier choice.
 fn fastest(choices: [Choice]) -> Choice? {
+  claim if result is some(best) { is_fastest(best, choices) } else { choices.is_empty() }
+
   var best: Choice? = none
   for choice in choices {
     if best is some(leader) and not (choice.motion.speed > leader.motion.speed) { continue }

@@ -42,7 +42,20 @@ spec fn is_as_solved(boat: Boat, polar: Polar) -> Bool {
   }
 }
 
+// Each angle that's printed has its plan, for the winds and the slack that she asked for.
+spec fn is_as_planned(options: Options, boat: Boat, changes: Changes?) -> Bool {
+  range = options.changes else return changes is none
+  changes is some(planned)
+    and planned.slack == (options.slack else 1.0)
+    and planned.plans.size == options.angles.degrees.size
+    and every at, angle in options.angles.degrees {
+      identical(planned.plans[at], plan.solve(boat, angle, range, planned.slack))
+    }
+}
+
 fn plan_changes(boat: Boat, options: Options) -> Changes? {
+  claim is_as_planned(options, boat, result)
+
   range = try options.changes
   slack = options.slack_in_force()
   plans = options.angles.degrees.map(angle => plan.solve(boat, angle, range, slack))
@@ -64,6 +77,18 @@ fn main() -> u8 {
   }
 
   claim before report.details(boat, polar, _) { is_as_solved(boat, polar) }
+
+  // The plans are for the boat that was read with her options.
+  claim before report.summary(boat, _, _, changes) {
+    any cli.read<Options>(_, _, _, _, _) returned options {
+      is_as_planned(options, boat, changes)
+        and any boat_file.read(_, without, max_heel) returned accepted {
+          identical(boat, accepted)
+            and without == options.without
+            and identical(max_heel, options.max_heel)
+        }
+    }
+  }
 
   options = cli.read<Options>("sailspeed", reject_repeats: true) catch e { return cli.report(e) }
   source = io.read(options.boat.path()) catch e { return report_error(2, "{e}") }
