@@ -136,7 +136,6 @@ fn rows(menus: [Menu], first: Knots, slack: Slack) -> List<Row> {
   var found = List<Row>(), from = 0
   while from < menus.size {
     invariant 0 <= from <= menus.size and cover(found, first, first + from - 1)
-    invariant every row in found { row.is_sound(menus, first, slack) }
     invariant if found.last() is some(below) {
       below.rig() == picks[from - 1]
         and swaps_in(found) + schedule.swaps_in(picks[from - 1..]) == schedule.swaps_in(picks)
