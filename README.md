@@ -2,8 +2,8 @@
 
 `sailspeed` predicts a racing yacht's speed on every course. From her hull resistance, stability and
 each sail's lift and drag, it solves speed, heel and leeway together, and eases or reefs where that's
-faster. It prints a speed table, the best angles upwind and downwind, and a chart of when to change
-sails.
+faster. It prints a speed table, the best angles upwind and downwind, and a chart of the fastest
+sails. It can also plan at what wind to change them.
 
 ## Running it
 
@@ -18,6 +18,8 @@ sails.
 | `--without SAIL` | A sail that's ashore or blown out. Repeat it for more |
 | `--max-heel 20` | A heel limit in place of the file's |
 | `--details` | A table for each wind, with heel, leeway, power and apparent wind (AWS, AWA) |
+| `--changes 4-40` | A plan of sail changes for every whole knot in this range, whatever `--winds` says. Two whole numbers from 0 to 100, the first no greater than the second |
+| `--slack 2.5` | With `--changes`, the percentage of speed that you'll give up to save a change. From 0 to 20, and 1 by default |
 
 This is the chart from `tmp/sailspeed examples/petrel.json --winds 8,16,25,60 --angles 20,45,90,150`:
 
@@ -39,6 +41,41 @@ This is the chart from `tmp/sailspeed examples/petrel.json --winds 8,16,25,60 --
 
 It exits with 0 once the tables are printed, even if some cells are unsolved, with 2 for a bad file or
 option, and with 3 if the output couldn't be written. A closed pipe ends it quietly, with 141.
+
+## Planning sail changes
+
+`tmp/sailspeed examples/petrel.json --angles 60 --changes 4-60` adds this table after the chart:
+
+    SAIL CHANGES WITHIN 1%
+    Angle  From  To  Hold  Loss  Sails
+      60°     4  13    15  0.00  J1
+      60°    14  17    29  0.03  J3
+      60°    18  25    30  0.04  J3 r2
+      60°    26  38    38  0.00  SJ r2
+      60°    39  55    55  0.00  Storm
+      60°    56  60     -     -  unsailable: no combination on board may be set in this wind
+
+- **From** and **To** are the first and last true winds in which to carry those sails.
+- **Hold** is how long you may put the change off, however slow it gets. Going up from To, it's the
+  last whole knot before those sails and reefs first fail to sail within every limit, or the cell is
+  unsolved. It never passes the end of the range, so there it may not be their real limit.
+- **Loss** is the most knots given up against the fastest sails, in any one wind from From to To.
+- A wind that's unsolved or unsailable has no choice, and its row says why. The UNSOLVED list still
+  covers only `--winds`.
+
+**Winds between whole knots aren't solved.** A Hold of 15 says nothing about 15.5 knots, and nor does
+a row promise anything between two of its own winds.
+
+A *choice* is a combination with its reefs, at its own fastest trim within every limit. It's good
+enough in a wind if its unrounded speed is short of the fastest choice's by no more than the slack.
+Each wind in which she sails gets one that's good enough. Each unbroken run of such winds is planned
+by itself, for each angle, and takes the plan with:
+
+1. the fewest changes of combination;
+2. then the fewest changes of any kind, reefs included;
+3. then the least speed lost, summed in knots over the winds;
+4. then, at the lowest wind where two plans differ, the combination listed first, and then the
+   shallower reef.
 
 ## Describing a boat
 
@@ -73,7 +110,7 @@ moment against righting moment. Heel spills wind, and lift induces drag in both 
 
 It assumes flat water, and one wind speed at all heights. It leaves out helm balance, and one sail
 blanketing another, unless your tables allow for that. The chart names the fastest sails even by a
-hair, so where two are close it may switch back and forth.
+hair, so where two are close it may switch back and forth. The plan from `--changes` is for that.
 
 ## What's proved, and what's only tested
 
@@ -100,7 +137,18 @@ Proved of the cells, for any boat and wind:
   says that she would tip, her righting moment falls somewhere short of the heel limit.
 - A best angle is one of the solved cells, and no solved whole degree on that leg has a higher VMG.
 
-The proofs stop at the cells and best angles, before they're printed. They take the formulas for
+Proved of the plan of sail changes, for any boat, range and slack:
+- Each printed angle has its plan, for the boat as `--without` and `--max-heel` leave her. Every wind
+  in the range is in exactly one of its rows, and they come in rising order.
+- At every whole knot from From to Hold, the row's choice is permitted, on board, solved in that very
+  wind, and within every wind and heel limit. Hold is no less than To, and stays within the range. It
+  only ends sooner if, a knot later, the cell is unsolved or the choice isn't found to sail.
+- A row has a choice exactly where the chart would name sails. From From to To, it's short of the
+  chart's speed by no more than the slack.
+- No plan within the slack has fewer changes of combination. That's among all the sails and reefs that
+  may be set, each at the speed that the search found for it.
+
+The proofs stop at the cells, best angles and plans, before they're printed. They take the formulas for
 forces, apparent wind, VMG and reading a table as they're written, and so too the decoding of JSON and
 of the command line. They're about runs that finish, so they don't rule out a crash.
 
@@ -125,5 +173,7 @@ Only tested:
 - The printed page. A test runs the command on generated boats and options, and reads every table
   back. It holds each cell to the limits, to the model's balance and to the other tables, and a few
   cells in each wind to the brute-force search.
+- The plan's rules 2 to 4, against a model that ranks every plan for made-up speeds. Its Loss, its
+  reasons, and that like winds share a row are checked by reading the table back for generated boats.
 - That a good file or option is accepted, that one is refused for a negative number or an invisible
   character, and which choice wins a tie.
