@@ -1,7 +1,10 @@
 # Notes
 
 ## Open questions about the spec
-None.
+- Should `--polar` write a file at all if one of its cells is unsolved? The router reads only numbers,
+  so that cell is `0.00`, and the router will take it that she can't sail there, though she may be at
+  her fastest. Rule 4 says that such a cell says so. For now the file is written, the exit code is 0,
+  and each such cell is named on standard error (rule 14). The file alone doesn't show which they are.
 
 ## Rules that must always hold
 1. Every chart cell names one combination that I permitted, with all its sails on board, or says
@@ -19,6 +22,11 @@ None.
 10. Every wind of `--changes` is in exactly one row for each angle, and no row's choice costs me more
     than my slack from From to To.
 11. No plan within my slack has fewer changes of combination.
+12. Wherever BOAT SPEED shows a speed, the polar file has that same speed for that wind and angle,
+    given the same options.
+13. The polar file's winds and angles strictly rise, and all of its lines have the same number of
+    fields.
+14. I'm never given a polar file with an unsolved cell without being told which cell, and why.
 
 ## Other rules
 - Each sail has a true wind limit, and may have an apparent one too. Both are kept.
@@ -30,8 +38,10 @@ None.
 - If several sails can be reefed, the first in the key decides which reef is shallower, in the chart
   and in the plan: `r0/2` comes before `r1/0`.
 - Two plans only tie on speed lost if their sums are equal to the last digit that a float holds.
-- An angle that's given twice is planned and printed twice, as in the other tables.
+- An angle that's given twice is planned and printed twice, as in the page's other tables.
 - `--changes` takes digits and one dash, with no signs, spaces or decimal points.
+- In the polar file, two winds are the same if they're read as the same float, so `-0` is `0`. A tiny
+  or huge wind has an exponent, as in BOAT SPEED: `1e-7`.
 - The sails of a combination are eased together, and only as far as the one that can be eased least.
   That holds even if that sail's lift is below zero, so that easing does nothing to it.
 - Induced drag comes from the sails' net lift, so lift below zero offsets the others' there.
