@@ -99,7 +99,7 @@ fn grid(polars: [Polar], angles: [Angle], align: Align, label: fn(Cell) -> Text)
   unicode.format_table(rows, [Align.right] + List.filled(polars.size, align))
 }
 
-fn speed_label(entry: Cell) -> Text {
+pub fn speed_label(entry: Cell) -> Text {
   match entry {
     :sailing(choice) => choice.motion.speed.to_fixed(2)
     :unsolved(_) => "unsolved"

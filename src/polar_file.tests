@@ -1,0 +1,31 @@
+import ./cell { Choice }
+import ./forces { Motion }
+import ./rig { Rig }
+
+// Makes up a polar that's unsailable except at the given angles.
+fn made_up(wind: F64, entries: [(Int, Cell)]) -> Polar {
+  var cells = List.filled(181, Cell.unsailable(:no_trim))
+  for (angle, entry) in entries { cells[angle] = entry }
+  Polar { wind, cells }
+}
+
+fn sailing(speed: F64) -> Cell {
+  motion = Motion { speed, heel: 0.0, leeway: 0.0 }
+  :sailing(Choice { rig: Rig { combination: 0, sails: [] }, power: 1.0, motion })
+}
+
+test "each speed is under its own wind and angle, and any other cell is 0.00" {
+  light = made_up(7.5, [(60, sailing(6.0)), (120, sailing(6.996))])
+  heavy = made_up(25.0, [(60, sailing(12.344)), (120, :unsolved(:beyond_table))])
+  expect PolarFile([heavy, light], [120, 9, 60]).text()
+    == "TWA\\TWS\t7.5\t25\n9\t0.00\t0.00\n60\t6.00\t12.34\n120\t7.00\t0.00\n"
+}
+
+test "winds and angles are sorted as numbers, and only true repeats are dropped" {
+  winds: List<F64> = [10.0, 0.0, 8.000000000000002, 9.0, 8.0, -0.0, 10.0, 1e-7]
+  expect PolarFile(winds.map(wind => made_up(wind, [])), [100, 20, 100, 0]).text()
+    == (
+      "TWA\\TWS\t0\t1e-7\t8\t8.000000000000002\t9\t10\n"
+        + ["0", "20", "100"].map(angle => "{angle}{"\t0.00".repeat(6)}\n").join("")
+    )
+}
