@@ -9,10 +9,20 @@ import ./forces { Course }
 import ./options { Options }
 import ./plan { Changes }
 import ./polar { Polar }
+import ./polar_file { PolarFile }
 import ./report
 
 fn report_error(exit_code: u8, message: Str) -> u8 {
   io.report(exit_code, "sailspeed: {system.unquoted_line(message)}")
+}
+
+// Returns the exit code.
+fn print(text: Str) -> u8 {
+  io.with_stdout(add => add(text)) catch e {
+    return report_error(3, "the output is incomplete: {e}")
+  }
+
+  0
 }
 
 // There's a polar for each wind that she asked for. None of its cells has a sail that she said to
@@ -97,6 +107,12 @@ fn main() -> u8 {
   }
 
   polars = options.winds.knots.map(wind => polar.solve(boat, wind))
+  if options.polar {
+    file = PolarFile(polars, options.angles.degrees)
+    if file.warning() is some(warning) { io.print_error("sailspeed: {warning}") }
+    return print(file.text())
+  }
+
   var text = report.summary(boat, polars, options.angles.degrees, plan_changes(boat, options))
   if options.details {
     for polar in polars {
@@ -104,9 +120,5 @@ fn main() -> u8 {
     }
   }
 
-  io.with_stdout(add => add(text)) catch e {
-    return report_error(3, "the output is incomplete: {e}")
-  }
-
-  0
+  print(text)
 }

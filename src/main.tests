@@ -90,6 +90,10 @@ test "an option that can't be honored is refused" with scenarios {
     ("--changes 4-5 --slack 1 --slack 1", "--slack"),
     ("--slack 2", "--slack"),
     ("--slack 1", "--slack"),
+    ("--polar --winds 10 --details", "--polar"),
+    ("--polar --winds 10 --changes 8-10", "--polar"),
+    ("--details --slack 2 --polar", "--polar"),
+    ("--polar --slack 2", "--slack"),
     ("--without sail", `there's no sail "sail" to do without`),
   )
   with_tool(() => {
@@ -386,6 +390,51 @@ test "the best angles and the unsolved ones don't depend on which angles are pri
     for heading in ["BEST ANGLES UPWIND", "BEST ANGLES DOWNWIND", "UNSOLVED"] {
       expect page.section(one, heading) == page.section(usual, heading)
       expect not page.section(one, heading).is_empty()
+    }
+  })
+}
+
+test "--polar prints the router's file, and nothing else" with scenarios {
+  set_time_limit(120s)
+  (options, stdout): (Str, Text) = each(
+    (
+      "--polar --winds 8,16 --angles 20,45,90",
+      "TWA\\TWS\t8\t16\n20\t0.00\t0.00\n45\t6.82\t8.13\n90\t8.11\t9.71\n",
+    ),
+    (
+      "--winds 12.5,8,60,8.0 --angles 150,52,100,52 --polar",
+      "TWA\\TWS\t8\t12.5\t60\n52\t7.26\t8.17\t0.00\n100\t8.05\t9.46\t0.00\n150\t6.21\t8.04\t0.00\n",
+    ),
+    (
+      "--polar --winds 18 --angles 45,110,140 --without Runner --max-heel 15",
+      "TWA\\TWS\t18\n45\t8.19\n110\t11.30\n140\t9.82\n",
+    ),
+    (
+      "--polar --winds 10",
+      "TWA\\TWS\t10\n35\t6.52\n40\t7.07\n45\t7.47\n52\t7.80\n60\t8.05\n70\t8.31\n80\t8.58\n"
+        + "90\t8.70\n100\t8.65\n110\t8.57\n120\t8.49\n130\t8.18\n140\t7.75\n150\t7.19\n"
+        + "160\t6.42\n170\t5.75\n180\t5.48\n",
+    ),
+    ("--polar --winds 45,0 --angles 180,0", "TWA\\TWS\t0\t45\n0\t0.00\t0.00\n180\t0.00\t11.14\n"),
+    ("--polar --winds=-0,0.0,0 --angles 90", "TWA\\TWS\t0\n90\t0.00\n"),
+  )
+  with_tool(() => {
+    expect run_command("petrel.json {options}") == CommandResult { exit_code: 0, stdout }
+  })
+}
+
+test "an unsolved cell's 0.00 comes with a warning, which stays out of the file" with scenarios {
+  var boat = fleet.plain()
+  boat.hull.resistance = [(0.0, 0.0), (4.0, 400.0)]
+  scenarios.run(main, autostart: false, files: [("short.json", json.encode(boat))], () => {
+    expect run_command("short.json --polar --winds 12,10 --angles 180,110,0") == CommandResult {
+      exit_code: 0,
+      stdout: "TWA\\TWS\t10\t12\n0\t0.00\t0.00\n110\t2.78\t0.00\n180\t2.05\t2.76\n",
+      stderr: """
+        sailspeed: these cells are unsolved, but your router will read their 0.00 as unsailable:
+          12 kn, 110°: she would outrun the resistance table
+
+        """,
     }
   })
 }

@@ -16,7 +16,11 @@ pub data Options {
   details: Bool,                  // add each wind's heel, leeway, trim and apparent wind
   changes: Range?,                // add a plan of sail changes, for every whole knot in this range
   slack: Slack?,                  // the speed to give up to save a change (1 by default)
-} where slack is none or changes is not none, "--slack needs --changes"
+  polar: Bool,                    // print a polar file for a router, in place of the page
+}
+  where not polar or (not details and changes is none),
+    "--polar can't be used with --details or --changes",
+    slack is none or changes is not none, "--slack needs --changes"
 
 pub Options is cli.Cli {
   boat as "BOAT",

@@ -28,3 +28,18 @@ fn PolarFile.lines(self) -> List<List<Text>> {
 fn speed_field(entry: Cell) -> Text {
   if entry is :sailing(_) { report.speed_label(entry) } else { "0.00" }
 }
+
+// The file can't tell an unsolved cell from an unsailable one, so this has to go with it.
+pub fn PolarFile.warning(self) -> Text? {
+  var lines = List<Text>()
+  for polar in @polars {
+    for angle in @angles {
+      :unsolved(reason) = polar.cells[angle] else continue
+      lines.push("  {polar.wind} kn, {angle}°: {reason.explanation}")
+    }
+  }
+
+  if lines.is_empty() { return none }
+  "these cells are unsolved, but your router will read their 0.00 as unsailable:\n"
+    + lines.join("\n")
+}

@@ -29,3 +29,15 @@ test "winds and angles are sorted as numbers, and only true repeats are dropped"
         + ["0", "20", "100"].map(angle => "{angle}{"\t0.00".repeat(6)}\n").join("")
     )
 }
+
+test "the warning names each of the file's unsolved cells once, and no others" {
+  light = made_up(7.5, [(60, :unsolved(:tips)), (61, :unsolved(:tips)), (120, sailing(7.0))])
+  heavy = made_up(25.0, [(60, :unsolved(:no_convergence)), (120, :unsolved(:beyond_table))])
+  expect PolarFile([heavy, light, heavy], [120, 10, 60, 120]).warning() == """
+    these cells are unsolved, but your router will read their 0.00 as unsailable:
+      7.5 kn, 60°: she would tip past a peak in her stability
+      25 kn, 60°: the forces didn't converge
+      25 kn, 120°: she would outrun the resistance table
+    """
+  expect PolarFile([light], [10, 120]).warning() is none
+}
