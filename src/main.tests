@@ -438,3 +438,62 @@ test "an unsolved cell's 0.00 comes with a warning, which stays out of the file"
     }
   })
 }
+
+// The file and the warning that go with a page, whose winds and angles rise with no repeats.
+fn retyped(printed: Str, winds: [F64]) -> CommandResult {
+  var stdout = ""
+  for row in page.section(printed, "BOAT SPEED") {
+    fields: List<Text> = row.map(field => match field[..] {
+      "Angle" => "TWA\\TWS"
+      "unsolved" | "unsailable" => "0.00"
+      else => "{field.trim_suffix(" kn").trim_suffix("°")}"
+    })
+
+    stdout += fields.join("\t") + "\n"
+  }
+
+  var gaps = ""
+  for wind in winds {
+    for row in page.section(printed, "IN {wind} KNOTS") {
+      reason = row[7].strip_prefix("unsolved: ") else continue
+      gaps += "  {wind} kn, {row[0]}: {reason}\n"
+    }
+  }
+
+  if gaps.is_empty() { return CommandResult { exit_code: 0, stdout } }
+  heading = "these cells are unsolved, but your router will read their 0.00 as unsailable:"
+  CommandResult { exit_code: 0, stdout, stderr: "sailspeed: {heading}\n{gaps}" }
+}
+
+// Lists the items in any order, with one of them twice.
+fn jumbled<T: Shown + Copy>(edit rng: random.Rng, items: [T]) -> Text {
+  var texts = items.map(item => "{item}")
+  texts.push(texts[rng.below(texts.size)])
+  rng.shuffle(edit texts)
+  texts.join(",")
+}
+
+test "a drawn boat's polar file is her BOAT SPEED table, retyped" (seed: u64) with scenarios {
+  set_time_limit(240s)
+  var rng = random.new(seed)
+  var written = boatyard.draw_boat(edit rng)
+
+  // She outruns a short table, which leaves cells unsolved.
+  if rng.chance(0.5) {
+    written.hull.resistance = written.hull.resistance.filter(row => row.0 <= 6.0)
+  }
+
+  var boat = copy written
+  run = "drawn.json" + draw_restrictions(edit rng, edit boat)
+  var winds = List.filled_by(2, _ => boatyard.draw_wind(edit rng, boat)).sorted()
+  winds.dedup()
+  angles = rng.sample(List.filled_by(181, angle => Int(angle)), rng.between(1, 181)).sorted()
+
+  in_order = "--winds {winds.map(wind => "{wind}").join(",")}"
+    + " --angles {angles.map(angle => "{angle}").join(",")}"
+  any_order = "--winds {jumbled(edit rng, winds)} --angles {jumbled(edit rng, angles)}"
+  scenarios.run(main, autostart: false, files: [("drawn.json", json.encode(written))], () => {
+    printed = run_command("{run} {in_order} --details").stdout
+    expect run_command("{run} {any_order} --polar") == retyped(printed, winds)
+  })
+}

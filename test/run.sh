@@ -27,9 +27,11 @@ done
 expect_exit 2 "$PROGRAM" missing
 expect_text err 'no such file or folder'
 
-# A page that was cut short mustn't pass for a whole one.
+# A page or a polar file that was cut short mustn't pass for a whole one.
 if [ -w /dev/full ]; then
   expect_exit 3 sh -c '"$0" "$1" --winds 10 > /dev/full' "$PROGRAM" "$boat"
+  expect_text err 'the output is incomplete'
+  expect_exit 3 sh -c '"$0" "$1" --winds 10 --polar > /dev/full' "$PROGRAM" "$boat"
   expect_text err 'the output is incomplete'
 fi
 
