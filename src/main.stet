@@ -100,6 +100,24 @@ fn main() -> u8 {
     }
   }
 
+  // The polar file is made of the same cells as the page, for the boat that was read with her
+  // options.
+  claim before PolarFile.new(polars, angles) {
+    any cli.read<Options>(_, _, _, _, _) returned options {
+      angles == options.angles.degrees and any boat_file.read(_, without, max_heel) returned boat {
+        without == options.without
+          and identical(max_heel, options.max_heel)
+          and honors(options, boat, polars)
+          and every polar in polars { is_as_solved(boat, polar) }
+      }
+    }
+  }
+
+  // No unsolved cell goes to the router as 0.00 without a word to her.
+  claim before PolarFile.text(file) {
+    if file.has_unsolved() { io.print_error called }
+  }
+
   options = cli.read<Options>("sailspeed", reject_repeats: true) catch e { return cli.report(e) }
   source = io.read(options.boat.path()) catch e { return report_error(2, "{e}") }
   boat = boat_file.read(source, options.without, options.max_heel) catch e {

@@ -1,7 +1,6 @@
 // The command line.
 import cli
-import ./boat { Acute }
-import ./curve
+import ./boat { Acute, Magnitude }
 import ./plan { Range }
 import ./polar { Angle }
 import ./schedule { Slack }
@@ -41,7 +40,7 @@ const usual_angles = Angles {
   degrees: [35, 40, 45, 52, 60, 70, 80, 90, 100, 110, 120, 130, 140, 150, 160, 170, 180],
 }
 
-pub data Winds { knots: List<F64> }
+pub data Winds { knots: List<Magnitude> }
 pub data Angles { degrees: List<Angle> }
 
 pub Winds is Shown {
@@ -56,13 +55,8 @@ pub Winds is FromText {
   misfit = "must be speeds of zero or more, as in 8,12.5,20"
 
   fn read(text: Str) -> Winds? {
-    var knots = List<F64>()
-    for part in text.split(',') {
-      wind = try part.trim().to_float()
-      if not curve.is_magnitude(wind) { return none }
-      knots.push(wind)
-    }
-
+    var knots = List<Magnitude>()
+    for part in text.split(',') { knots.push(try Magnitude.of(try part.trim().to_float())) }
     Winds { knots }
   }
 }
