@@ -3,7 +3,7 @@
 `sailspeed` predicts a racing yacht's speed on every course. From her hull resistance, stability and
 each sail's lift and drag, it solves speed, heel and leeway together, and eases or reefs where that's
 faster. It prints a speed table, the best angles upwind and downwind, and a chart of the fastest
-sails. It can also plan at what wind to change them.
+sails. It can also plan at what wind to change them, or write a polar file for your router.
 
 ## Running it
 
@@ -20,6 +20,7 @@ sails. It can also plan at what wind to change them.
 | `--details` | A table for each wind, with heel, leeway, power and apparent wind (AWS, AWA) |
 | `--changes 4-40` | A plan of sail changes for every whole knot in this range, whatever `--winds` says. Two whole numbers from 0 to 100, the first no greater than the second |
 | `--slack 2.5` | With `--changes`, the percentage of speed that you'll give up to save a change. From 0 to 20, and 1 by default |
+| `--polar` | A polar file for routing software, in place of the page. Not with `--details` or `--changes` |
 
 This is the chart from `tmp/sailspeed examples/petrel.json --winds 8,16,25,60 --angles 20,45,90,150`:
 
@@ -76,6 +77,28 @@ by itself, for each angle, and takes the plan with:
 3. then the least speed lost, summed in knots over the winds;
 4. then, at the lowest wind where two plans differ, the combination listed first, and then the
    shallower reef.
+
+## A polar file for your router
+
+`--polar` prints the BOAT SPEED table in a router's form, and nothing else. `--winds`, `--angles`,
+`--without` and `--max-heel` apply as usual, with the same defaults.
+`tmp/sailspeed examples/petrel.json --polar --winds 8,16 --angles 20,45,90 > petrel.pol` writes:
+
+    TWA\TWS	8	16
+    20	0.00	0.00
+    45	6.82	8.13
+    90	8.11	9.71
+
+The first line has the true winds, and each later line has a true wind angle and its speeds. One tab
+separates the fields. Winds and angles are sorted, and repeats are dropped, so `8` and `8.0` make one
+column. A cell with no speed is `0.00`, which the router takes to mean that she can't sail there.
+
+**An unsolved cell is `0.00` too, though she may sail there, and fast.** The file can't show the
+difference, so each one is named on standard error, which stays out of the file. The exit code is
+still 0.
+
+    sailspeed: these cells are unsolved, but your router will read their 0.00 as unsailable:
+      12 kn, 110°: she would outrun the resistance table
 
 ## Describing a boat
 
@@ -148,9 +171,17 @@ Proved of the plan of sail changes, for any boat, range and slack:
 - No plan within the slack has fewer changes of combination. That's among all the sails and reefs that
   may be set, each at the speed that the search found for it.
 
-The proofs stop at the cells, best angles and plans, before they're printed. They take the formulas for
-forces, apparent wind, VMG and reading a table as they're written, and so too the decoding of JSON and
-of the command line. They're about runs that finish, so they don't rule out a crash.
+Proved of the polar file, for any boat and options that are accepted:
+- It has every wind and angle that you asked for, and no others. Both strictly rise, and every line
+  has the same number of fields.
+- Its cells are solved just as the page's are, for the boat as `--without` and `--max-heel` leave her.
+  Each speed is under its own wind and angle, written as BOAT SPEED writes it. Any other cell is `0.00`.
+- If one of its cells is unsolved, something is written to standard error first.
+
+The proofs stop at the cells, best angles, plans and the polar file's fields, before they're printed.
+They take the formulas for forces, apparent wind, VMG and reading a table as they're written, and so
+too the decoding of JSON and of the command line. They're about runs that finish, so they don't rule
+out a crash.
 
 Checked on every answer: the speed is within the resistance table, the righting moment isn't below
 zero, and the three balances are worked out again. A cell is unsolved unless each holds to 1 part in
@@ -175,5 +206,8 @@ Only tested:
   cells in each wind to the brute-force search.
 - The plan's rules 2 to 4, against a model that ranks every plan for made-up speeds. Its Loss, its
   reasons, and that like winds share a row are checked by reading the table back for generated boats.
+- The polar file as it's printed, with its tabs and newlines, and that the warning names just its
+  unsolved cells, with their reasons. Both are compared with the printed page for generated boats.
+- That `--polar` is refused with `--details` or `--changes`.
 - That a good file or option is accepted, that one is refused for a negative number or an invisible
   character, and which choice wins a tie.
