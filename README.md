@@ -137,70 +137,76 @@ hair, so where two are close it may switch back and forth. The plan from `--chan
 
 ## What's proved, and what's only tested
 
-Proved of reading the boat, for any file and options that are accepted:
-- `--without` and `--max-heel` take those sails off and set that limit, and change nothing else. No
-  cell that's handed to the report has such a sail, or more heel than that.
-- A name stands for just one sail or combination, every sail in a combination is one of the boat's,
-  and the tables by heel reach the heel limit.
+Three gaps apply to everything that's called proved here:
+- **The search for each choice's fastest trim is only tested.** What it finds is proved to keep your
+  limits, but not to be the best there is. So "fastest" below means the fastest that it found, and
+  "unsailable" means that it found nothing. It samples and then refines, so it can miss a trim that
+  only holds over a very narrow range of both power and speed. On a hull that flies, such a trim can be
+  some knots faster than the one that's given, or the only one in a cell that says unsailable.
+- **Printing is only tested.** The proofs are about the answers before they're rounded, labeled and
+  laid out, on the page or in the polar file.
+- **Some things are taken as written:** the formulas for forces, apparent wind, VMG and reading a
+  table, and the decoding of JSON and of the command line. Nor do the proofs rule out a crash.
+
+Proved of any boat file and options that are accepted:
+- `--without` takes those sails off, and `--max-heel` sets that limit. They change nothing else about
+  the boat, and no cell has such a sail, or more heel than that.
+- No two sails have the same name, and nor do two combinations. Every sail in a combination is one of
+  the boat's, and the tables by heel reach the heel limit.
 
 Proved of the cells, for any boat and wind:
-- A cell that names sails names one of your combinations, and was solved for a rig with exactly its
-  sails, each whole or with one of its own reefs. Each sail is on board and within its wind limits,
-  and the heel is within the crew's limit to either side.
-- Its leeway is within the keel's stall. Its power is at most 100%, and no less than any of its sails
-  can be eased to. The apparent wind angle at its heel is within each sail's lift and drag tables.
+- A cell that names sails names one of your combinations, and was solved with exactly its sails, each
+  whole or with one of its own reefs.
+- Each of those sails is on board and within its wind limits, and the heel is within the crew's limit
+  to either side.
+- The keel isn't stalled. Power is at most 100%, and no sail is eased further than it can be. The
+  apparent wind angle, allowing for heel, is within each sail's lift and drag tables.
 - Each cell is exactly what solving that wind and angle alone gives, so none comes from a neighbor.
-  The report is handed those same cells.
-- Unless a cell says unsolved, the search finished for every choice of sails and reefs that may be set
-  in that wind, passed over no trial that gave up, and found none faster. If it says unsailable, the
-  search found nothing for any. It says that no combination may be set exactly when none may.
-- A cell only says unsolved if the search gave up, for the reason given, on sails that may be set. If
-  it says that she would outrun the resistance table, that's at a power that they can be eased to, where
-  the solver found drive to spare at the last row, or judged that she may have some beyond it. If it
-  says that she would tip, her righting moment falls somewhere short of the heel limit.
+- Unless a cell says unsolved, every choice of sails and reefs that may be set in that wind was
+  searched without giving up, and the cell has the fastest. It's only unsailable if none was found to
+  sail. It says that no combination may be set exactly when none may.
+- A cell only says unsolved if the search gives up on sails that may be set, for the reason given.
+  "She would outrun the resistance table" needs a trim that has drive to spare at the last row, or that
+  the solver judges may have some beyond it. "She would tip" needs a righting moment that starts to
+  fall before the heel limit.
 - A best angle is one of the solved cells, and no solved whole degree on that leg has a higher VMG.
 
 Proved of the plan of sail changes, for any boat, range and slack:
-- Each printed angle has its plan, for the boat as `--without` and `--max-heel` leave her. Every wind
-  in the range is in exactly one of its rows, and they come in rising order.
+- Each angle that you asked for has its plan, for the boat as `--without` and `--max-heel` leave her.
+  Every wind in the range is in exactly one of its rows, and they come in rising order.
 - At every whole knot from From to Hold, the row's choice is permitted, on board, solved in that very
-  wind, and within every wind and heel limit. Hold is no less than To, and stays within the range. It
-  only ends sooner if, a knot later, the cell is unsolved or the choice isn't found to sail.
+  wind, and within every wind and heel limit.
+- Hold is no less than To. It's the end of the range, unless a knot later the cell is unsolved or the
+  choice isn't found to sail.
 - A row has a choice exactly where the chart would name sails. From From to To, it's short of the
   chart's speed by no more than the slack.
-- No plan within the slack has fewer changes of combination. That's among all the sails and reefs that
-  may be set, each at the speed that the search found for it.
+- No plan within the slack has fewer changes of combination.
 
 Proved of the polar file, for any boat and options that are accepted:
 - It has every wind and angle that you asked for, and no others. Both strictly rise, and every line
   has the same number of fields.
 - Its cells are solved just as the page's are, for the boat as `--without` and `--max-heel` leave her.
-  Each speed is under its own wind and angle, written as BOAT SPEED writes it. Any other cell is `0.00`.
-- If one of its cells is unsolved, something is written to standard error first.
-
-The proofs stop at the cells, best angles, plans and the polar file's fields, before they're printed.
-They take the formulas for forces, apparent wind, VMG and reading a table as they're written, and so
-too the decoding of JSON and of the command line. They're about runs that finish, so they don't rule
-out a crash.
+  Each is under its own wind and angle, and one with no speed is `0.00`. That the file and BOAT SPEED
+  then print the same digits is only tested.
+- If one of its cells is unsolved, the program first tries to write to standard error. That this names
+  the cells is only tested. If standard error is closed or full, the warning is lost, and the exit code
+  is still 0.
 
 Checked on every answer: the speed is within the resistance table, the righting moment isn't below
-zero, and the three balances are worked out again. A cell is unsolved unless each holds to 1 part in
-100,000, plus a thousandth of a newton (or N·m). It's proved that no answer can skip that check. The
-check itself is only tested.
+zero, and the three balances are worked out again. No speed is given unless each balance holds to 1
+part in 100,000, plus a thousandth of a newton (or N·m). It's proved that no answer can skip that
+check. The check itself is only tested.
 
 Only tested:
 - The physics, against hand calculations and a separately written model. It hasn't been compared with
   a real boat.
-- That the search finds the fastest ease and speed, that it converges on ordinary boats, when a trial
-  gives up, and that it judges tipping and outrunning the table as NOTES.md says. It's compared with
+- That the search finds the fastest ease and speed, that it converges on ordinary boats, when it gives
+  up, and that it judges tipping and outrunning the table as NOTES.md says. It's compared with
   the model's brute-force search on generated boats, which have their own sails, reefs, limits and
   combinations. Others are built around a known speed, which it has to match, and include hulls that
   fly and hulls whose stability peaks. Both kinds include sails with lift below zero.
 - That Power is 100% where there's no lift to ease, and that a negative righting moment beyond the
   heel limit changes no cell.
-- The search samples and then refines, so it can miss a trim that only holds over a very narrow range
-  of both power and speed. On a hull that flies, such a trim can be some knots faster than the one
-  that's given, or the only one in a cell that says unsailable.
 - The printed page. A test runs the command on generated boats and options, and reads every table
   back. It holds each cell to the limits, to the model's balance and to the other tables, and a few
   cells in each wind to the brute-force search.
