@@ -40,3 +40,15 @@ pub const plain_json = """
   """
 
 pub fn plain() -> Boat { boat_file.read(plain_json) }
+
+// The example under SJ alone, with a main that can't be eased or reefed. It loses a quarter of its
+// lift from 35° to 37°.
+pub fn staller() -> Boat {
+  var boat = petrel()
+  boat.combinations = [boat.combinations[5]]
+  edit main = boat.sails[0]
+  (main.reefs, main.min_power) = ([], 1.0)
+  main.lift =
+    main.lift[..4] + [(35.0, 1.35), (37.0, 1.0), (90.0, 1.0), (120.0, 0.8)] + main.lift[7..]
+  boat
+}

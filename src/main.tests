@@ -497,3 +497,20 @@ test "a drawn boat's polar file is her BOAT SPEED table, retyped" (seed: u64) wi
     expect run_command("{run} {any_order} --polar") == retyped(printed, winds)
   })
 }
+
+fn run_on(boat: Boat, options: Str) -> CommandResult {
+  var result = CommandResult { exit_code: 0 }
+  scenarios.run(main, autostart: false, files: [("boat.json", json.encode(boat))], () => {
+    result = run_command("boat.json {options}")
+  })
+
+  result
+}
+
+test "with a sail that stalls, a higher heel limit leaves her at the same heel" with scenarios {
+  options = "--winds 24 --angles 55,60 --max-heel {each(30, 35, 40)}"
+  expect run_on(fleet.staller(), "{options} --polar")
+    == CommandResult { exit_code: 0, stdout: "TWA\\TWS\t24\n55\t8.85\n60\t9.20\n" }
+  printed = run_on(fleet.staller(), "{options} --details").stdout
+  expect page.section(printed, "IN 24 KNOTS")[1][3..5] == ["8.85", "27.0°"]
+}
