@@ -105,6 +105,18 @@ pub fn draw_negative_lift(edit rng: Rng, edit boat: Boat) {
   }
 }
 
+// Makes some sails stall: past an angle that she often sails at, they lose a share of their lift,
+// abruptly or over several degrees.
+pub fn draw_stalls(edit rng: Rng, edit boat: Boat) {
+  for at, edit sail in boat.sails {
+    if at > 0 and rng.chance(0.3) { continue }
+    from = max(curve.start(sail.lift), 20.0) + number(edit rng, 1.0, 20.0)
+    to = from + number(edit rng, 0.5, 6.0)
+    stalled = scaled(cut(sail.lift, to, 180.0), number(edit rng, 0.5, 0.85))
+    sail.lift = cut(sail.lift, 0.0, from) + stalled
+  }
+}
+
 fn draw_sail(edit rng: Rng, name: Str, pattern: Sail) -> Sail {
   size = shrunk(pattern.size, number(edit rng, 0.5, 1.2))
   var reefs = List<SailSize>()

@@ -35,7 +35,17 @@ fn look_up(rows: [(F64, F64)], x: F64) -> F64 {
   rows[rows.size - 1].1
 }
 
-pub data Model { boat: Boat, sails: List<(Sail, SailSize)>, wind: F64, angle: F64, power: F64 }
+// She's always tried at each row of the righting moment. A sail that stalls may let her be held and
+// then lost again between two rows, and it takes a `heel_step` to see that.
+pub data Model {
+  boat: Boat,
+  sails: List<(Sail, SailSize)>,
+  wind: F64,
+  angle: F64,
+  power: F64,
+  heel_step: F64? = none,
+}
+
 data Pull { drive: F64, side: F64, moment: F64, angle: F64, apparent: F64 }
 
 pub data State {
@@ -100,7 +110,14 @@ fn Model.pull(self, speed: F64, heel: F64) -> Pull {
 pub fn Model.held_at(self, speed: F64) -> State {
   var low: F64 = 0.0, high: F64 = 60.0
   side = F64(1.0).copysign(@pull(speed, 0.0).moment)
-  for (heel, _) in @boat.hull.righting_moment {
+  var heels = @boat.hull.righting_moment.map(row => row.0)
+  if @heel_step is some(step) {
+    heels = (
+      heels + List.filled_by((60.0 / step).to_int_clamped(0, 60000), at => step * F64(at))
+    ).sorted()
+  }
+
+  for heel in heels {
     if not @heels_on(speed, side, heel) {
       high = heel
       break

@@ -88,6 +88,13 @@ fn Planted.expect_found(self) {
   }
 }
 
+// A step in a sail's table may make her heel jump, which leaves the cell unsolved.
+fn Planted.expect_no_slower(self) {
+  found = cell.solve(@boat, @course)
+  expect found is :unsolved(_)
+    or (found is :sailing(choice) and choice.motion.speed >= @speed - margin)
+}
+
 // She tips with the sails eased all the way, or else at a speed that no trim beats.
 fn Planted.expect_tipping(self) {
   least = least_power(@boat)
@@ -168,6 +175,35 @@ test "so is one whose sails would be aback if she heeled further" (seed: u64) {
     }
 
     planted.expect_found()
+  }
+}
+
+// Heeling further would draw the wind ahead, to where her stalled sails fill again and press her
+// harder. The known trim never gets there, so no heel limit above its own may lose it.
+test "so is one whose sails would fill again if she heeled further" (seed: u64) {
+  set_time_limit(120s)
+  var rng = random.new(seed)
+  for _ in 0..40 {
+    var planted = plant(edit rng, (edit dice, edit boat) => {
+      boat.hull.resistance = fleet.petrel().hull.resistance
+      if dice.chance(0.5) {
+        for edit sail in boat.sails { sail.min_power = 1.0 }
+      }
+    })
+
+    angle = planted.course.apparent(planted.speed + margin).heeled(planted.heel).angle()
+    if not (15.0 < angle < 85.0) { continue }
+    stalled = angle - boatyard.number(edit rng, 0.1, 1.0)
+    for edit sail in planted.boat.sails {
+      lift = curve.at(sail.lift, stalled) * boatyard.number(edit rng, 1.2, 2.0)
+      full = (stalled - boatyard.number(edit rng, 0.5, 5.0), lift)
+      sail.lift = [(0.0, lift), full] + boatyard.cut(sail.lift, stalled, 180.0)
+    }
+
+    for _ in 0..3 {
+      planted.boat.crew.max_heel = boatyard.number(edit rng, planted.heel + 0.02, 40.0)
+      planted.expect_no_slower()
+    }
   }
 }
 
