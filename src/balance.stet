@@ -333,24 +333,25 @@ fn Problem.probe(self, speed: F64) -> Probe {
   Probe { motion, air, surplus, overload }
 }
 
-// Returns how far she heels before her stability holds her, or none if that's past the crew's
-// limit. Stopping at each peak of the righting moment finds the first such angle, even if it falls
-// later.
+// Returns the least heel at which her stability holds her, or none if that's past the crew's limit.
+// Heeling swings the wind through the sails' tables, and any of their rows may start a stall. So
+// this works up from upright, a row at a time.
 fn Problem.lean(self, apparent: Apparent) -> F64? {
   upright = @air_load(apparent, 0.0).moment
   var less = Sample { x: 0.0, y: @over_righting(upright.abs(), 0.0) }
   if less.y <= 0.0 { return 0.0 }
   tolerance = 1e-11 * (less.y + @boat.hull.righting_moment[0].1) + 1e-9
 
-  rows = @boat.hull.righting_moment
-  for at in 1..rows.size {
-    heel = min(rows[at].0, @boat.crew.max_heel)
-    if heel < @boat.crew.max_heel and rows[at + 1].1 >= rows[at].1 { continue }
+  var angle = apparent.angle()
+  while less.x < @boat.crew.max_heel {
+    angle = @rig.next_row(@boat, angle, if apparent.ahead > 0.0 { 0.0 } else { 180.0 })
+    heel = min(apparent.heel_for(angle), @boat.crew.max_heel)
+    if heel <= less.x { continue }
     more = Sample { x: heel, y: @unmet_moment(apparent, heel, upright) }
-    if more.y <= 0.0 {
+    if @first_held(apparent, upright, less, more) is some((short, held)) {
       return roots.find(
-        less,
-        more,
+        short,
+        held,
         tolerance,
         trial => @unmet_moment(apparent, trial, upright),
       ) catch _ {
@@ -358,7 +359,37 @@ fn Problem.lean(self, apparent: Apparent) -> F64? {
       }
     }
 
-    if heel == @boat.crew.max_heel { break }
+    less = more
+  }
+
+  none
+}
+
+// Brackets the least heel that holds her, between two with no row of a sail's table in between. She
+// can only be held and then lost again where the righting moment falls, or the sails press harder.
+fn Problem.first_held(
+  self,
+  apparent: Apparent,
+  side: F64,
+  from: Sample,
+  to: Sample,
+) -> (Sample, Sample)? {
+  rows = @boat.hull.righting_moment
+  is_pressed_harder = to.y + curve.at(rows, to.x) > from.y + curve.at(rows, from.x)
+  var less = from
+  for at in rows.partition_point(row => row.0 <= from.x)..rows.size {
+    (heel, is_last) = (rows[at].0, rows[at].0 >= to.x)
+    may_be_lost = is_pressed_harder or rows[at].1 < rows[at - 1].1
+    if not (is_last or may_be_lost or rows[at + 1].1 < rows[at].1) { continue }
+
+    more = if is_last { to } else { Sample { x: heel, y: @unmet_moment(apparent, heel, side) } }
+    if more.y <= 0.0 { return (less, more) }
+    if may_be_lost {
+      dip = roots.dip(less, more, trial => @unmet_moment(apparent, trial, side))
+      if dip.y <= 0.0 { return (less, dip) }
+    }
+
+    if is_last { break }
     less = more
   }
 

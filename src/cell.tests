@@ -1,5 +1,6 @@
 import ./boat { Combination, Keel, SailSize, Windage }
 import ./fleet
+import ./model { Model }
 
 // Returns the combination's name, and the reef in its first sail.
 fn chosen(boat: Boat, wind: F64, angle: F64) -> (Text, Int)? {
@@ -203,7 +204,15 @@ test "a jump in heel isn't blamed on a righting moment that has no peak there" {
   boat.sails[0].reefs = []
   boat.sails[0].lift = [(0.0, 0.0), (12.0, 1.35), (35.0, 1.35), (36.0, 0.5), (180.0, 0.0)]
   if each(false, true) { boat.hull.righting_moment.push((90.0, 0.0)) }
-  expect solve(boat, Course { wind: 16.0, angle: 56.0 }) == :unsolved(:no_convergence)
+
+  // Here she's held short of the step, so there's no jump.
+  expect solve(boat, Course { wind: 16.0, angle: 56.0 }) is :sailing(choice)
+    and choice.motion.speed.is_near(8.295, 0.001)
+    and choice.motion.heel.is_near(11.27, 0.01)
+
+  (boat.sails[0].min_power, boat.crew.max_heel) = (1.0, 40.0)
+  expect Model { ..model.trims(boat, 19.0, 53.0)[0], heel_step: 0.1 }.tipping_speed(8.0) is not none
+  expect solve(boat, Course { wind: 19.0, angle: 53.0 }) == :unsolved(:no_convergence)
 }
 
 // At 60° of heel the wind would be so far ahead that her sails were aback, and pressed her the

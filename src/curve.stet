@@ -23,6 +23,15 @@ pub fn end(curve: SignedCurve) -> F64 { curve[curve.size - 1].0 }
 
 pub fn covers(curve: SignedCurve, x: F64) -> Bool { start(curve) <= x <= end(curve) }
 
+// Where the first row after `from` is, on the way up or down to `to`. It's `to` if there's none.
+pub fn next_row(curve: SignedCurve, from: F64, to: F64) -> F64 {
+  if to < from {
+    max(curve.get(curve.partition_point(row => row.0 < from) - 1)?.0 else to, to)
+  } else {
+    min(curve.get(curve.partition_point(row => row.0 <= from))?.0 else to, to)
+  }
+}
+
 // Beyond either end this holds the end's value, so that a search can pass through. That isn't data,
 // so an answer only counts where the curve `covers` it.
 pub fn at(curve: SignedCurve, x: F64) -> F64 {

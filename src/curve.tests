@@ -19,3 +19,9 @@ test "short, unsorted, repeated, negative and infinite rows aren't a curve" {
   expect Curve.of([(0.0, 0.0), (1.0, -5.0)]) is none
   expect Curve.of([(0.0, 0.0), (1.0, F64.infinity())]) is none
 }
+
+test "the next row is the first one after a point, going either way" {
+  expect next_row(hump, 3.0, 9.0) == 7.0 and next_row(hump, 3.0, 0.0) == 1.0
+  expect next_row(hump, 3.0, 4.0) == 4.0 and next_row(hump, 3.0, 2.0) == 2.0
+  expect next_row(hump, 7.0, 9.0) == 9.0 and next_row(hump, 1.0, 0.0) == 0.0
+}

@@ -37,6 +37,13 @@ pub fn Apparent.heeled(self, heel: F64) -> Apparent {
   Apparent { ahead: @ahead, abeam: @abeam * heel.to_radians().cos() }
 }
 
+// The heel at which the sails meet the wind at this angle, or 90° if they never do. Heel swings the
+// wind away from the beam, and the angle has to lie that way.
+pub fn Apparent.heel_for(self, angle: F64) -> F64 {
+  share = @ahead * angle.to_radians().tan() / @abeam
+  if 0.0 < angle < 180.0 and share > 0.0 { min(share, 1.0).acos().to_degrees() } else { 90.0 }
+}
+
 // `power` is the share of the tables' lift that's kept after easing. Lift below zero can't be
 // eased.
 pub fn air_load(boat: Boat, rig: Rig, power: F64, apparent: Apparent, heel: F64) -> AirLoad {

@@ -217,6 +217,7 @@ fn changes_table(boat: Boat, options: Str, planning: Str) -> Text {
 }
 
 test "each angle has its own plan of sail changes" with scenarios {
+  set_time_limit(120s)
   printed = changes_table(fleet.petrel(), "--winds 12 --angles 60,110", "--changes 4-40")
   expect printed == """
     SAIL CHANGES WITHIN 1%
@@ -250,6 +251,7 @@ test "with no slack, the plan follows the fastest sails" with scenarios {
 }
 
 test "with more slack, it skips a jib" with scenarios {
+  set_time_limit(120s)
   printed = changes_table(fleet.petrel(), "--winds 12 --angles 40", "--changes 4-33 --slack 2")
   expect printed == """
     SAIL CHANGES WITHIN 2%

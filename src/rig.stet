@@ -140,6 +140,19 @@ pub fn Rig.closest_angle(self, boat: Boat) -> F64 {
   closest
 }
 
+// The first angle after `angle`, on the way to `end`, at which a sail's table has a row. It's `end`
+// if none does.
+pub fn Rig.next_row(self, boat: Boat, angle: F64, end: F64) -> F64 {
+  var nearest = end
+  for hoisted in @sails {
+    sail = boat.sails[hoisted.sail]
+    nearest = curve.next_row(sail.lift, angle, nearest)
+    nearest = curve.next_row(sail.drag, angle, nearest)
+  }
+
+  nearest
+}
+
 // Returns how many degrees an apparent wind angle lies outside the sails' tables, or 0.
 pub fn Rig.degrees_off_tables(self, boat: Boat, angle: F64) -> F64 {
   var worst = max(@closest_angle(boat) - angle, 0.0)

@@ -45,3 +45,13 @@ pub fn peak<E>(low: F64, start: Sample, high: F64, f: fn(F64) -> F64 fails E) ->
 
   best
 }
+
+// Returns the least that `f` reaches between two samples, if it falls away from both, or else
+// `high`. `f` has to be smooth in between.
+pub fn dip<E>(low: Sample, high: Sample, f: fn(F64) -> F64 fails E) -> Sample fails E {
+  nudge = 1e-4 * (high.x - low.x)
+  start = Sample { x: low.x + nudge, y: -f(low.x + nudge) }
+  if -start.y >= low.y or f(high.x - nudge) >= high.y { return high }
+  bottom = peak(low.x, start, high.x, x => -f(x))
+  Sample { x: bottom.x, y: -bottom.y }
+}

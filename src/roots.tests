@@ -18,3 +18,9 @@ test "a value that isn't finite ends the search" {
   expect root_between(0.0, 2.0, x => 1.0 / x - 1.0) fails NoConvergence { .. }
   expect root_between(-2.0, 3.0, x => -x * (x * x - 1.0).sqrt()) fails NoConvergence { .. }
 }
+
+test "finds a dip between two samples, wherever it lies" {
+  bottom: F64 = each(0.01, 0.7, 1.99)
+  (low, high) = (Sample { x: 0.0, y: bottom.powi(2) }, Sample { x: 2.0, y: (2.0 - bottom).powi(2) })
+  expect dip(low, high, x => (x - bottom).powi(2)).x.is_near(bottom, 0.001)
+}
