@@ -516,3 +516,17 @@ test "with a sail that stalls, a higher heel limit leaves her at the same heel" 
   printed = run_on(fleet.staller(), "{options} --details").stdout
   expect page.section(printed, "IN 24 KNOTS")[1][3..5] == ["8.85", "27.0°"]
 }
+
+test "a boat that's sailed flat gets the best of her upright trims" with scenarios {
+  set_time_limit(120s)
+  var boat = fleet.petrel()
+  boat.hull.righting_moment = [(0.0, 50000.0), (30.0, 45000.0)]
+  expect run_on(boat, "--polar --winds 28 --angles 105,115,134")
+    == CommandResult { exit_code: 0, stdout: "TWA\\TWS\t28\n105\t14.30\n115\t14.74\n134\t16.97\n" }
+
+  printed = run_on(boat, "--winds 25,28 --angles 70,105,109 --details").stdout
+  (light, strong) = (page.section(printed, "IN 25 KNOTS"), page.section(printed, "IN 28 KNOTS"))
+  expect strong[2][3..5] == ["14.30", "0.0°"] and strong[2][7] == "SJ"
+  expect light[3][3..5] == ["13.57", "0.0°"]
+  expect light[1][7] == "unsolved: she would tip past a peak in her stability"
+}
