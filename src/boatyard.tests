@@ -87,6 +87,18 @@ pub fn draw_peaked_righting_moment(edit rng: Rng) -> Curve {
   [(0.0, upright), (heel, peak), (heel + 5.0, dip), (40.0, dip * number(edit rng, 0.4, 2.0))]
 }
 
+// The crew's weight does most of the work. From upright it falls, stays level or barely rises, and
+// further over it may do anything.
+pub fn draw_flat_righting_moment(edit rng: Rng) -> Curve {
+  upright = number(edit rng, 25000.0, 80000.0)
+  heeled = upright * if rng.chance(0.2) { 1.0 } else { number(edit rng, 0.85, 1.02) }
+  [
+    (0.0, upright),
+    (number(edit rng, 3.0, 30.0), heeled),
+    (40.0, heeled * number(edit rng, 0.7, 1.5)),
+  ]
+}
+
 // Takes some sails' lift below zero: on a run, when pinching, at any one row, or at many of them.
 pub fn draw_negative_lift(edit rng: Rng, edit boat: Boat) {
   for at, edit sail in boat.sails {

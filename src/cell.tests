@@ -1,4 +1,6 @@
-import ./boat { Combination, Keel, SailSize, Windage }
+import random
+import ./boat { Combination, Keel, Sail, SailSize, Windage }
+import ./boatyard
 import ./fleet
 import ./model { Model }
 
@@ -213,6 +215,54 @@ test "a jump in heel isn't blamed on a righting moment that has no peak there" {
   (boat.sails[0].min_power, boat.crew.max_heel) = (1.0, 40.0)
   expect Model { ..model.trims(boat, 19.0, 53.0)[0], heel_step: 0.1 }.tipping_speed(8.0) is not none
   expect solve(boat, Course { wind: 19.0, angle: 53.0 }) == :unsolved(:no_convergence)
+}
+
+// The boats have one rig each, so that no other can make up for it.
+test "raising the heel limit never makes a cell unsailable, or slower" (seed: u64) {
+  set_time_limit(240s)
+  var rng = random.new(seed)
+  for _ in 0..40 {
+    var boat = fleet.petrel()
+    boat.combinations = [boat.combinations[rng.below(boat.combinations.size)]]
+    for edit sail in boat.sails {
+      sail = Sail { ..sail, reefs: [], max_true_wind: 60.0, max_apparent_wind: none }
+    }
+
+    boat.hull.resistance =
+      boatyard.scaled(boat.hull.resistance, boatyard.number(edit rng, 0.4, 1.2))
+    match rng.below(4) {
+      0 | 1 => boat.hull.righting_moment = boatyard.draw_flat_righting_moment(edit rng)
+      2 => boat.hull.righting_moment = boatyard.draw_peaked_righting_moment(edit rng)
+      else => {}
+    }
+
+    if rng.chance(0.4) { boatyard.draw_stalls(edit rng, edit boat) }
+    limits = [1.0] + List.filled_by(3, _ => boatyard.draw_heel_limit(edit rng)).sorted()
+    for _ in 0..25 {
+      course = Course {
+        wind: boatyard.number(edit rng, 15.0, 35.0),
+        angle: F64(rng.between(40, 140)),
+      }
+
+      expect_no_loss(boat, course, limits)
+    }
+  }
+}
+
+// The limits rise. An unsolved cell says nothing about her speed.
+fn expect_no_loss(take boat: Boat, course: Course, limits: [F64]) {
+  var best: F64? = none
+  for limit in limits {
+    boat.crew.max_heel = limit
+    match solve(boat, course) {
+      :sailing(choice) => {
+        expect choice.motion.speed >= (best else 0.0) - 0.01
+        best = max(best else 0.0, choice.motion.speed)
+      }
+      :unsailable(_) => expect best is none
+      :unsolved(_) => {}
+    }
+  }
 }
 
 // At 60° of heel the wind would be so far ahead that her sails were aback, and pressed her the
