@@ -27,6 +27,8 @@
 13. The polar file's winds and angles strictly rise, and all of its lines have the same number of
     fields.
 14. I'm never given a polar file with an unsolved cell without being told which cell, and why.
+15. Apart from the very narrow trim that README.md describes, raising my heel limit never makes a cell
+    unsailable, or slower by more than 0.01 knots.
 
 ## Other rules
 - Each sail has a true wind limit, and may have an apparent one too. Both are kept.
@@ -52,7 +54,7 @@
 - Sails that go aback as she heels help to right her, whether or not they have lift below zero.
 - A trim that tips her past a peak in her righting moment, and so takes away all her spare drive,
   isn't sailable. If it leaves her within the limits, the cell is unsolved, unless those sails and
-  reefs can be eased further and some other ease is faster.
+  reefs can be eased further and some other ease is faster, or within 0.002 knots of it.
 - Such a cell says that she would tip if her heel jumps across a stretch where the righting moment
   falls. A jump that's only due to a step in a sail's table says that the forces didn't converge. A
   cell with several reasons gives the first that the search meets.

@@ -179,18 +179,24 @@ fn Problem.is_ruled_out_for_good(self, probe: Probe) -> Bool {
 // Shows which way things are going at a probe.
 fn Problem.just_below(self, probe: Probe) -> Probe { @probe(0.9999 * probe.motion.speed) }
 
-// A long step that crosses one balance may have crossed three, so it's shortened. That way the
-// fastest of them is met first.
 fn Problem.step_down(self, from: Probe) -> Probe {
   speed = from.motion.speed
   var slower = @probe(next_trial_speed(@boat, speed, from.imbalance()))
   if speed <= slowest_trial { return slower }
-  while from.surplus <= 0.0 < slower.surplus and slower.motion.speed < 0.97 * speed {
-    slower = @probe((slower.motion.speed + speed) / 2.0)
-  }
-
+  while is_too_long(slower, from) { slower = @probe((slower.motion.speed + speed) / 2.0) }
   slower
 }
+
+// A long step that crosses one balance may have crossed three, and the fastest has to be met first.
+// If her heel jumps within a step, how she did at the faster end says nothing of the slower side.
+fn is_too_long(slower: Probe, faster: Probe) -> Bool {
+  step = 1.0 - slower.motion.speed / faster.motion.speed
+  (faster.surplus <= 0.0 < slower.surplus and step > 0.03)
+    or (is_jump(slower, faster) and step > max(slower.imbalance() / 4.0, least_step))
+}
+
+// Her heel differs by so much that she may have tipped in between.
+fn is_jump(one: Probe, other: Probe) -> Bool { (one.motion.heel - other.motion.heel).abs() > 5.0 }
 
 // `miss` is how far she is from a balance at `speed`, as a share. The nearer she is, the shorter
 // the step, since drive and drag may then cross more than once.

@@ -217,6 +217,31 @@ test "a jump in heel isn't blamed on a righting moment that has no peak there" {
   expect solve(boat, Course { wind: 19.0, angle: 53.0 }) == :unsolved(:no_convergence)
 }
 
+// With a little more power, her stalled main would fill and knock her down to 36°.
+test "the best trim is found just short of where a stalling sail tips her" {
+  var boat = fleet.petrel()
+  boat.combinations = [boat.combinations[0]]
+  boat.hull.resistance = boatyard.scaled(boat.hull.resistance, 0.644)
+  boat.hull.righting_moment = boatyard.scaled(boat.hull.righting_moment, 0.763)
+  boat.sails[0].reefs = []
+  boat.sails[0].lift = [(0.0, 0.0), (28.0, 1.35), (45.04, 1.35), (47.3, 0.856), (180.0, 0.856)]
+  (boat.sails[2].max_true_wind, boat.sails[2].max_apparent_wind) = (30.0, none)
+  boat.crew.max_heel = each(31.0, 40.0)
+  expect solve(boat, Course { wind: 26.4, angle: 66.0 }) is :sailing(choice)
+    and choice.motion.speed.is_near(9.08, 0.01)
+    and choice.motion.heel.is_near(30.0, 0.1)
+}
+
+// Her heel jumps past a balance at about 8.45 knots, as her main fills.
+test "a jump in heel doesn't leave a cell unsolved if a steady trim is faster" {
+  var boat = fleet.petrel()
+  boat.combinations = [boat.combinations[1]]
+  boat.sails[0].reefs = []
+  boat.sails[0].lift = [(0.0, 0.0), (12.0, 1.35), (35.0, 1.35), (36.0, 0.5), (180.0, 0.0)]
+  expect solve(boat, Course { wind: 20.0, angle: 51.0 }) is :sailing(choice)
+    and choice.motion.speed.is_near(8.51, 0.01)
+}
+
 // The boats have one rig each, so that no other can make up for it.
 test "raising the heel limit never makes a cell unsailable, or slower" (seed: u64) {
   set_time_limit(240s)

@@ -5,6 +5,7 @@
 part of balance
 
 const power_steps = 6
+const least_power_step = 1e-4
 const speed_halvings = 10
 
 // Keeps the steps from getting as short as in `solve`, since each costs more.
@@ -12,8 +13,9 @@ const least_miss = 0.02
 const least_gain = 0.002  // In knots. The search over powers comes about this close.
 
 // How she does at one speed, at her best power. She's `unsteady` if she balances within the limits,
-// but would speed up or slow down from there. `miss` is how far she is from any such balance.
-type Hold = steady(Trim) | unsteady | out_of_reach(miss: F64)
+// but would speed up or slow down from there. She's `tipped` if her heel jumps past a balance, and
+// stays within the limits. `miss` is how far she is from any of those.
+type Hold = steady(Trim) | tipped(Fall) | unsteady | out_of_reach(miss: F64)
 
 // Returns the fastest trim that it finds, if that beats `to_beat` knots.
 pub fn faster_trim(boat: Boat, rig: Rig, course: Course, to_beat: F64) -> Trim? {
@@ -42,10 +44,8 @@ fn Problem.sweep(self, lowest: F64) -> Trim? {
   var speed = curve.end(@boat.hull.resistance), faster = speed, was_out_of_reach = true
   while speed >= floor {
     hold = @hold(speed)
-    if hold is :steady(trim) { return @press(speed, faster, trim) }
-    if hold is :unsteady and was_out_of_reach and @press(speed, faster, none) is some(trim) {
-      return trim
-    }
+    is_promising = hold is :steady(_) | :tipped(_) or (hold is :unsteady and was_out_of_reach)
+    if is_promising and @press(speed, faster, hold) is some(trim) { return trim }
 
     if speed == floor { break }
     was_out_of_reach = hold is :out_of_reach(_)
@@ -56,17 +56,24 @@ fn Problem.sweep(self, lowest: F64) -> Trim? {
   none
 }
 
-// Closes in on the most speed that she can hold between two. `found` is her trim at the slower, or
-// none if she's unsteady there.
-fn Problem.press(self, slower: F64, faster: F64, found: Trim?) -> Trim? {
-  var low = slower, high = faster, best = found
-  for _ in 0..speed_halvings {
-    middle = (low + high) / 2.0
-    match @hold(middle) {
-      :steady(trim) => (low, best) = (middle, trim)
-      :unsteady if best is none => low = middle
-      :unsteady | :out_of_reach(_) => high = middle
+// Closes in on the most speed that she can hold between two. `start` is how she does at the slower.
+//
+// If she tips, she may settle at her new heel. That's unsolved, unless a steady trim is as fast.
+fn Problem.press(self, slower: F64, faster: F64, start: Hold) -> Trim? {
+  var low = slower, high = faster, best: Trim? = none, falls = List<Fall>()
+  for halving in 0..=speed_halvings {
+    speed = if halving == 0 { slower } else { (low + high) / 2.0 }
+    hold = if halving == 0 { start } else { @hold(speed) }
+    if hold is :tipped(fall) { falls.push(fall) }
+    match hold {
+      :steady(trim) => (low, best) = (speed, trim)
+      :tipped(_) | :unsteady if best is none => low = speed
+      :tipped(_) | :unsteady | :out_of_reach(_) => high = speed
     }
+  }
+
+  for fall in falls {
+    if fall.to.motion.speed > (best?.motion.speed else 0.0) + least_gain { fail fall.reason(@boat) }
   }
 
   best
@@ -74,16 +81,28 @@ fn Problem.press(self, slower: F64, faster: F64, found: Trim?) -> Trim? {
 
 fn Problem.hold(self, speed: F64) -> Hold {
   var miss = F64.infinity(), samples = List<Sample>()
-  for power in @trial_powers(speed) {
-    probe = @at_power(power).probe(speed)
+  for (power, probe) in @trials(speed) {
     miss = min(miss, probe.imbalance() + (@excess(probe) else 0.0))
     samples.push(Sample { x: power, y: probe.spare() })
   }
 
   @climb_to_best(edit samples, speed)
-  var is_unsteady = false
+  var is_unsteady = false, tipped: Fall? = none
   for at in 1..samples.size {
-    balanced = @balance_between(samples[at - 1], samples[at], speed) else continue
+    (one, other) = (samples[at - 1], samples[at])
+    found = @between(
+      one,
+      other,
+      1e-7,
+      trial => trial.probe(speed).spare(),
+    ) catch roots.NoConvergence(jump) {
+      (less, more) = (@at_power(jump.near - hair), @at_power(jump.near + hair))
+      fall = fall_between(less.probe(speed), more.probe(speed))
+      if tipped is none and @excess(fall.to) is none { tipped = fall }
+      continue
+    }
+
+    balanced = found else continue
     probe = balanced.probe(speed)
     if @excess(probe) is some(excess) {
       miss = min(miss, excess)
@@ -94,18 +113,8 @@ fn Problem.hold(self, speed: F64) -> Hold {
     }
   }
 
+  if tipped is some(fall) { return :tipped(fall) }
   if is_unsteady { :unsteady } else { :out_of_reach(miss) }
-}
-
-// If she tips there, and stays within the limits, she may settle at her new heel. That might beat
-// every trim that's known, so it's unsolved.
-fn Problem.balance_between(self, one: Sample, other: Sample, speed: F64) -> Problem? {
-  @between(one, other, 1e-7, trial => trial.probe(speed).spare()) catch roots.NoConvergence(jump) {
-    (less, more) = (@at_power(jump.near - hair), @at_power(jump.near + hair))
-    fall = fall_between(less.probe(speed), more.probe(speed))
-    if @excess(fall.to) is none { fail fall.reason(@boat) }
-    none
-  }
 }
 
 // The surplus, as a share.
@@ -120,6 +129,25 @@ fn Problem.climb_to_best(self, edit samples: List<Sample>, speed: F64) {
         roots.peak(less.x, samples[at], more.x, power => @at_power(power).probe(speed).spare())
     }
   }
+}
+
+// A sail that stalls can tip her at any heel, and her best trim may be just short of that. So near
+// a balance, this closes in on each jump in heel between two trial powers.
+fn Problem.trials(self, speed: F64) -> List<(F64, Probe)> {
+  var trials = @trial_powers(speed).map(power => (power, @at_power(power).probe(speed))), at = 1
+  while at < trials.size {
+    (less, more) = (trials[at - 1], trials[at])
+    gap = more.0 - less.0
+    nearest = min(less.1.imbalance(), more.1.imbalance())
+    if is_jump(less.1, more.1) and gap > max(nearest / 4.0, least_power_step) {
+      middle = less.0 + gap / 2.0
+      trials.insert(at, (middle, @at_power(middle).probe(speed)))
+    } else {
+      at += 1
+    }
+  }
+
+  trials
 }
 
 // These are evenly spaced, with one more just short of each heel where her drive may peak sharply.
@@ -151,13 +179,14 @@ fn Problem.trial_powers(self, speed: F64) -> List<F64> {
   powers
 }
 
-// The crew's limit, and each heel below it at which the righting moment peaks or levels off.
+// Upright, where the crew's weight runs out, the crew's limit, and each heel in between at which
+// the righting moment peaks, levels off or falls away.
 fn critical_heels(boat: Boat) -> List<F64> {
   rows = boat.hull.righting_moment
-  var heels: List<F64> = [boat.crew.max_heel]
+  var heels: List<F64> = [0.0, boat.crew.max_heel]
   for at in 1..rows.partition_point(row => row.0 < boat.crew.max_heel) {
     (before, after) = (slope(rows[at - 1], rows[at]), slope(rows[at], rows[at + 1]))
-    if before > 0.0 and after < before / 2.0 { heels.push(rows[at].0) }
+    if after < before - before.abs() / 2.0 { heels.push(rows[at].0) }
   }
 
   heels
