@@ -530,3 +530,33 @@ test "a boat that's sailed flat gets the best of her upright trims" with scenari
   expect light[3][3..5] == ["13.57", "0.0°"]
   expect light[1][7] == "unsolved: she would tip past a peak in her stability"
 }
+
+test "no reef is put in where the code zero's limit holds her to the same speed" with scenarios {
+  set_time_limit(120s)
+  options = "--winds 16 --angles 96,97,98 --details --changes 14-16 --slack 0"
+  printed = run_on(fleet.petrel(), options).stdout
+  expect rows_of(printed, "SAIL CHART") == ["96° C0", "97° C0", "98° C0"]
+  expect rows_of(printed, "SAIL CHANGES WITHIN 0%")
+    == ["96° 14 16 16 0.00 C0", "97° 14 16 16 0.00 C0", "98° 14 16 16 0.00 C0"]
+  expect rows_of(printed, "IN 16 KNOTS") == [
+    "96° 18.0 62.1° 10.09 16.7° 2.4° 81% C0",
+    "97° 18.0 61.9° 10.42 19.3° 2.5° 92% C0",
+    "98° 17.9 62.2° 10.58 21.2° 2.6° 100% C0",
+  ]
+  expect rows_of(printed, "BEST ANGLES UPWIND") == ["16 kn 36° 6.10 7.54 20.0° 5.1° 77% J3"]
+}
+
+test "nor is a sail changed where the main's limit does" with scenarios {
+  set_time_limit(120s)
+  var boat = fleet.petrel()
+  boat.sails[0].max_apparent_wind = 30.0
+  printed = run_on(boat, "--winds 25 --angles 64,65,66").stdout
+  expect rows_of(printed, "BOAT SPEED") == ["64° 8.92", "65° 9.10", "66° 9.28"]
+  expect rows_of(printed, "SAIL CHART") == ["64° J3", "65° J3", "66° J3"]
+  expect rows_of(printed, "BEST ANGLES UPWIND") == ["25 kn 39° 5.49 7.06 6.4° 4.0° 100% Storm"]
+  expect rows_of(printed, "BEST ANGLES DOWNWIND") == ["25 kn 144° 10.87 13.43 3.6° 0.5° 100% A5"]
+}
+
+fn rows_of(printed: Str, heading: Str) -> List<Text> {
+  page.section(printed, heading)[1..].map(row => row.join(" "))
+}
