@@ -472,3 +472,53 @@ test "a faster trim is found far from the best trial power" {
     and choice.motion.speed > 12.0
   expect_agreement(boat, 24.32, 90.0)
 }
+
+// Says whether some power holds her steadily at this speed, within every limit.
+fn Model.can_hold(self, speed: F64) -> Bool {
+  for percent in 1..=100 {
+    more = Model { ..self, power: F64(percent) / 100.0 }
+    pair = [Model { ..self, power: F64(percent - 1) / 100.0 }.held_at(speed), more.held_at(speed)]
+    if pair.all(state => state.is_allowed and state.heel.abs() < @boat.crew.max_heel)
+        and pair[0].surplus() * pair[1].surplus() < 0.0
+        and more.held_at(speed - 0.005).surplus() > pair[1].surplus() + 1e-4 {
+      return true
+    }
+  }
+
+  false
+}
+
+// Every sail is given one limit, a little under the apparent wind that she'd have with none. Some
+// hulls have a hump there, whose top is then the most that the limit lets her hold.
+test "choices that an apparent wind limit holds to one speed tie, and the first wins" (seed: u64) {
+  set_time_limit(240s)
+  var rng = random.new(seed), ties = 0
+  while ties < 10 {
+    var boat = if rng.chance(0.5) { fleet.petrel() } else { boatyard.draw_boat(edit rng) }
+    (wind, angle) = (boatyard.draw_wind(edit rng, boat), F64(rng.between(35, 110)))
+    course = Course { wind, angle }
+    for edit sail in boat.sails { sail.max_apparent_wind = none }
+    :sailing(free) = cell.solve(boat, course) else continue
+    most = free.motion.speed * boatyard.number(edit rng, 0.85, 0.99)
+    if course.apparent(most).ahead < 1.0 { continue }
+    for edit sail in boat.sails { sail.max_apparent_wind = course.apparent(most).speed() }
+
+    var top = most
+    if rng.chance(0.3) {
+      top -= boatyard.number(edit rng, 0.01, 0.1)
+      rows = boat.hull.resistance
+      dip = (most + 0.01, 0.9 * look_up(rows, top))
+      boat.hull.resistance =
+        boatyard.cut(rows, 0.0, top) + [dip] + rows.filter(row => row.0 > dip.0)
+    }
+
+    menu = cell.menu(boat, course)
+    :sailing(best) = menu.cell else continue
+    held = menu.choices.filter(choice => model_of(boat, wind, angle, choice).can_hold(top))
+    if held.size < 2 { continue }
+    ties += 1
+    expect best.motion.speed.is_near(top, 0.002)
+    expect held.all(choice => choice.motion.speed == best.motion.speed)
+    expect menu.choices.first_where(choice => choice == best or held.has(choice)) == best
+  }
+}
