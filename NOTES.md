@@ -29,6 +29,8 @@
 14. I'm never given a polar file with an unsolved cell without being told which cell, and why.
 15. Apart from the very narrow trim that README.md describes, raising my heel limit never makes a cell
     unsailable, or slower by more than 0.01 knots.
+16. I'm never told to take a deeper reef, or a combination listed later, in a chart cell where an
+    apparent wind limit makes it no faster.
 
 ## Other rules
 - Each sail has a true wind limit, and may have an apparent one too. Both are kept.
@@ -37,6 +39,9 @@
 - A limit may be met exactly: a sail rated for 22 knots is used in 22.
 - If two choices are equally fast, the combination that's listed first wins, and then the shallower
   reef. If two angles tie, the smaller wins.
+- Choices that an apparent wind limit holds to the same speed are equally fast, in the chart, the best
+  angles and the plan. So are those that it holds at the top of the same hump in resistance. The heel,
+  leeway and power shown are the winner's own.
 - If several sails can be reefed, the first in the key decides which reef is shallower, in the chart
   and in the plan: `r0/2` comes before `r1/0`.
 - Two plans only tie on speed lost if their sums are equal to the last digit that a float holds.

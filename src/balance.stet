@@ -176,8 +176,11 @@ fn Problem.is_ruled_out_for_good(self, probe: Probe) -> Bool {
         and probe.air.moment.abs() >= @just_below(probe).air.moment.abs()))
 }
 
-// Shows which way things are going at a probe.
-fn Problem.just_below(self, probe: Probe) -> Probe { @probe(0.9999 * probe.motion.speed) }
+// Shows which way things are going at a probe. Below a row of resistance they may go the other way.
+fn Problem.just_below(self, probe: Probe) -> Probe {
+  speed = probe.motion.speed
+  @probe(curve.next_row(@boat.hull.resistance, speed, 0.9999 * speed))
+}
 
 fn Problem.step_down(self, from: Probe) -> Probe {
   speed = from.motion.speed

@@ -27,6 +27,15 @@ pub fn Course.apparent(self, speed: F64) -> Apparent {
   Apparent { ahead: @wind * angle.cos() + speed, abeam: @wind * angle.sin() }
 }
 
+// The most speed that keeps the apparent wind within a limit, or none if no speed does. It's a
+// shade less than exact, so that rounding can't break the limit.
+pub fn Course.most_speed(self, limit: F64) -> F64? {
+  (still, most) = (@apparent(0.0), limit * (1.0 - 1e-12))
+  if most < still.abeam { return none }
+  speed = (most * most - still.abeam * still.abeam).sqrt() - still.ahead
+  if speed < 0.0 { none } else { speed }
+}
+
 pub fn Apparent.speed(self) -> F64 { (@ahead * @ahead + @abeam * @abeam).sqrt() }
 
 pub fn Apparent.angle(self) -> F64 { @abeam.atan2(@ahead).to_degrees() }

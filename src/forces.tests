@@ -76,3 +76,13 @@ test "leeway makes lift, and costs drag" {
   boat.hull.heel_drag = [(0.0, 1.0), (40.0, 2.0)]
   expect water_drag(boat, Motion { speed: 6.0, heel: -20.0, leeway: 0.0 }).is_near(900.0, 1e-9)
 }
+
+test "the most speed that an apparent wind limit allows is just within it" {
+  course = Course { wind: 16.0, angle: F64(each(0..=180)) }
+  expect course.most_speed(18.0) is some(speed)
+    and 18.0 - 1e-9 < course.apparent(speed).speed() <= 18.0
+    and course.apparent(speed + 1e-6).speed() > 18.0
+}
+
+expect Course { wind: 16.0, angle: 90.0 }.most_speed(15.0) is none
+expect Course { wind: 16.0, angle: 30.0 }.most_speed(15.0) is none

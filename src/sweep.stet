@@ -17,8 +17,8 @@ const least_gain = 0.002  // In knots. The search over powers comes about this c
 // stays within the limits. `miss` is how far she is from any of those.
 type Hold = steady(Trim) | tipped(Fall) | unsteady | out_of_reach(miss: F64)
 
-// Returns the fastest trim that it finds, if that beats `to_beat` knots.
-pub fn faster_trim(boat: Boat, rig: Rig, course: Course, to_beat: F64) -> Trim? {
+// Returns the fastest trim that it finds, if that beats the one that's `known`.
+pub fn faster_trim(boat: Boat, rig: Rig, course: Course, known: Trim?) -> Trim? {
   claim if succeeds and result is some(trim) {
     is_sound(boat, rig, course, trim.power, trim.motion)
       and rig.min_power(boat) <= trim.power <= 1.0
@@ -28,7 +28,8 @@ pub fn faster_trim(boat: Boat, rig: Rig, course: Course, to_beat: F64) -> Trim? 
   claim if fails :tips { has_peak(boat) }
 
   full = Problem { boat, rig, course, power: 1.0 }
-  trim = try full.sweep(to_beat + least_gain)
+  swept = full.sweep((known?.motion.speed else 0.0) + least_gain)
+  trim = try (full.at_wind_limit(swept else known) else swept)
 
   // No answer is given unless it passes the same checks as in `solve`.
   problem = Problem { boat, rig, course, power: trim.power }
@@ -37,6 +38,20 @@ pub fn faster_trim(boat: Boat, rig: Rig, course: Course, to_beat: F64) -> Trim? 
   if not (keeps_limits and problem.has_converged(probe.motion)) { fail Unsolved.no_convergence }
 
   Trim { power: trim.power, motion: probe.motion }
+}
+
+// A search stops a different hair short of an apparent wind limit for each rig, and those hairs
+// mustn't pick the winner. So this tries the very speed that the limit allows. If that's just past
+// a hump in resistance, she's held at the hump's top row, and the search stopped short of that.
+fn Problem.at_wind_limit(self, found: Trim?) -> Trim? {
+  most = try @course.most_speed(@rig.max_apparent_wind(@boat))
+  if not curve.covers(@boat.hull.resistance, most) { return none }
+  if @hold(most, near: found?.power) is :steady(trim) { return trim }
+
+  Trim { power, motion } = try found
+  row = curve.next_row(@boat.hull.resistance, motion.speed, most)
+  if row >= min(motion.speed + 2.0 * least_gain, most) { return none }
+  if @hold(row, near: power) is :steady(trim) { trim } else { none }
 }
 
 fn Problem.sweep(self, lowest: F64) -> Trim? {
@@ -79,15 +94,16 @@ fn Problem.press(self, slower: F64, faster: F64, start: Hold) -> Trim? {
   best
 }
 
-fn Problem.hold(self, speed: F64) -> Hold {
+// If several powers hold her, it takes the least, or the one that's nearest to `near`.
+fn Problem.hold(self, speed: F64, near: F64? = none) -> Hold {
   var miss = F64.infinity(), samples = List<Sample>()
-  for (power, probe) in @trials(speed) {
+  for (power, probe) in @trials(speed, near) {
     miss = min(miss, probe.imbalance() + (@excess(probe) else 0.0))
     samples.push(Sample { x: power, y: probe.spare() })
   }
 
   @climb_to_best(edit samples, speed)
-  var is_unsteady = false, tipped: Fall? = none
+  var steady = List<Trim>(), tipped: Fall? = none, is_unsteady = false
   for at in 1..samples.size {
     (one, other) = (samples[at - 1], samples[at])
     found = @between(
@@ -107,10 +123,14 @@ fn Problem.hold(self, speed: F64) -> Hold {
     if @excess(probe) is some(excess) {
       miss = min(miss, excess)
     } else if balanced.just_below(probe).surplus > probe.surplus {
-      return :steady(Trim { power: balanced.power, motion: probe.motion })
+      steady.push(Trim { power: balanced.power, motion: probe.motion })
     } else {
       is_unsteady = true
     }
+  }
+
+  if steady.min_by(trim => (trim.power - (near else 0.0)).abs()) is some(trim) {
+    return :steady(trim)
   }
 
   if tipped is some(fall) { return :tipped(fall) }
@@ -133,8 +153,9 @@ fn Problem.climb_to_best(self, edit samples: List<Sample>, speed: F64) {
 
 // A sail that stalls can tip her at any heel, and her best trim may be just short of that. So near
 // a balance, this closes in on each jump in heel between two trial powers.
-fn Problem.trials(self, speed: F64) -> List<(F64, Probe)> {
-  var trials = @trial_powers(speed).map(power => (power, @at_power(power).probe(speed))), at = 1
+fn Problem.trials(self, speed: F64, near: F64?) -> List<(F64, Probe)> {
+  var trials = @trial_powers(speed, near).map(power => (power, @at_power(power).probe(speed)))
+  var at = 1
   while at < trials.size {
     (less, more) = (trials[at - 1], trials[at])
     gap = more.0 - less.0
@@ -150,8 +171,9 @@ fn Problem.trials(self, speed: F64) -> List<(F64, Probe)> {
   trials
 }
 
-// These are evenly spaced, with one more just short of each heel where her drive may peak sharply.
-fn Problem.trial_powers(self, speed: F64) -> List<F64> {
+// These are evenly spaced, with one more just short of each heel where her drive may peak sharply,
+// and one at `near`.
+fn Problem.trial_powers(self, speed: F64, near: F64?) -> List<F64> {
   least = @rig.min_power(@boat)
   var powers =
     List.filled_by(power_steps, step => least + (1.0 - least) * F64(step) / F64(power_steps))
@@ -173,6 +195,7 @@ fn Problem.trial_powers(self, speed: F64) -> List<F64> {
     if pressed is some(edge) { powers.push(max(edge.power - 1e-6, least)) }
   }
 
+  if near is some(power) { powers.push(power) }
   powers.push(1.0)
   powers.sort_by(power => power)
   powers.dedup()

@@ -20,17 +20,17 @@ pub spec fn may_ease_to(boat: Boat, rig: Rig, power: F64) -> Bool {
 pub spec fn is_unsolved(boat: Boat, rig: Rig, course: Course, reason: Unsolved) -> Bool {
   (any power: F64 { is_unsolved_at(boat, rig, course, power, reason) })
     or (reason is not :beyond_table
-      and any speed: F64 { is_unsolved_above(boat, rig, course, speed, reason) })
+      and any known: Trim? { is_unsolved_above(boat, rig, course, known, reason) })
 }
 
 spec fn is_unsolved_above(
   boat: Boat,
   rig: Rig,
   course: Course,
-  speed: F64,
+  known: Trim?,
   reason: Unsolved,
 ) -> Bool {
-  _ = balance.faster_trim(boat, rig, course, speed) catch cause {
+  _ = balance.faster_trim(boat, rig, course, known) catch cause {
     return cause == reason and (if reason is :tips { balance.has_peak(boat) })
   }
 
@@ -78,14 +78,14 @@ pub fn fastest(boat: Boat, rig: Rig, course: Course) -> Trim? {
     if peak.beats(best) { best = peak }
   }
 
-  to_beat = best.outcome.motion()?.speed else 0.0
-  if balance.faster_trim(boat, rig, course, to_beat) is some(faster) { return faster }
-  motion = best.outcome.motion() else return none
+  known = best.outcome.motion().map(motion => Trim { power: best.power, motion })
+  if balance.faster_trim(boat, rig, course, known) is some(faster) { return faster }
+  speed = try known?.motion.speed
 
   // With no lift to ease, every power is as fast, and only the trials' last digits chose this one.
-  if balance.trim_without_lift(boat, rig, course, motion.speed) is some(full) { return full }
+  if balance.trim_without_lift(boat, rig, course, speed) is some(full) { return full }
 
-  Trim { power: best.power, motion }
+  known
 }
 
 // Tries evenly spaced powers, from the least to full power.
