@@ -179,6 +179,34 @@ test "whatever her sails and stability, she's at the least heel that holds her" 
   }
 }
 
+// Scatter gives her many balances close together. The model is held at every row to find them.
+test "no row of a measured table hides a faster balance" (seed: u64) {
+  set_time_limit(120s)
+  var rng = random.new(seed)
+  for _ in 0..10 {
+    var boat = boatyard.draw_boat(edit rng)
+    if rng.chance(0.2) {
+      boat.hull.resistance = boatyard.draw_flying_resistance(edit rng)
+    }
+
+    boat.hull.resistance = boatyard.draw_measured(edit rng, boat.hull.resistance)
+    rig = rigs.all(boat)[0]
+    sails = rig.sails.map(hoisted => (boat.sails[hoisted.sail], boat.sails[hoisted.sail].size))
+    (wind, angle) = (boatyard.number(edit rng, 4.0, 25.0), F64(rng.between(30, 180)))
+    outcome = solve(boat, rig, Course { wind, angle }, 1.0) catch :beyond_table { continue }
+
+    sailed = Model { boat, sails, wind, angle, power: 1.0 }
+    floor = outcome.motion()?.speed else 0.5
+    states = boat.hull.resistance.filter(row => row.0 > floor).map(row => sailed.held_at(row.0))
+    for at in 1..states.size {
+      pair = states[at - 1..at + 1]
+      if pair.all(state => state.is_allowed and state.heel.abs() < boat.crew.max_heel) {
+        expect not (pair[0].surplus() > 1e-4 and pair[1].surplus() < -1e-4)
+      }
+    }
+  }
+}
+
 test "outrunning the resistance table is unsolved" {
   var boat = fleet.plain()
   boat.hull.resistance = [(0.0, 0.0), (3.0, 300.0)]

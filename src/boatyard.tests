@@ -79,6 +79,26 @@ pub fn draw_flying_resistance(edit rng: Rng) -> Curve {
   fleet.flyer(hump, flying, 1.1 * flying, 1.5 * flying).hull.resistance
 }
 
+// The same curve as it might be measured, in finer rows that are scattered or rounded.
+pub fn draw_measured(edit rng: Rng, rows: Curve) -> Curve {
+  step: F64 = [0.01, 0.04, 0.1, 0.25][rng.below(4)]
+  (kind, scatter) = (rng.below(3), number(edit rng, 0.01, 0.02))
+  var measured: List<(F64, F64)> = [(0.0, 0.0)]
+  while step * F64(measured.size) <= curve.end(rows) {
+    speed = step * F64(measured.size)
+    smooth = curve.at(rows, speed)
+    resistance = match kind {
+      0 => smooth * (1.0 + if measured.size % 2 == 0 { scatter } else { -scatter })
+      1 => smooth * (1.0 + scatter * (2.0 * rng.float() - 1.0))
+      else => (smooth / 10.0).round() * 10.0
+    }
+
+    measured.push((speed, resistance))
+  }
+
+  measured
+}
+
 // It peaks early. After that it falls away, as a catamaran's does, or dips and then rises again.
 pub fn draw_peaked_righting_moment(edit rng: Rng) -> Curve {
   (heel, peak) = (number(edit rng, 3.0, 15.0), number(edit rng, 30000.0, 120000.0))
