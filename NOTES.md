@@ -36,6 +36,8 @@
 - Each sail has a true wind limit, and may have an apparent one too. Both are kept.
 - One unsolved choice of sails leaves its cell unsolved, since it may be the fastest.
 - The resistance table is never extended. If she would outrun it, the cell is unsolved.
+- Nor is it ever smoothed. Scatter of up to 2% in it, or rounding, takes at most about five times as
+  long as the same rows on a smooth curve.
 - A limit may be met exactly: a sail rated for 22 knots is used in 22.
 - If two choices are equally fast, the combination that's listed first wins, and then the shallower
   reef. If two angles tie, the smaller wins.

@@ -39,6 +39,9 @@ const most_step = 0.1
 const slowest_trial = 0.1
 const hair = 1e-9
 
+// For each 1% of speed, her drive is taken to change by no more than this percentage.
+const steepest_drive = 8.0
+
 data Problem { boat: read Boat, rig: read Rig, course: Course, power: F64 }
 
 // The boat held at one speed. Heel and leeway are capped, which keeps `surplus` finite, and
@@ -202,19 +205,22 @@ fn is_too_long(slower: Probe, faster: Probe) -> Bool {
 fn is_jump(one: Probe, other: Probe) -> Bool { (one.motion.heel - other.motion.heel).abs() > 5.0 }
 
 // `miss` is how far she is from a balance at `speed`, as a share. The nearer she is, the shorter
-// the step, since drive and drag may then cross more than once.
+// the step, down to `shortest`, since drive and drag may then cross more than once.
 //
-// A hump in resistance, or the dip after it, may hide a balance between two trials. So no row is
-// stepped over if resistance falls to it or from it, or starts or stops leveling off there.
-fn next_trial_speed(boat: Boat, speed: F64, miss: F64) -> F64 {
-  step = (miss / 2.0).clamp(least_step, most_step)
+// A hump in resistance, or the dip after it, may hide a balance between two trials. So a row isn't
+// stepped over if resistance falls to it or from it, or starts or stops leveling off there, unless
+// it's too like this speed to make up the miss. In a measured table, most such rows are.
+fn next_trial_speed(boat: Boat, speed: F64, miss: F64, shortest: F64 = least_step) -> F64 {
+  step = (miss / 2.0).clamp(shortest, most_step)
   stepped = if speed > slowest_trial { speed * (1.0 - step) } else { 0.0 }
   rows = boat.hull.resistance
+  resistance = curve.at(rows, speed)
   for at in reverse 1..rows.partition_point(row => row.0 < speed) {
     if rows[at].0 <= stepped { break }
     (below, row, above) = (rows[at - 1], rows[at], rows[at + 1])
     if row.1 < below.1 or above.1 < row.1 or is_level(below, row) != is_level(row, above) {
-      return row.0
+      change = overshoot(max(row.1, resistance), min(row.1, resistance))
+      if change + steepest_drive * (1.0 - row.0 / speed) >= miss { return row.0 }
     }
   }
 
@@ -256,6 +262,8 @@ fn Probe.imbalance(self) -> F64 {
 
 // Climbs from `start` to the most surplus between two speeds, or with a `sign` of -1, the least.
 fn Problem.peak(self, low: F64, start: Probe, high: F64, sign: F64) -> Probe {
+  // Only the rows of a fine table bring trials this close, and then the peak is at a row.
+  if high - low < 2.0 * least_step * low { return start }
   sample = Sample { x: start.motion.speed, y: sign * start.surplus }
   @probe(roots.peak(low, sample, high, speed => sign * @probe(speed).surplus).x)
 }

@@ -4,6 +4,7 @@ import random
 import server/scenarios { CommandResult, run_command, write_file }
 import ./boatyard
 import ./changes
+import ./curve
 import ./fleet
 import ./page { Request }
 
@@ -559,4 +560,17 @@ test "nor is a sail changed where the main's limit does" with scenarios {
 
 fn rows_of(printed: Str, heading: Str) -> List<Text> {
   page.section(printed, heading)[1..].map(row => row.join(" "))
+}
+
+test "a measured resistance table is read as it stands" with scenarios {
+  set_time_limit(120s)
+  var boat = fleet.petrel()
+  boat.hull.resistance = List.filled_by(241, at => {
+    (speed, scatter) = (F64(at) / 10.0, if at % 2 == 0 { 1.01 } else { 0.99 })
+    (speed, (scatter * curve.at(boat.hull.resistance, speed)).round())
+  })
+
+  stdout = "TWA\\TWS\t10\n45\t7.49\n90\t8.71\n120\t8.50\n150\t7.18\n"
+  expect run_on(boat, "--polar --winds 10 --angles 45,90,120,150")
+    == CommandResult { exit_code: 0, stdout }
 }

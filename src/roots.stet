@@ -31,16 +31,21 @@ pub fn find<E>(positive: Sample, negative: Sample, tolerance: F64, f: fn(F64) ->
   fail NoConvergence { near: newer.x }
 }
 
-// Climbs from `start` toward the most that `f` reaches between `low` and `high`.
+// Climbs from `start` toward the most that `f` reaches between `low` and `high`. What matters is
+// which side of zero that is, so it stops once its steps change `f` far too little to cross.
 pub fn peak<E>(low: F64, start: Sample, high: F64, f: fn(F64) -> F64 fails E) -> Sample fails E {
   var best = start, step = max(start.x - low, high - start.x)
   for _ in 0..peak_halvings {
     step /= 2.0
+    var change: F64 = 0.0
     for x in [best.x - step, best.x + step] {
       if not (low < x < high) { continue }
       y = f(x)
+      change = max(change, (y - best.y).abs())
       if y > best.y { best = Sample { x, y } }
     }
+
+    if 0.0 < change < best.y.abs() / 16.0 { break }
   }
 
   best

@@ -9,7 +9,7 @@ const least_power_step = 1e-4
 const speed_halvings = 10
 
 // Keeps the steps from getting as short as in `solve`, since each costs more.
-const least_miss = 0.02
+const least_sweep_step = 0.01
 const least_gain = 0.002  // In knots. The search over powers comes about this close.
 
 // How she does at one speed, at her best power. She's `unsteady` if she balances within the limits,
@@ -65,7 +65,7 @@ fn Problem.sweep(self, lowest: F64) -> Trim? {
     if speed == floor { break }
     was_out_of_reach = hold is :out_of_reach(_)
     miss = if hold is :out_of_reach(share) { share } else { 0.0 }
-    (faster, speed) = (speed, max(next_trial_speed(@boat, speed, max(miss, least_miss)), floor))
+    (faster, speed) = (speed, max(next_trial_speed(@boat, speed, miss, least_sweep_step), floor))
   }
 
   none
