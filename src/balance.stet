@@ -175,7 +175,7 @@ fn Problem.is_ruled_out_for_good(self, probe: Probe) -> Bool {
   apparent.ahead > 0.0
     and (apparent.angle() < @rig.closest_angle(@boat)
       or not limits.may_carry(@boat, combination, @course, probe.motion)
-      or (@lean(apparent) is none
+      or (@lean(apparent, @air_load(apparent, 0.0).moment) is none
         and probe.air.moment.abs() >= @just_below(probe).air.moment.abs()))
 }
 
@@ -328,9 +328,10 @@ fn Problem.probe(self, speed: F64) -> Probe {
   claim if fails { fails :no_convergence }
 
   apparent = @course.apparent(speed)
-  lean = @lean(apparent)
+  upright = @air_load(apparent, 0.0)
+  lean = @lean(apparent, upright.moment)
   max_heel = @boat.crew.max_heel
-  air = @air_load(apparent, lean else max_heel)
+  air = if lean == 0.0 { upright } else { @air_load(apparent, lean else max_heel) }
   heel = (lean else max_heel).copysign(air.moment)
 
   // The keel's lift is linear in leeway, so it needs no search. Stopping the leeway makes a false
@@ -352,9 +353,8 @@ fn Problem.probe(self, speed: F64) -> Probe {
 
 // Returns the least heel at which her stability holds her, or none if that's past the crew's limit.
 // Heeling swings the wind through the sails' tables, and any of their rows may start a stall. So
-// this works up from upright, a row at a time.
-fn Problem.lean(self, apparent: Apparent) -> F64? {
-  upright = @air_load(apparent, 0.0).moment
+// this works up from upright, a row at a time. `upright` is the heeling moment there.
+fn Problem.lean(self, apparent: Apparent, upright: F64) -> F64? {
   var less = Sample { x: 0.0, y: @over_righting(upright.abs(), 0.0) }
   if less.y <= 0.0 { return 0.0 }
   tolerance = 1e-11 * (less.y + @boat.hull.righting_moment[0].1) + 1e-9

@@ -168,13 +168,14 @@ test "whatever her sails and stability, she's at the least heel that holds her" 
       (course, speed) = (Course { wind, angle }, boatyard.number(edit rng, 4.0, 14.0))
       held = Model { boat, sails, wind, angle, power: 1.0, heel_step: 0.02 }.held_at(speed)
       problem = Problem { boat, rig, course, power: 1.0 }
-      heel = problem.lean(course.apparent(speed)) else {
+      apparent = course.apparent(speed)
+      heel = problem.lean(apparent, problem.air_load(apparent, 0.0).moment) else {
         expect held.heel.abs() > boat.crew.max_heel - 0.001
         continue
       }
 
       expect heel <= held.heel.abs() + 0.001
-      expect heel == 0.0 or problem.unmet_moment(course.apparent(speed), heel).is_near(0.0, 0.01)
+      expect heel == 0.0 or problem.unmet_moment(apparent, heel).is_near(0.0, 0.01)
     }
   }
 }
