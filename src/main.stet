@@ -2,6 +2,7 @@
 import cli
 import io
 import system
+import unix { Stderr }
 import ./boat { Boat }
 import ./boat_file
 import ./cell { Choice }
@@ -113,9 +114,11 @@ fn main() -> u8 {
     }
   }
 
-  // No unsolved cell goes to the router as 0.00 without a word to her.
+  // No unsolved cell goes to the router as 0.00 unless its warning was written.
   claim before PolarFile.text(file) {
-    if file.has_unsolved() { io.print_error called }
+    if file.warning() is some(warning) {
+      any Stderr.write(bytes) returned :done { bytes == "sailspeed: {warning}\n".bytes }
+    }
   }
 
   options = cli.read<Options>("sailspeed", reject_repeats: true) catch e { return cli.report(e) }
