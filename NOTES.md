@@ -1,10 +1,7 @@
 # Notes
 
 ## Open questions about the spec
-- Should `--polar` write a file at all if one of its cells is unsolved? The router reads only numbers,
-  so that cell is `0.00`, and the router will take it that she can't sail there, though she may be at
-  her fastest. Rule 4 says that such a cell says so. For now the file is written, the exit code is 0,
-  and each such cell is named on standard error (rule 14). The file alone doesn't show which they are.
+None.
 
 ## Rules that must always hold
 1. Every chart cell names one combination that I permitted, with all its sails on board, or says
@@ -26,7 +23,8 @@
     given the same options.
 13. The polar file's winds and angles strictly rise, and all of its lines have the same number of
     fields.
-14. I'm never given a polar file with an unsolved cell without being told which cell, and why.
+14. I'm never given a polar file with an unsolved cell unless the warning was written, which says
+    which cell, and why.
 15. Apart from the very narrow trim that README.md describes, raising my heel limit never makes a cell
     unsailable, or slower by more than 0.01 knots.
 16. I'm never told to take a deeper reef, or a combination listed later, in a chart cell where an

@@ -95,7 +95,8 @@ column. A cell with no speed is `0.00`, which the router takes to mean that she 
 
 **An unsolved cell is `0.00` too, though she may sail there, and fast.** The file can't show the
 difference, so each one is named on standard error, which stays out of the file. The exit code is
-still 0.
+still 0. If that warning can't be written, as when standard error is full or closed, no polar file is
+printed and the exit code is 3. A run with nothing to warn of doesn't need standard error.
 
     sailspeed: these cells are unsolved, but your router will read their 0.00 as unsailable:
       12 kn, 110°: she would outrun the resistance table
@@ -188,9 +189,8 @@ Proved of the polar file, for any boat and options that are accepted:
 - Its cells are solved just as the page's are, for the boat as `--without` and `--max-heel` leave her.
   Each is under its own wind and angle, and one with no speed is `0.00`. That the file and BOAT SPEED
   then print the same digits is only tested.
-- If one of its cells is unsolved, the program first tries to write to standard error. That this names
-  the cells is only tested. If standard error is closed or full, the warning is lost, and the exit code
-  is still 0.
+- If one of its cells is unsolved, it's only printed after its warning has been written to standard
+  error. That the warning names the cells, and that the exit code is 3 if it's lost, are only tested.
 
 Checked on every answer: the speed is within the resistance table, the righting moment isn't below
 zero, and the three balances are worked out again. No speed is given unless each balance holds to 1

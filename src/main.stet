@@ -130,7 +130,12 @@ fn main() -> u8 {
   polars = options.winds.knots.map(wind => polar.solve(boat, wind))
   if options.polar {
     file = PolarFile(polars, options.angles.degrees)
-    if file.warning() is some(warning) { io.print_error("sailspeed: {warning}") }
+
+    // If the warning can't be written, there's nowhere to say so.
+    if file.warning() is some(warning) and Stderr.write("sailspeed: {warning}\n") is not :done {
+      return 3
+    }
+
     return print(file.text())
   }
 
