@@ -17,6 +17,10 @@ const least_gain = 0.002  // In knots. The search over powers comes about this c
 // stays within the limits. `miss` is how far she is from any of those.
 type Hold = steady(Trim) | tipped(Fall) | unsteady | out_of_reach(miss: F64)
 
+spec fn Hold.keeps_heel_limit(self, boat: Boat) -> Bool {
+  if self is :tipped(fall) { fall.to.motion.heel.abs() <= boat.crew.max_heel }
+}
+
 // Returns the fastest trim that it finds, if that beats the one that's `known`.
 pub fn faster_trim(boat: Boat, rig: Rig, course: Course, known: Trim?) -> Trim? {
   claim if succeeds and result is some(trim) {
@@ -75,8 +79,14 @@ fn Problem.sweep(self, lowest: F64) -> Trim? {
 //
 // If she tips, she may settle at her new heel. That's unsolved, unless a steady trim is as fast.
 fn Problem.press(self, slower: F64, faster: F64, start: Hold) -> Trim? {
+  proved require start.keeps_heel_limit(@boat)
+  claim never (fails :beyond_table)
+  claim if fails :tips { has_peak(@boat) }
+
   var low = slower, high = faster, best: Trim? = none, falls = List<Fall>()
-  for halving in 0..=speed_halvings {
+  for halving in 0..speed_halvings + 1 {
+    invariant every fall in falls { fall.to.motion.heel.abs() <= @boat.crew.max_heel }
+
     speed = if halving == 0 { slower } else { (low + high) / 2.0 }
     hold = if halving == 0 { start } else { @hold(speed) }
     if hold is :tipped(fall) { falls.push(fall) }
@@ -96,6 +106,9 @@ fn Problem.press(self, slower: F64, faster: F64, start: Hold) -> Trim? {
 
 // If several powers hold her, it takes the least, or the one that's nearest to `near`.
 fn Problem.hold(self, speed: F64, near: F64? = none) -> Hold {
+  claim if succeeds { result.keeps_heel_limit(@boat) }
+  claim if fails { fails :no_convergence }
+
   var miss = F64.infinity(), samples = List<Sample>()
   for (power, probe) in @trials(speed, near) {
     miss = min(miss, probe.imbalance() + (@excess(probe) else 0.0))
@@ -105,15 +118,7 @@ fn Problem.hold(self, speed: F64, near: F64? = none) -> Hold {
   @climb_to_best(edit samples, speed)
   var steady = List<Trim>(), tipped: Fall? = none, is_unsteady = false
   for at in 1..samples.size {
-    (one, other) = (samples[at - 1], samples[at])
-    found = @between(
-      one,
-      other,
-      1e-7,
-      trial => trial.probe(speed).spare(),
-    ) catch roots.NoConvergence(jump) {
-      (less, more) = (@at_power(jump.near - hair), @at_power(jump.near + hair))
-      fall = fall_between(less.probe(speed), more.probe(speed))
+    found = @balance_between(samples[at - 1], samples[at], speed) catch Fall(fall) {
       if tipped is none and @excess(fall.to) is none { tipped = fall }
       continue
     }
@@ -137,6 +142,14 @@ fn Problem.hold(self, speed: F64, near: F64? = none) -> Hold {
   if is_unsteady { :unsteady } else { :out_of_reach(miss) }
 }
 
+// It fails with a `Fall` if her heel jumps past the balance.
+fn Problem.balance_between(self, one: Sample, other: Sample, speed: F64) -> Problem? {
+  @between(one, other, 1e-7, trial => trial.probe(speed).spare()) catch roots.NoConvergence(jump) {
+    (less, more) = (@at_power(jump.near - hair), @at_power(jump.near + hair))
+    fail fall_between(less.probe(speed), more.probe(speed))
+  }
+}
+
 // The surplus, as a share.
 fn Probe.spare(self) -> F64 { @imbalance().copysign(@surplus) }
 
@@ -154,6 +167,8 @@ fn Problem.climb_to_best(self, edit samples: List<Sample>, speed: F64) {
 // A sail that stalls can tip her at any heel, and her best trim may be just short of that. So near
 // a balance, this closes in on each jump in heel between two trial powers.
 fn Problem.trials(self, speed: F64, near: F64?) -> List<(F64, Probe)> {
+  claim if fails { fails :no_convergence }
+
   var trials = @trial_powers(speed, near).map(power => (power, @at_power(power).probe(speed)))
   var at = 1
   while at < trials.size {
