@@ -52,10 +52,9 @@ None.
 - The sails of a combination are eased together, and only as far as the one that can be eased least.
   That holds even if that sail's lift is below zero, so that easing does nothing to it.
 - Induced drag comes from the sails' net lift, so lift below zero offsets the others' there.
-- If she can balance at several speeds, as when planing, the fastest stable one within the limits is
-  given, even if she'd need a wave or a gust to reach it.
+- If she can balance at several speeds, as when planing, only the stable ones within the limits count.
 - A trim that would stall the keel isn't sailable.
-- She sits at the least heel that holds her. A greater heel that would hold her too isn't solved.
+- A heel that's greater than the least one that holds her isn't solved, even if it would be faster.
 - Sails that go aback as she heels help to right her, whether or not they have lift below zero.
 - A trim that tips her past a peak in her righting moment, and so takes away all her spare drive,
   isn't sailable. If it leaves her within the limits, the cell is unsolved, unless those sails and

@@ -35,7 +35,8 @@ This is the chart from `tmp/sailspeed examples/petrel.json --winds 8,16,25,60 --
 - **`unsailable`** means that no sails on board drive her within the limits.
 - **`unsolved`** means that, under some sails that may be set, she would tip past a peak in her
   stability (see `hull.righting_moment`), she would outrun the resistance table, or the forces didn't
-  converge for some other cause. A list after the chart says which, and where.
+  converge for some other cause. A list after the chart says which, and where. Where she would tip, a
+  lower `--max-heel` may give an answer.
 - **VMG** is speed made good, straight upwind or downwind. **Power** is the share of the sails' lift
   that's left after easing. Lift below zero can't be eased, and counts in full at every power. Where
   that leaves no sail with lift to ease, Power is 100%.
@@ -132,9 +133,15 @@ All wind angles are from the boat's track through the water, so they include lee
 to balance: drive against the drag of hull and keel, side force against the keel's lift, and heeling
 moment against righting moment. Heel spills wind, and lift induces drag in both the sails and the keel.
 
+She sits at the least heel that holds her. If she balances at several speeds, as on either side of a
+hump in resistance, the fastest balance is given, even if she needs a wave to reach it. Such a speed
+isn't marked.
+
 It assumes flat water, and one wind speed at all heights. It leaves out helm balance, and one sail
 blanketing another, unless your tables allow for that. The chart names the fastest sails even by a
 hair, so where two are close it may switch back and forth. The plan from `--changes` is for that.
+Choices that an apparent wind limit holds to the same speed are equally fast, so the combination
+that's listed first wins, and then the shallower reef.
 
 ## What's proved, and what's only tested
 
@@ -142,8 +149,9 @@ Three gaps apply to everything that's called proved here:
 - **The search for each choice's fastest trim is only tested.** What it finds is proved to keep your
   limits, but not to be the best there is. So "fastest" below means the fastest that it found, and
   "unsailable" means that it found nothing. It samples and then refines, so it can miss a trim that
-  only holds over a very narrow range of both power and speed. On a hull that flies, such a trim can be
-  some knots faster than the one that's given, or the only one in a cell that says unsailable.
+  only holds over a very narrow range of both power and speed. On a hull that flies, or one whose drag
+  falls as she heels, such a trim can be some knots faster than the one that's given. There, or right
+  on the edge of tipping, it can also be the only one in a cell that says unsailable.
 - **Printing is only tested.** The proofs are about the answers before they're rounded, labeled and
   laid out, on the page or in the polar file.
 - **Some things are taken as written:** the formulas for forces, apparent wind, VMG and reading a
@@ -205,6 +213,12 @@ Only tested:
   the model's brute-force search on generated boats, which have their own sails, reefs, limits and
   combinations. Others are built around a known speed, which it has to match, and include hulls that
   fly and hulls whose stability peaks. Both kinds include sails with lift below zero.
+- That she's at the least heel that holds her, and that raising the heel limit never makes a cell
+  unsailable or slower by more than 0.01 knots, apart from that narrow trim. The generated boats include
+  ones that are sailed flat, and ones whose sails stall.
+- That choices which an apparent wind limit holds to one speed tie exactly, so that the first wins.
+- That scatter or rounding in the resistance table hides no balance, and takes at most five times as
+  long as a smooth table.
 - That Power is 100% where there's no lift to ease, and that a negative righting moment beyond the
   heel limit changes no cell.
 - The printed page. A test runs the command on generated boats and options, and reads every table
