@@ -189,16 +189,18 @@ fn Problem.step_down(self, from: Probe) -> Probe {
   speed = from.motion.speed
   var slower = @probe(next_trial_speed(@boat, speed, from.imbalance()))
   if speed <= slowest_trial { return slower }
-  while is_too_long(slower, from) { slower = @probe((slower.motion.speed + speed) / 2.0) }
+  while @is_too_long(slower, from) { slower = @probe((slower.motion.speed + speed) / 2.0) }
   slower
 }
 
 // A long step that crosses one balance may have crossed three, and the fastest has to be met first.
-// If her heel jumps within a step, how she did at the faster end says nothing of the slower side.
-fn is_too_long(slower: Probe, faster: Probe) -> Bool {
+// If her heel jumps or a sail stalls within a step, how she did at the faster end says nothing of
+// the slower side.
+fn Problem.is_too_long(self, slower: Probe, faster: Probe) -> Bool {
   step = 1.0 - slower.motion.speed / faster.motion.speed
-  (faster.surplus <= 0.0 < slower.surplus and step > 0.03)
-    or (is_jump(slower, faster) and step > max(slower.imbalance() / 4.0, least_step))
+  if faster.surplus <= 0.0 < slower.surplus and step > 0.03 { return true }
+  step > max(slower.imbalance() / 4.0, least_step)
+    and (is_jump(slower, faster) or @rig.stalls_between(@boat, faster.air.angle, slower.air.angle))
 }
 
 // Her heel differs by so much that she may have tipped in between.

@@ -178,10 +178,19 @@ test "so is one whose sails would be aback if she heeled further" (seed: u64) {
   }
 }
 
-// Heeling further would draw the wind ahead, to where her stalled sails fill again and press her
-// harder. The known trim never gets there, so no heel limit above its own may lose it.
 test "so is one whose sails would fill again if she heeled further" (seed: u64) {
   set_time_limit(120s)
+  expect_found_past_stalls(seed)
+}
+
+// A long run found these, which were wrongly called unsailable.
+test "a known speed just short of where her sails fill isn't lost" {
+  expect_found_past_stalls(each(6, 26))
+}
+
+// More heel or speed would draw the wind ahead, to where her stalled sails fill again and press her
+// harder. The known trim never gets there, so no heel limit above its own may lose it.
+fn expect_found_past_stalls(seed: u64) {
   var rng = random.new(seed)
   for _ in 0..40 {
     var planted = plant(edit rng, (edit dice, edit boat) => {

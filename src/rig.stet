@@ -6,6 +6,9 @@ import ./curve
 pub data Rig { combination: Size, sails: List<Hoisted> }
 pub data Hoisted { sail: Size, reef: Size }
 
+// A sail that's drawing loses less lift coefficient than this for each degree.
+const stall_slope = 0.025
+
 // The rig has each sail of its combination once, in the boat's order, and no other. Each is whole,
 // or has one of its own reefs in.
 pub spec fn is_permitted(boat: Boat, rig: Rig) -> Bool {
@@ -151,6 +154,19 @@ pub fn Rig.next_row(self, boat: Boat, angle: F64, end: F64) -> F64 {
   }
 
   nearest
+}
+
+// Says whether a sail's lift falls steeply anywhere from one angle up to another.
+pub fn Rig.stalls_between(self, boat: Boat, from: F64, to: F64) -> Bool {
+  for hoisted in @sails {
+    rows = boat.sails[hoisted.sail].lift
+    for at in max(rows.partition_point(row => row.0 <= from), 1)..rows.size {
+      if rows[at - 1].0 >= to { break }
+      if rows[at - 1].1 - rows[at].1 > stall_slope * (rows[at].0 - rows[at - 1].0) { return true }
+    }
+  }
+
+  false
 }
 
 // Returns how many degrees an apparent wind angle lies outside the sails' tables, or 0.

@@ -33,3 +33,11 @@ test "a sail sets right up to the ends of the range that its lift and drag share
   expect [29.999, 30.0, 150.0, 150.001, F64.nan()].map(angle => all(boat)[0].sets_at(boat, angle))
     == [false, true, true, false, false]
 }
+
+test "a stall is a steep fall in lift, within the angles that are asked about" {
+  boat = fleet.staller()
+  rig = all(boat)[0]
+  expect rig.stalls_between(boat, 30.0, 40.0) and rig.stalls_between(boat, 36.0, 36.5)
+  expect not rig.stalls_between(boat, 0.0, 35.0) and not rig.stalls_between(boat, 37.0, 180.0)
+  expect all(fleet.petrel()).all(usual => not usual.stalls_between(fleet.petrel(), 0.0, 180.0))
+}
