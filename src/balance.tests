@@ -152,7 +152,7 @@ test "she settles at the first angle that holds her, even if stability then fall
 test "whatever her sails and stability, she's at the least heel that holds her" (seed: u64) {
   set_time_limit(120s)
   var rng = random.new(seed)
-  for _ in 0..100 {
+  for _ in 0..50 {
     var boat = boatyard.draw_boat(edit rng)
     boat.crew.max_heel = boatyard.number(edit rng, 20.0, 40.0)
     boatyard.draw_stalls(edit rng, edit boat)

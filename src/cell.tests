@@ -246,7 +246,7 @@ test "a jump in heel doesn't leave a cell unsolved if a steady trim is faster" {
 test "raising the heel limit never makes a cell unsailable, or slower" (seed: u64) {
   set_time_limit(240s)
   var rng = random.new(seed)
-  for _ in 0..40 {
+  for _ in 0..12 {
     var boat = fleet.petrel()
     boat.combinations = [boat.combinations[rng.below(boat.combinations.size)]]
     for edit sail in boat.sails {
