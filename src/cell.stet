@@ -1,11 +1,11 @@
 // Chooses the sails for one wind and one angle.
-import ./balance { Unsolved }
+import ./solver/balance { Unsolved }
 import ./boat { Boat }
 import ./curve { SignedCurve }
 import ./forces { Course, Motion }
 import ./limits
 import ./rig as rigs { Rig }
-import ./trim
+import ./solver/trim
 
 pub data Choice { rig: Rig, power: F64, motion: Motion }
 

@@ -19,9 +19,9 @@ pub data Motion { speed: F64, heel: F64, leeway: F64 }
 // The wind that's felt on deck, in knots, as its parts from ahead and from abeam.
 pub data Apparent { ahead: F64, abeam: F64 }
 
-// `side` is square to the mast, and `moment` is about the keel's center. The sails meet the wind
-// at `angle`.
-pub data AirLoad { drive: F64, side: F64, moment: F64, angle: F64 }
+// `side_force` is square to the mast, and `moment` is about the keel's center. The sails meet the
+// wind at `angle`.
+pub data AirLoad { drive: F64, side_force: F64, moment: F64, angle: F64 }
 
 pub fn Course.apparent(self, speed: F64) -> Apparent {
   angle = @angle.to_radians()
@@ -87,7 +87,7 @@ pub fn air_load(boat: Boat, rig: Rig, power: F64, apparent: Apparent, heel: F64)
   scale = 0.5 * air_density * knot * knot * flow.speed()
   AirLoad {
     drive: scale * (lift * flow.abeam - drag * flow.ahead),
-    side: scale * (lift * flow.ahead + drag * flow.abeam),
+    side_force: scale * (lift * flow.ahead + drag * flow.abeam),
     moment: scale * (lift_moment * flow.ahead + drag_moment * flow.abeam),
     angle,
   }
@@ -126,7 +126,7 @@ pub fn is_balanced(boat: Boat, rig: Rig, course: Course, power: F64, motion: Mot
 
   most_righting >= 0.0
     and agree(air.drive, water_drag(boat, motion))
-    and agree(air.side, keel_lift(boat.keel, motion))
+    and agree(air.side_force, keel_lift(boat.keel, motion))
     and agree(air.moment, righting)
 }
 

@@ -18,18 +18,18 @@ test "the boat's own speed draws the wind forward" {
 test "with the wind abeam, lift drives and drag heels" {
   load = plain_load(1.0, 0.0, 10.0, 0.0)
   expect load.drive.is_near(324.2, 0.01)
-  expect load.side.is_near(53.06, 0.01)
-  expect load.moment.is_near(5.0 * load.side, 1e-9)
+  expect load.side_force.is_near(53.06, 0.01)
+  expect load.moment.is_near(5.0 * load.side_force, 1e-9)
 }
 
 test "with the wind ahead, lift heels and drag holds her back" {
   load = plain_load(1.0, 10.0, 0.0, 0.0)
-  expect load.drive.is_near(-53.06, 0.01) and load.side.is_near(324.2, 0.01)
+  expect load.drive.is_near(-53.06, 0.01) and load.side_force.is_near(324.2, 0.01)
 }
 
 test "easing to half power halves the lift, and quarters the drag that it induces" {
   load = plain_load(0.5, 0.0, 10.0, 0.0)
-  expect load.drive.is_near(162.1, 0.01) and load.side.is_near(37.58, 0.01)
+  expect load.drive.is_near(162.1, 0.01) and load.side_force.is_near(37.58, 0.01)
 }
 
 test "lift below zero counts in full at every power, and so does the drag that it induces" {
@@ -37,8 +37,8 @@ test "lift below zero counts in full at every power, and so does the drag that i
   boat.sails[0].lift = [(0.0, 1.0), (180.0, -3.0)]
   load =
     air_load(boat, rig.all(boat)[0], each(0.0, 0.5, 1.0), Apparent { ahead: 0.0, abeam: 10.0 }, 0.0)
-  expect load.drive.is_near(-324.2, 0.01) and load.side.is_near(53.06, 0.01)
-  expect load.moment.is_near(5.0 * load.side, 1e-9)
+  expect load.drive.is_near(-324.2, 0.01) and load.side_force.is_near(53.06, 0.01)
+  expect load.moment.is_near(5.0 * load.side_force, 1e-9)
 }
 
 // The lifts are half of 20 m², and -5 m² at twice the arm. What's left of them induces the drag.
@@ -50,7 +50,7 @@ test "the other sails are eased as usual" {
   boat.sails.push(backed)
   boat.combinations[0].sails.push("Backed")
   load = air_load(boat, rig.all(boat)[0], 0.5, Apparent { ahead: 10.0, abeam: 0.0 }, 0.0)
-  expect load.side.is_near(81.05, 0.01) and load.drive.is_near(-33.71, 0.01)
+  expect load.side_force.is_near(81.05, 0.01) and load.drive.is_near(-33.71, 0.01)
   expect load.moment.is_near(0.0, 1e-9)
 }
 
@@ -62,7 +62,7 @@ test "windage adds drag at its own height" {
   var boat = fleet.plain()
   boat.hull.windage = Windage { area: 10.0, height: 2.0 }
   load = air_load(boat, rig.all(boat)[0], 1.0, Apparent { ahead: 0.0, abeam: 10.0 }, 0.0)
-  expect load.side.is_near(53.06 + 162.1, 0.01)
+  expect load.side_force.is_near(53.06 + 162.1, 0.01)
   expect load.moment.is_near(53.06 * 5.0 + 162.1 * 3.0, 0.1)
 }
 

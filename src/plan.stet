@@ -1,6 +1,6 @@
 // When to change sails on one angle, as the wind rises a knot at a time.
 import parallel
-import ./balance { Unsolved }
+import ./solver/balance { Unsolved }
 import ./boat { Boat }
 import ./cell { Menu, Unsailable }
 import ./forces { Course }

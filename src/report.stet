@@ -1,6 +1,6 @@
 // Lays out the results as plain text.
 import unicode { Align }
-import ./balance { Unsolved }
+import ./solver/balance { Unsolved }
 import ./boat { Boat }
 import ./cell { Cell, Choice, Unsailable }
 import ./forces { Course }

@@ -1,8 +1,8 @@
 import random
-import ./boatyard
-import ./curve
-import ./fleet
-import ./rig as rigs
+import ../boatyard
+import ../curve
+import ../fleet
+import ../rig as rigs
 
 const heavy_jib = 3  // The position of the rig with a full main and the heavy jib.
 

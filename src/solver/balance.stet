@@ -5,11 +5,11 @@
 // search is bracketed, so it needs no first guess, and takes none from another cell.
 part sweep
 
-import ./boat { Boat }
-import ./curve { Row }
-import ./forces { AirLoad, Apparent, Course, Motion }
-import ./limits
-import ./rig { Rig }
+import ../boat { Boat }
+import ../curve { Row }
+import ../forces { AirLoad, Apparent, Course, Motion }
+import ../limits
+import ../rig { Rig }
 import ./roots { Sample }
 
 // Nobody knows how fast she'd go. That's different from knowing that she can't sail.
@@ -340,10 +340,15 @@ fn Problem.probe(self, speed: F64) -> Probe {
   // rise in surplus, which would hide a real peak beside it, so that's done well past the stall.
   stall = @boat.keel.stall_leeway
   stall_lift = forces.keel_lift(@boat.keel, Motion { speed, heel, leeway: stall })
-  share = if air.side.abs() < 2.0 * stall_lift { air.side.abs() / stall_lift } else { 2.0 }
-  motion = Motion { speed, heel, leeway: (share * stall).copysign(air.side) }
+  share = if air.side_force.abs() < 2.0 * stall_lift {
+    air.side_force.abs() / stall_lift
+  } else {
+    2.0
+  }
 
-  var overload = overshoot(air.side.abs(), stall_lift)
+  motion = Motion { speed, heel, leeway: (share * stall).copysign(air.side_force) }
+
+  var overload = overshoot(air.side_force.abs(), stall_lift)
   if lean is none {
     overload += overshoot(air.moment.abs(), curve.at(@boat.hull.righting_moment, max_heel))
   }

@@ -1,8 +1,8 @@
 // Finds how far to ease one rig.
 import ./balance { Outcome, Trim, Unsolved }
-import ./boat { Boat }
-import ./forces { Course }
-import ./rig { Rig }
+import ../boat { Boat }
+import ../forces { Course }
+import ../rig { Rig }
 
 data Trial { power: F64, outcome: Outcome }
 

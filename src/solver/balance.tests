@@ -1,8 +1,8 @@
 import random
-import ./boatyard
-import ./fleet
-import ./model { Model }
-import ./rig as rigs
+import ../boatyard
+import ../fleet
+import ../model { Model }
+import ../rig as rigs
 
 fn at_full_power(boat: Boat, wind: F64, angle: F64) -> Outcome {
   solve(boat, rigs.all(boat)[0], Course { wind, angle }, 1.0)
