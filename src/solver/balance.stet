@@ -7,9 +7,10 @@ part sweep
 
 import ../boat { Boat }
 import ../curve { Row }
-import ../forces { AirLoad, Apparent, Course, Motion }
+import ../forces { AirLoad, Course, Motion }
 import ../limits
 import ../rig { Rig }
+import ./heel_search { HeelSearch, Lean }
 import ./roots { Sample }
 
 // Nobody knows how fast she'd go. That's different from knowing that she can't sail.
@@ -175,7 +176,7 @@ fn Problem.is_ruled_out_for_good(self, probe: Probe) -> Bool {
   apparent.ahead > 0.0
     and (apparent.angle() < @rig.closest_angle(@boat)
       or not limits.may_carry(@boat, combination, @course, probe.motion)
-      or (@lean(apparent, @air_load(apparent, 0.0).moment) is none
+      or (@heel_search(probe.motion.speed).lean().is_past_limit
         and probe.air.moment.abs() >= @just_below(probe).air.moment.abs()))
 }
 
@@ -329,12 +330,7 @@ fn Problem.excess(self, probe: Probe) -> F64? {
 fn Problem.probe(self, speed: F64) -> Probe {
   claim if fails { fails :no_convergence }
 
-  apparent = @course.apparent(speed)
-  upright = @air_load(apparent, 0.0)
-  lean = @lean(apparent, upright.moment)
-  max_heel = @boat.crew.max_heel
-  air = if lean == 0.0 { upright } else { @air_load(apparent, lean else max_heel) }
-  heel = (lean else max_heel).copysign(air.moment)
+  Lean { heel, air, is_past_limit } = @heel_search(speed).lean()
 
   // The keel's lift is linear in leeway, so it needs no search. Stopping the leeway makes a false
   // rise in surplus, which would hide a real peak beside it, so that's done well past the stall.
@@ -349,8 +345,9 @@ fn Problem.probe(self, speed: F64) -> Probe {
   motion = Motion { speed, heel, leeway: (share * stall).copysign(air.side_force) }
 
   var overload = overshoot(air.side_force.abs(), stall_lift)
-  if lean is none {
-    overload += overshoot(air.moment.abs(), curve.at(@boat.hull.righting_moment, max_heel))
+  if is_past_limit {
+    righting = curve.at(@boat.hull.righting_moment, @boat.crew.max_heel)
+    overload += overshoot(air.moment.abs(), righting)
   }
 
   surplus = air.drive - forces.water_drag(@boat, motion)
@@ -358,84 +355,8 @@ fn Problem.probe(self, speed: F64) -> Probe {
   Probe { motion, air, surplus, overload }
 }
 
-// Returns the least heel at which her stability holds her, or none if that's past the crew's limit.
-// Heeling swings the wind through the sails' tables, and any of their rows may start a stall. So
-// this works up from upright, a row at a time. `upright` is the heeling moment there.
-fn Problem.lean(self, apparent: Apparent, upright: F64) -> F64? {
-  var less = Sample { x: 0.0, y: @over_righting(upright.abs(), 0.0) }
-  if less.y <= 0.0 { return 0.0 }
-  tolerance = 1e-11 * (less.y + @boat.hull.righting_moment[0].1) + 1e-9
-
-  var angle = apparent.angle()
-  while less.x < @boat.crew.max_heel {
-    angle = @rig.next_row(@boat, angle, if apparent.ahead > 0.0 { 0.0 } else { 180.0 })
-    heel = min(apparent.heel_for(angle), @boat.crew.max_heel)
-    if heel <= less.x { continue }
-    more = Sample { x: heel, y: @unmet_moment(apparent, heel, upright) }
-    if @first_held(apparent, upright, less, more) is some((short, held)) {
-      return roots.find(
-        short,
-        held,
-        tolerance,
-        trial => @unmet_moment(apparent, trial, upright),
-      ) catch _ {
-        fail Unsolved.no_convergence
-      }
-    }
-
-    less = more
-  }
-
-  none
-}
-
-// Brackets the least heel that holds her, between two with no row of a sail's table in between. She
-// can only be held and then lost again where the righting moment falls, or the sails press harder.
-fn Problem.first_held(
-  self,
-  apparent: Apparent,
-  side: F64,
-  from: Sample,
-  to: Sample,
-) -> (Sample, Sample)? {
-  rows = @boat.hull.righting_moment
-  is_pressed_harder = to.y + curve.at(rows, to.x) > from.y + curve.at(rows, from.x)
-  var less = from
-  for at in rows.partition_point(row => row.0 <= from.x)..rows.size {
-    (heel, is_last) = (rows[at].0, rows[at].0 >= to.x)
-    may_be_lost = is_pressed_harder or rows[at].1 < rows[at - 1].1
-    if not (is_last or may_be_lost or rows[at + 1].1 < rows[at].1) { continue }
-
-    more = if is_last { to } else { Sample { x: heel, y: @unmet_moment(apparent, heel, side) } }
-    if more.y <= 0.0 { return (less, more) }
-    if may_be_lost {
-      dip = roots.dip(less, more, trial => @unmet_moment(apparent, trial, side))
-      if dip.y <= 0.0 { return (less, dip) }
-    }
-
-    if is_last { break }
-    less = more
-  }
-
-  none
-}
-
-// She's heeled toward the sign of `side`, or if that's 0, whichever way she's pressed. Heel swings
-// the wind, which may take the sails aback, and then they help to right her.
-fn Problem.unmet_moment(self, apparent: Apparent, heel: F64, side: F64 = 0.0) -> F64 {
-  moment = @air_load(apparent, heel).moment
-  is_aback = moment * side < 0.0
-  @over_righting(if is_aback { -moment.abs() } else { moment.abs() }, heel)
-}
-
-fn Problem.over_righting(self, moment: F64, heel: F64) -> F64 {
-  unmet = moment - curve.at(@boat.hull.righting_moment, heel)
-  if not unmet.is_finite() { fail Unsolved.no_convergence }
-  unmet
-}
-
-fn Problem.air_load(self, apparent: Apparent, heel: F64) -> AirLoad {
-  forces.air_load(@boat, @rig, @power, apparent, heel)
+fn Problem.heel_search(self, speed: F64) -> HeelSearch {
+  HeelSearch { boat: @boat, rig: @rig, power: @power, apparent: @course.apparent(speed) }
 }
 
 // The share of a load that's over its limit.

@@ -147,39 +147,6 @@ test "she settles at the first angle that holds her, even if stability then fall
   expect motion_of(at_full_power(boat, 12.0, 70.0)).heel < 5.0
 }
 
-// The model tries every fiftieth of a degree. It may step over a heel that only just holds her, so
-// a lesser one is right too if the moments balance there.
-test "whatever her sails and stability, she's at the least heel that holds her" (seed: u64) {
-  set_time_limit(120s)
-  var rng = random.new(seed)
-  for _ in 0..50 {
-    var boat = boatyard.draw_boat(edit rng)
-    boat.crew.max_heel = boatyard.number(edit rng, 20.0, 40.0)
-    boatyard.draw_stalls(edit rng, edit boat)
-    if rng.chance(0.2) { boatyard.draw_negative_lift(edit rng, edit boat) }
-    if rng.chance(0.3) {
-      boat.hull.righting_moment = boatyard.draw_peaked_righting_moment(edit rng)
-    }
-
-    rig = rigs.all(boat)[0]
-    sails = rig.sails.map(hoisted => (boat.sails[hoisted.sail], boat.sails[hoisted.sail].size))
-    for _ in 0..30 {
-      (wind, angle) = (boatyard.number(edit rng, 10.0, 35.0), F64(rng.between(30, 150)))
-      (course, speed) = (Course { wind, angle }, boatyard.number(edit rng, 4.0, 14.0))
-      held = Model { boat, sails, wind, angle, power: 1.0, heel_step: 0.02 }.held_at(speed)
-      problem = Problem { boat, rig, course, power: 1.0 }
-      apparent = course.apparent(speed)
-      heel = problem.lean(apparent, problem.air_load(apparent, 0.0).moment) else {
-        expect held.heel.abs() > boat.crew.max_heel - 0.001
-        continue
-      }
-
-      expect heel <= held.heel.abs() + 0.001
-      expect heel == 0.0 or problem.unmet_moment(apparent, heel).is_near(0.0, 0.01)
-    }
-  }
-}
-
 // Scatter gives her many balances close together. The model is held at every row to find them.
 test "no row of a measured table hides a faster balance" (seed: u64) {
   set_time_limit(120s)

@@ -193,16 +193,15 @@ fn Problem.trial_powers(self, speed: F64, near: F64?) -> List<F64> {
   var powers =
     List.filled_by(power_steps, step => least + (1.0 - least) * F64(step) / F64(power_steps))
 
-  apparent = @course.apparent(speed)
   for heel in critical_heels(@boat) {
-    eased = Sample { x: least, y: @at_power(least).unmet_moment(apparent, heel) }
-    full = Sample { x: 1.0, y: @at_power(1.0).unmet_moment(apparent, heel) }
+    eased = Sample { x: least, y: @at_power(least).heel_search(speed).unmet_moment(heel) }
+    full = Sample { x: 1.0, y: @at_power(1.0).heel_search(speed).unmet_moment(heel) }
     tolerance = 1e-9 * (full.y - eased.y).abs()
     pressed = @between(
       eased,
       full,
       tolerance,
-      trial => trial.unmet_moment(apparent, heel),
+      trial => trial.heel_search(speed).unmet_moment(heel),
     ) catch _ {
       fail Unsolved.no_convergence
     }
