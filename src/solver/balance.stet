@@ -7,10 +7,11 @@ part sweep
 
 import ../boat { Boat }
 import ../curve { Row }
-import ../forces { AirLoad, Course, Motion }
+import ../forces { Course, Motion }
 import ../limits
 import ../rig { Rig }
-import ./heel_search { HeelSearch, Lean }
+import ./excess { excess_of, overshoot }
+import ./problem { Probe, Problem }
 import ./roots { Sample }
 
 // Nobody knows how fast she'd go. That's different from knowing that she can't sail.
@@ -43,13 +44,6 @@ const hair = 1e-9
 // For each 1% of speed, her drive is taken to change by no more than this percentage.
 const steepest_drive = 8.0
 
-data Problem { boat: read Boat, rig: read Rig, course: Course, power: F64 }
-
-// The boat held at one speed. Heel and leeway are capped, which keeps `surplus` finite, and
-// continuous unless she tips. `overload` is more than 0 if she'd heel past the crew's limit or
-// stall her keel.
-data Probe { motion: Motion, air: AirLoad, surplus: F64, overload: F64 }
-
 // `short` is the speed at which the drive comes nearest to matching the drag. She's `tipped` if she
 // loses her spare drive all at once, by falling past a peak in her righting moment.
 type Finding = steady(Probe) | short(Probe) | tipped(Fall) | nothing
@@ -63,7 +57,7 @@ pub spec fn is_sound(boat: Boat, rig: Rig, course: Course, power: F64, motion: M
     and forces.is_balanced(boat, rig, course, power, motion)
 }
 
-spec fn is_allowed(boat: Boat, rig: Rig, course: Course, motion: Motion) -> Bool {
+internal spec fn is_allowed(boat: Boat, rig: Rig, course: Course, motion: Motion) -> Bool {
   rig.combination < boat.combinations.size
     and limits.may_carry(boat, boat.combinations[rig.combination], course, motion)
     and motion.leeway.abs() <= boat.keel.stall_leeway
@@ -73,10 +67,10 @@ spec fn is_allowed(boat: Boat, rig: Rig, course: Course, motion: Motion) -> Bool
 // Held at the last speed in the resistance table, she has drive to spare, or may have some beyond
 // it, and might go faster.
 pub spec fn outruns_table(boat: Boat, rig: Rig, course: Course, power: F64) -> Bool {
-  problem = Problem { boat, rig, course, power }
-  top = problem.probe(curve.end(boat.hull.resistance)) catch _ { return false }
-  is_ruled_out = problem.is_ruled_out_for_good(top) catch _ { return false }
-  not is_ruled_out and (top.surplus > 0.0 or (problem.may_pick_up(top) catch _ { false }))
+  problem = Problem { boat, rig, course }
+  top = problem.probe(curve.end(boat.hull.resistance), power) catch _ { return false }
+  is_ruled_out = is_ruled_out_for_good(problem, top) catch _ { return false }
+  not is_ruled_out and (top.surplus > 0.0 or (may_pick_up(problem, top) catch _ { false }))
 }
 
 // Her righting moment falls from one row to the next, starting short of the heel limit.
@@ -97,32 +91,32 @@ pub fn solve(boat: Boat, rig: Rig, course: Course, power: F64) -> Outcome {
   claim (fails :beyond_table) == outruns_table(boat, rig, course, power)
   claim if fails :tips { has_peak(boat) }
 
-  problem = Problem { boat, rig, course, power }
+  problem = Problem { boat, rig, course }
   var outcome: Outcome = :no_drive
-  var current = problem.probe(curve.end(boat.hull.resistance)), faster = current
-  if current.surplus > 0.0 or problem.may_pick_up(current) {
-    if not problem.is_ruled_out_for_good(current) { fail Unsolved.beyond_table }
-    if problem.excess(current) is some(excess) { outcome = :over_limit(excess) }
+  var current = problem.probe(curve.end(boat.hull.resistance), power), faster = current
+  if current.surplus > 0.0 or may_pick_up(problem, current) {
+    if not is_ruled_out_for_good(problem, current) { fail Unsolved.beyond_table }
+    if excess_of(problem, current) is some(excess) { outcome = :over_limit(excess) }
   }
 
   while current.motion.speed > 0.0 {
-    slower = problem.step_down(current)
-    match problem.search_near(slower, current, faster) {
-      :steady(steady) => if problem.excess(steady) is some(excess) {
+    slower = step_down(problem, current)
+    match search_near(problem, slower, current, faster) {
+      :steady(steady) => if excess_of(problem, steady) is some(excess) {
         outcome = nearer_miss(outcome, excess)
-      } else if problem.has_converged(steady.motion) {
+      } else if has_converged(problem, steady) {
         return :sailing(steady.motion)
       } else {
         fail Unsolved.no_convergence
       }
       :short(peak) => {
         shortfall = overshoot(forces.water_drag(boat, peak.motion), max(peak.air.drive, 0.0))
-        outcome = nearer_miss(outcome, shortfall + (problem.excess(peak) else 0.0))
+        outcome = nearer_miss(outcome, shortfall + (excess_of(problem, peak) else 0.0))
       }
       :tipped(fall) => {
         // She may settle at her new heel, at less than this speed. If she can be eased, it's for
         // the search by speed to say whether that matters.
-        excess = problem.excess(fall.to)
+        excess = excess_of(problem, fall.to)
         if excess is none and power <= rig.min_power(boat) { fail fall.reason(boat) }
         outcome = nearer_miss(outcome, excess else 0.0)
       }
@@ -141,17 +135,17 @@ pub fn trim_without_lift(boat: Boat, rig: Rig, course: Course, speed: F64) -> Tr
     trim.power == 1.0 and is_sound(boat, rig, course, trim.power, trim.motion)
   }
 
-  full = Problem { boat, rig, course, power: 1.0 }
-  probe = full.probe(speed) catch _ { return none }
+  problem = Problem { boat, rig, course }
+  probe = problem.probe(speed, 1.0) catch _ { return none }
   if rig.has_lift_at(boat, course.apparent(speed).heeled(probe.motion.heel).angle()) { return none }
-  if not (full.excess(probe) is none and full.has_converged(probe.motion)) { return none }
-  Trim { power: full.power, motion: probe.motion }
+  if not (excess_of(problem, probe) is none and has_converged(problem, probe)) { return none }
+  Trim { power: probe.power, motion: probe.motion }
 }
 
 // No answer is given unless it passes this, whatever the searches did.
-fn Problem.has_converged(self, motion: Motion) -> Bool {
-  curve.covers(@boat.hull.resistance, motion.speed)
-    and forces.is_balanced(@boat, @rig, @course, @power, motion)
+fn has_converged(problem: Problem, probe: Probe) -> Bool {
+  curve.covers(problem.boat.hull.resistance, probe.motion.speed)
+    and forces.is_balanced(problem.boat, problem.rig, problem.course, probe.power, probe.motion)
 }
 
 fn nearer_miss(outcome: Outcome, excess: F64) -> Outcome {
@@ -160,48 +154,46 @@ fn nearer_miss(outcome: Outcome, excess: F64) -> Outcome {
 
 // Only her keel's drag holds her back, and that falls with speed. So although she's short of drive
 // here, she may have enough further on.
-fn Problem.may_pick_up(self, probe: Probe) -> Bool {
-  hull_drag = forces.water_drag(@boat, Motion { ..probe.motion, leeway: 0.0 })
+fn may_pick_up(problem: Problem, probe: Probe) -> Bool {
+  hull_drag = forces.water_drag(problem.boat, Motion { ..probe.motion, leeway: 0.0 })
   probe.air.drive > hull_drag
-    and (probe.motion.leeway.abs() > @boat.keel.stall_leeway
-      or probe.surplus > @just_below(probe).surplus)
+    and (probe.motion.leeway.abs() > problem.boat.keel.stall_leeway
+      or probe.surplus > problem.just_below(probe).surplus)
 }
 
 // With the apparent wind ahead of the beam, more speed only makes it blow harder, and from further
 // ahead. That needn't heel her more, since an eased sail's drag falls as the wind draws ahead. Any
 // other limit that's broken at the end of the resistance table might be kept beyond it.
-fn Problem.is_ruled_out_for_good(self, probe: Probe) -> Bool {
-  apparent = @course.apparent(probe.motion.speed)
-  combination = @boat.combinations[@rig.combination]
+fn is_ruled_out_for_good(problem: Problem, probe: Probe) -> Bool {
+  apparent = problem.course.apparent(probe.motion.speed)
+  combination = problem.boat.combinations[problem.rig.combination]
   apparent.ahead > 0.0
-    and (apparent.angle() < @rig.closest_angle(@boat)
-      or not limits.may_carry(@boat, combination, @course, probe.motion)
-      or (@heel_search(probe.motion.speed).lean().is_past_limit
-        and probe.air.moment.abs() >= @just_below(probe).air.moment.abs()))
+    and (apparent.angle() < problem.rig.closest_angle(problem.boat)
+      or not limits.may_carry(problem.boat, combination, problem.course, probe.motion)
+      or (problem.heel_search(probe.motion.speed, probe.power).lean().is_past_limit
+        and probe.air.moment.abs() >= problem.just_below(probe).air.moment.abs()))
 }
 
-// Shows which way things are going at a probe. Below a row of resistance they may go the other way.
-fn Problem.just_below(self, probe: Probe) -> Probe {
-  speed = probe.motion.speed
-  @probe(curve.next_row(@boat.hull.resistance, speed, 0.9999 * speed))
-}
-
-fn Problem.step_down(self, from: Probe) -> Probe {
+fn step_down(problem: Problem, from: Probe) -> Probe {
   speed = from.motion.speed
-  var slower = @probe(next_trial_speed(@boat, speed, from.imbalance()))
+  var slower = problem.probe(next_trial_speed(problem.boat, speed, from.imbalance()), from.power)
   if speed <= slowest_trial { return slower }
-  while @is_too_long(slower, from) { slower = @probe((slower.motion.speed + speed) / 2.0) }
+  while is_too_long(problem, slower, from) {
+    slower = problem.probe((slower.motion.speed + speed) / 2.0, from.power)
+  }
+
   slower
 }
 
 // A long step that crosses one balance may have crossed three, and the fastest has to be met first.
 // If her heel jumps or a sail stalls within a step, how she did at the faster end says nothing of
 // the slower side.
-fn Problem.is_too_long(self, slower: Probe, faster: Probe) -> Bool {
+fn is_too_long(problem: Problem, slower: Probe, faster: Probe) -> Bool {
   step = 1.0 - slower.motion.speed / faster.motion.speed
   if faster.surplus <= 0.0 < slower.surplus and step > 0.03 { return true }
   step > max(slower.imbalance() / 4.0, least_step)
-    and (is_jump(slower, faster) or @rig.stalls_between(@boat, faster.air.angle, slower.air.angle))
+    and (is_jump(slower, faster)
+      or problem.rig.stalls_between(problem.boat, faster.air.angle, slower.air.angle))
 }
 
 // Her heel differs by so much that she may have tipped in between.
@@ -236,53 +228,52 @@ fn is_level(slower: Row, faster: Row) -> Bool {
 }
 
 // Looks for a stable balance among three trials in a row: one that she'd speed up to from below.
-fn Problem.search_near(self, slower: Probe, current: Probe, faster: Probe) -> Finding {
+fn search_near(problem: Problem, slower: Probe, current: Probe, faster: Probe) -> Finding {
   claim if fails { fails :no_convergence }
 
-  if current.surplus > 0.0 { return @search_trough(slower, current, faster) }
-  if slower.surplus > 0.0 { return @search_between(slower, current) }
+  if current.surplus > 0.0 { return search_trough(problem, slower, current, faster) }
+  if slower.surplus > 0.0 { return search_between(problem, slower, current) }
 
   // When she's pinching, the speeds with drive to spare may all lie between two trials.
   if current.surplus < max(slower.surplus, faster.surplus) { return :nothing }
-  peak = @peak(slower.motion.speed, current, faster.motion.speed, 1.0)
-  if peak.surplus > 0.0 { @search_between(peak, faster) } else { :short(peak) }
+  peak = peak(problem, slower.motion.speed, current, faster.motion.speed, 1.0)
+  if peak.surplus > 0.0 { search_between(problem, peak, faster) } else { :short(peak) }
 }
 
 // Where resistance levels off, she may have drive to spare at every trial, and too little beside
 // the one where she has least.
-fn Problem.search_trough(self, slower: Probe, current: Probe, faster: Probe) -> Finding {
+fn search_trough(problem: Problem, slower: Probe, current: Probe, faster: Probe) -> Finding {
   if current.surplus >= slower.surplus or current.surplus > faster.surplus { return :nothing }
-  trough = @peak(slower.motion.speed, current, faster.motion.speed, -1.0)
-  if trough.surplus > 0.0 { :nothing } else { @search_between(slower, trough) }
-}
-
-// The share by which the greater of drive and drag is over the other. With no drive, she's as far
-// from a balance as she can be, even if there's no drag either.
-fn Probe.imbalance(self) -> F64 {
-  (drive, drag) = (@air.drive, @air.drive - @surplus)
-  if drive > 0.0 { overshoot(max(drive, drag), min(drive, drag)) } else { 1.0 }
+  trough = peak(problem, slower.motion.speed, current, faster.motion.speed, -1.0)
+  if trough.surplus > 0.0 { :nothing } else { search_between(problem, slower, trough) }
 }
 
 // Climbs from `start` to the most surplus between two speeds, or with a `sign` of -1, the least.
-fn Problem.peak(self, low: F64, start: Probe, high: F64, sign: F64) -> Probe {
+fn peak(problem: Problem, low: F64, start: Probe, high: F64, sign: F64) -> Probe {
   // Only the rows of a fine table bring trials this close, and then the peak is at a row.
   if high - low < 2.0 * least_step * low { return start }
   sample = Sample { x: start.motion.speed, y: sign * start.surplus }
-  @probe(roots.peak(low, sample, high, speed => sign * @probe(speed).surplus).x)
+  problem.probe(
+    roots.peak(low, sample, high, speed => sign * problem.probe(speed, start.power).surplus).x,
+    start.power,
+  )
 }
 
 // Finds where the spare drive runs out. She has some at `slower`, and none at `faster`.
-fn Problem.search_between(self, slower: Probe, faster: Probe) -> Finding {
+fn search_between(problem: Problem, slower: Probe, faster: Probe) -> Finding {
+  power = slower.power
   speed = roots.find(
     Sample { x: slower.motion.speed, y: slower.surplus },
     Sample { x: faster.motion.speed, y: faster.surplus },
     1e-7 * slower.air.drive,
-    trial => @probe(trial).surplus,
+    trial => problem.probe(trial, power).surplus,
   ) catch roots.NoConvergence(jump) {
-    return :tipped(fall_between(@probe(jump.near - hair), @probe(jump.near + hair)))
+    return :tipped(
+      fall_between(problem.probe(jump.near - hair, power), problem.probe(jump.near + hair, power))
+    )
   }
 
-  :steady(@probe(speed))
+  :steady(problem.probe(speed, power))
 }
 
 // The probes are a hair apart. It fails if her heel doesn't jump between them, since nothing else
@@ -302,64 +293,4 @@ fn Fall.reason(self, boat: Boat) -> Unsolved {
   }
 
   if passes_peak { :tips } else { :no_convergence }
-}
-
-// Returns none if she may sail like this.
-fn Problem.excess(self, probe: Probe) -> F64? {
-  claim if result is none { is_allowed(@boat, @rig, @course, probe.motion) }
-
-  motion = probe.motion
-  apparent = @course.apparent(motion.speed)
-  angle = apparent.heeled(motion.heel).angle()
-  keeps_limits = probe.overload == 0.0
-    and limits.may_carry(@boat, @boat.combinations[@rig.combination], @course, motion)
-    and motion.leeway.abs() <= @boat.keel.stall_leeway
-    and @rig.sets_at(@boat, angle)
-  if keeps_limits { return none }
-
-  var excess = probe.overload + @rig.degrees_off_tables(@boat, angle).to_radians()
-  for hoisted in @rig.sails {
-    if @boat.sails[hoisted.sail].max_apparent_wind is some(limit) {
-      excess += overshoot(apparent.speed(), limit)
-    }
-  }
-
-  excess
-}
-
-fn Problem.probe(self, speed: F64) -> Probe {
-  claim if fails { fails :no_convergence }
-
-  Lean { heel, air, is_past_limit } = @heel_search(speed).lean()
-
-  // The keel's lift is linear in leeway, so it needs no search. Stopping the leeway makes a false
-  // rise in surplus, which would hide a real peak beside it, so that's done well past the stall.
-  stall = @boat.keel.stall_leeway
-  stall_lift = forces.keel_lift(@boat.keel, Motion { speed, heel, leeway: stall })
-  share = if air.side_force.abs() < 2.0 * stall_lift {
-    air.side_force.abs() / stall_lift
-  } else {
-    2.0
-  }
-
-  motion = Motion { speed, heel, leeway: (share * stall).copysign(air.side_force) }
-
-  var overload = overshoot(air.side_force.abs(), stall_lift)
-  if is_past_limit {
-    righting = curve.at(@boat.hull.righting_moment, @boat.crew.max_heel)
-    overload += overshoot(air.moment.abs(), righting)
-  }
-
-  surplus = air.drive - forces.water_drag(@boat, motion)
-  if not surplus.is_finite() { fail Unsolved.no_convergence }
-  Probe { motion, air, surplus, overload }
-}
-
-fn Problem.heel_search(self, speed: F64) -> HeelSearch {
-  HeelSearch { boat: @boat, rig: @rig, power: @power, apparent: @course.apparent(speed) }
-}
-
-// The share of a load that's over its limit.
-fn overshoot(load: F64, limit: F64) -> F64 {
-  if load > limit { 1.0 - limit / load } else { 0.0 }
 }

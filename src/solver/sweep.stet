@@ -31,15 +31,14 @@ pub fn faster_trim(boat: Boat, rig: Rig, course: Course, known: Trim?) -> Trim? 
   claim never (fails :beyond_table)
   claim if fails :tips { has_peak(boat) }
 
-  full = Problem { boat, rig, course, power: 1.0 }
-  swept = full.sweep((known?.motion.speed else 0.0) + least_gain)
-  trim = try (full.at_wind_limit(swept else known) else swept)
+  problem = Problem { boat, rig, course }
+  swept = sweep(problem, (known?.motion.speed else 0.0) + least_gain)
+  trim = try (at_wind_limit(problem, swept else known) else swept)
 
   // No answer is given unless it passes the same checks as in `solve`.
-  problem = Problem { boat, rig, course, power: trim.power }
-  probe = problem.probe(trim.motion.speed)
-  keeps_limits = rig.min_power(boat) <= trim.power <= 1.0 and problem.excess(probe) is none
-  if not (keeps_limits and problem.has_converged(probe.motion)) { fail Unsolved.no_convergence }
+  probe = problem.probe(trim.motion.speed, trim.power)
+  keeps_limits = rig.min_power(boat) <= trim.power <= 1.0 and excess_of(problem, probe) is none
+  if not (keeps_limits and has_converged(problem, probe)) { fail Unsolved.no_convergence }
 
   Trim { power: trim.power, motion: probe.motion }
 }
@@ -47,29 +46,30 @@ pub fn faster_trim(boat: Boat, rig: Rig, course: Course, known: Trim?) -> Trim? 
 // A search stops a different hair short of an apparent wind limit for each rig, and those hairs
 // mustn't pick the winner. So this tries the very speed that the limit allows. If that's just past
 // a hump in resistance, she's held at the hump's top row, and the search stopped short of that.
-fn Problem.at_wind_limit(self, found: Trim?) -> Trim? {
-  most = try @course.most_speed(@rig.max_apparent_wind(@boat))
-  if not curve.covers(@boat.hull.resistance, most) { return none }
-  if @hold(most, near: found?.power) is :steady(trim) { return trim }
+fn at_wind_limit(problem: Problem, found: Trim?) -> Trim? {
+  most = try problem.course.most_speed(problem.rig.max_apparent_wind(problem.boat))
+  if not curve.covers(problem.boat.hull.resistance, most) { return none }
+  if hold(problem, most, near: found?.power) is :steady(trim) { return trim }
 
   Trim { power, motion } = try found
-  row = curve.next_row(@boat.hull.resistance, motion.speed, most)
+  row = curve.next_row(problem.boat.hull.resistance, motion.speed, most)
   if row >= min(motion.speed + 2.0 * least_gain, most) { return none }
-  if @hold(row, near: power) is :steady(trim) { trim } else { none }
+  if hold(problem, row, near: power) is :steady(trim) { trim } else { none }
 }
 
-fn Problem.sweep(self, lowest: F64) -> Trim? {
+fn sweep(problem: Problem, lowest: F64) -> Trim? {
   floor = max(lowest, slowest_trial)
-  var speed = curve.end(@boat.hull.resistance), faster = speed, was_out_of_reach = true
+  var speed = curve.end(problem.boat.hull.resistance), faster = speed, was_out_of_reach = true
   while speed >= floor {
-    hold = @hold(speed)
+    hold = hold(problem, speed)
     is_promising = hold is :steady(_) | :tipped(_) or (hold is :unsteady and was_out_of_reach)
-    if is_promising and @press(speed, faster, hold) is some(trim) { return trim }
+    if is_promising and press(problem, speed, faster, hold) is some(trim) { return trim }
 
     if speed == floor { break }
     was_out_of_reach = hold is :out_of_reach(_)
     miss = if hold is :out_of_reach(share) { share } else { 0.0 }
-    (faster, speed) = (speed, max(next_trial_speed(@boat, speed, miss, least_sweep_step), floor))
+    (faster, speed) =
+      (speed, max(next_trial_speed(problem.boat, speed, miss, least_sweep_step), floor))
   }
 
   none
@@ -78,17 +78,17 @@ fn Problem.sweep(self, lowest: F64) -> Trim? {
 // Closes in on the most speed that she can hold between two. `start` is how she does at the slower.
 //
 // If she tips, she may settle at her new heel. That's unsolved, unless a steady trim is as fast.
-fn Problem.press(self, slower: F64, faster: F64, start: Hold) -> Trim? {
-  proved require start.keeps_heel_limit(@boat)
+fn press(problem: Problem, slower: F64, faster: F64, start: Hold) -> Trim? {
+  proved require start.keeps_heel_limit(problem.boat)
   claim never (fails :beyond_table)
-  claim if fails :tips { has_peak(@boat) }
+  claim if fails :tips { has_peak(problem.boat) }
 
   var low = slower, high = faster, best: Trim? = none, falls = List<Fall>()
   for halving in 0..speed_halvings + 1 {
-    invariant every fall in falls { fall.to.motion.heel.abs() <= @boat.crew.max_heel }
+    invariant every fall in falls { fall.to.motion.heel.abs() <= problem.boat.crew.max_heel }
 
     speed = if halving == 0 { slower } else { (low + high) / 2.0 }
-    hold = if halving == 0 { start } else { @hold(speed) }
+    hold = if halving == 0 { start } else { hold(problem, speed) }
     if hold is :tipped(fall) { falls.push(fall) }
     match hold {
       :steady(trim) => (low, best) = (speed, trim)
@@ -98,37 +98,39 @@ fn Problem.press(self, slower: F64, faster: F64, start: Hold) -> Trim? {
   }
 
   for fall in falls {
-    if fall.to.motion.speed > (best?.motion.speed else 0.0) + least_gain { fail fall.reason(@boat) }
+    if fall.to.motion.speed > (best?.motion.speed else 0.0) + least_gain {
+      fail fall.reason(problem.boat)
+    }
   }
 
   best
 }
 
 // If several powers hold her, it takes the least, or the one that's nearest to `near`.
-fn Problem.hold(self, speed: F64, near: F64? = none) -> Hold {
-  claim if succeeds { result.keeps_heel_limit(@boat) }
+fn hold(problem: Problem, speed: F64, near: F64? = none) -> Hold {
+  claim if succeeds { result.keeps_heel_limit(problem.boat) }
   claim if fails { fails :no_convergence }
 
   var miss = F64.infinity(), samples = List<Sample>()
-  for (power, probe) in @trials(speed, near) {
-    miss = min(miss, probe.imbalance() + (@excess(probe) else 0.0))
-    samples.push(Sample { x: power, y: probe.spare() })
+  for probe in trials(problem, speed, near) {
+    miss = min(miss, probe.imbalance() + (excess_of(problem, probe) else 0.0))
+    samples.push(Sample { x: probe.power, y: spare(probe) })
   }
 
-  @climb_to_best(edit samples, speed)
+  climb_to_best(problem, edit samples, speed)
   var steady = List<Trim>(), tipped: Fall? = none, is_unsteady = false
   for at in 1..samples.size {
-    found = @balance_between(samples[at - 1], samples[at], speed) catch Fall(fall) {
-      if tipped is none and @excess(fall.to) is none { tipped = fall }
+    found = balance_between(problem, samples[at - 1], samples[at], speed) catch Fall(fall) {
+      if tipped is none and excess_of(problem, fall.to) is none { tipped = fall }
       continue
     }
 
-    balanced = found else continue
-    probe = balanced.probe(speed)
-    if @excess(probe) is some(excess) {
+    power = found else continue
+    probe = problem.probe(speed, power)
+    if excess_of(problem, probe) is some(excess) {
       miss = min(miss, excess)
-    } else if balanced.just_below(probe).surplus > probe.surplus {
-      steady.push(Trim { power: balanced.power, motion: probe.motion })
+    } else if problem.just_below(probe).surplus > probe.surplus {
+      steady.push(Trim { power, motion: probe.motion })
     } else {
       is_unsteady = true
     }
@@ -143,41 +145,48 @@ fn Problem.hold(self, speed: F64, near: F64? = none) -> Hold {
 }
 
 // It fails with a `Fall` if her heel jumps past the balance.
-fn Problem.balance_between(self, one: Sample, other: Sample, speed: F64) -> Problem? {
-  @between(one, other, 1e-7, trial => trial.probe(speed).spare()) catch roots.NoConvergence(jump) {
-    (less, more) = (@at_power(jump.near - hair), @at_power(jump.near + hair))
-    fail fall_between(less.probe(speed), more.probe(speed))
+fn balance_between(problem: Problem, one: Sample, other: Sample, speed: F64) -> F64? {
+  power_at_zero(
+    one,
+    other,
+    1e-7,
+    power => spare(problem.probe(speed, power)),
+  ) catch roots.NoConvergence(jump) {
+    fail fall_between(
+      problem.probe(speed, jump.near - hair),
+      problem.probe(speed, jump.near + hair),
+    )
   }
 }
 
 // The surplus, as a share.
-fn Probe.spare(self) -> F64 { @imbalance().copysign(@surplus) }
+fn spare(probe: Probe) -> F64 { probe.imbalance().copysign(probe.surplus) }
 
 // The powers with drive to spare may all lie beside a trial that has almost enough.
-fn Problem.climb_to_best(self, edit samples: List<Sample>, speed: F64) {
+fn climb_to_best(problem: Problem, edit samples: List<Sample>, speed: F64) {
   for at in 0..samples.size {
     (less, more) = (samples[max(at - 1, 0)], samples[min(at + 1, samples.size - 1)])
     if -0.02 < samples[at].y <= 0.0 and samples[at].y >= max(less.y, more.y) {
       samples[at] =
-        roots.peak(less.x, samples[at], more.x, power => @at_power(power).probe(speed).spare())
+        roots.peak(less.x, samples[at], more.x, power => spare(problem.probe(speed, power)))
     }
   }
 }
 
 // A sail that stalls can tip her at any heel, and her best trim may be just short of that. So near
 // a balance, this closes in on each jump in heel between two trial powers.
-fn Problem.trials(self, speed: F64, near: F64?) -> List<(F64, Probe)> {
+fn trials(problem: Problem, speed: F64, near: F64?) -> List<Probe> {
   claim if fails { fails :no_convergence }
 
-  var trials = @trial_powers(speed, near).map(power => (power, @at_power(power).probe(speed)))
+  var trials = trial_powers(problem, speed, near).map(power => problem.probe(speed, power))
   var at = 1
   while at < trials.size {
     (less, more) = (trials[at - 1], trials[at])
-    gap = more.0 - less.0
-    nearest = min(less.1.imbalance(), more.1.imbalance())
-    if is_jump(less.1, more.1) and gap > max(nearest / 4.0, least_power_step) {
-      middle = less.0 + gap / 2.0
-      trials.insert(at, (middle, @at_power(middle).probe(speed)))
+    gap = more.power - less.power
+    nearest = min(less.imbalance(), more.imbalance())
+    if is_jump(less, more) and gap > max(nearest / 4.0, least_power_step) {
+      middle = less.power + gap / 2.0
+      trials.insert(at, problem.probe(speed, middle))
     } else {
       at += 1
     }
@@ -188,25 +197,25 @@ fn Problem.trials(self, speed: F64, near: F64?) -> List<(F64, Probe)> {
 
 // These are evenly spaced, with one more just short of each heel where her drive may peak sharply,
 // and one at `near`.
-fn Problem.trial_powers(self, speed: F64, near: F64?) -> List<F64> {
-  least = @rig.min_power(@boat)
+fn trial_powers(problem: Problem, speed: F64, near: F64?) -> List<F64> {
+  least = problem.rig.min_power(problem.boat)
   var powers =
     List.filled_by(power_steps, step => least + (1.0 - least) * F64(step) / F64(power_steps))
 
-  for heel in critical_heels(@boat) {
-    eased = Sample { x: least, y: @at_power(least).heel_search(speed).unmet_moment(heel) }
-    full = Sample { x: 1.0, y: @at_power(1.0).heel_search(speed).unmet_moment(heel) }
+  for heel in critical_heels(problem.boat) {
+    eased = Sample { x: least, y: problem.heel_search(speed, least).unmet_moment(heel) }
+    full = Sample { x: 1.0, y: problem.heel_search(speed, 1.0).unmet_moment(heel) }
     tolerance = 1e-9 * (full.y - eased.y).abs()
-    pressed = @between(
+    pressed = power_at_zero(
       eased,
       full,
       tolerance,
-      trial => trial.heel_search(speed).unmet_moment(heel),
+      power => problem.heel_search(speed, power).unmet_moment(heel),
     ) catch _ {
       fail Unsolved.no_convergence
     }
 
-    if pressed is some(edge) { powers.push(max(edge.power - 1e-6, least)) }
+    if pressed is some(edge) { powers.push(max(edge - 1e-6, least)) }
   }
 
   if near is some(power) { powers.push(power) }
@@ -232,16 +241,13 @@ fn critical_heels(boat: Boat) -> List<F64> {
 fn slope(from: Row, to: Row) -> F64 { (to.1 - from.1) / (to.0 - from.0) }
 
 // Finds the power between two at which `f` is zero. There's none if `f` has the same sign at both.
-fn Problem.between(
-  self,
+fn power_at_zero(
   one: Sample,
   other: Sample,
   tolerance: F64,
-  f: fn(Problem) -> F64 fails Unsolved,
-) -> Problem? {
+  f: fn(F64) -> F64 fails Unsolved,
+) -> F64? {
   if (one.y > 0.0) == (other.y > 0.0) { return none }
   (positive, negative) = if one.y > 0.0 { (one, other) } else { (other, one) }
-  @at_power(roots.find(positive, negative, tolerance, trial => f(@at_power(trial))))
+  roots.find(positive, negative, tolerance, f)
 }
-
-fn Problem.at_power(self, power: F64) -> Problem { Problem { ..self, power } }
