@@ -5,6 +5,7 @@ import ./curve { SignedCurve }
 import ./forces { Course, Motion }
 import ./limits
 import ./rig as rigs { Rig }
+import ./solver/tipping
 import ./solver/trim
 
 pub data Choice { rig: Rig, power: F64, motion: Motion }
@@ -108,7 +109,7 @@ pub fn solve(boat: Boat, course: Course) -> Cell {
   }
 
   // She's never sent to a stability table that has no peak within her heel limit.
-  claim if result is :unsolved(:tips) { balance.has_peak(boat) }
+  claim if result is :unsolved(:tips) { tipping.has_peak(boat) }
 
   claim (result is :unsailable(:no_sails)) == every rig: Rig { not may_set(boat, rig, course.wind) }
 

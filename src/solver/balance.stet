@@ -13,6 +13,8 @@ import ../rig { Rig }
 import ./excess { excess_of, overshoot }
 import ./problem { Probe, Problem }
 import ./roots { Sample }
+import ./table_end
+import ./tipping { Fall }
 
 // Nobody knows how fast she'd go. That's different from knowing that she can't sail.
 pub table Unsolved | explanation: Str {
@@ -39,7 +41,6 @@ pub fn Outcome.motion(self) -> Motion? {
 const least_step = 0.002
 const most_step = 0.1
 const slowest_trial = 0.1
-const hair = 1e-9
 
 // For each 1% of speed, her drive is taken to change by no more than this percentage.
 const steepest_drive = 8.0
@@ -47,9 +48,6 @@ const steepest_drive = 8.0
 // `short` is the speed at which the drive comes nearest to matching the drag. She's `tipped` if she
 // loses her spare drive all at once, by falling past a peak in her righting moment.
 type Finding = steady(Probe) | short(Probe) | tipped(Fall) | nothing
-
-// Her heel jumps `from` that many degrees, to either side, and leaves her as `to`.
-data Fall { from: F64, to: Probe }
 
 pub spec fn is_sound(boat: Boat, rig: Rig, course: Course, power: F64, motion: Motion) -> Bool {
   is_allowed(boat, rig, course, motion)
@@ -64,23 +62,6 @@ internal spec fn is_allowed(boat: Boat, rig: Rig, course: Course, motion: Motion
     and rig.sets_at(boat, course.apparent(motion.speed).heeled(motion.heel).angle())
 }
 
-// Held at the last speed in the resistance table, she has drive to spare, or may have some beyond
-// it, and might go faster.
-pub spec fn outruns_table(boat: Boat, rig: Rig, course: Course, power: F64) -> Bool {
-  problem = Problem { boat, rig, course }
-  top = problem.probe(curve.end(boat.hull.resistance), power) catch _ { return false }
-  is_ruled_out = is_ruled_out_for_good(problem, top) catch _ { return false }
-  not is_ruled_out and (top.surplus > 0.0 or (may_pick_up(problem, top) catch _ { false }))
-}
-
-// Her righting moment falls from one row to the next, starting short of the heel limit.
-pub spec fn has_peak(boat: Boat) -> Bool {
-  rows = boat.hull.righting_moment
-  any at in 1..rows.size {
-    rows[at].1 < rows[at - 1].1 and rows[at - 1].0 < boat.crew.max_heel
-  }
-}
-
 // A hull with a hump in its resistance may balance at several speeds. This returns the fastest one
 // that's stable and within the limits.
 pub fn solve(boat: Boat, rig: Rig, course: Course, power: F64) -> Outcome {
@@ -88,14 +69,14 @@ pub fn solve(boat: Boat, rig: Rig, course: Course, power: F64) -> Outcome {
     is_sound(boat, rig, course, power, motion)
   }
 
-  claim (fails :beyond_table) == outruns_table(boat, rig, course, power)
-  claim if fails :tips { has_peak(boat) }
+  claim (fails :beyond_table) == table_end.outruns_table(boat, rig, course, power)
+  claim if fails :tips { tipping.has_peak(boat) }
 
   problem = Problem { boat, rig, course }
   var outcome: Outcome = :no_drive
   var current = problem.probe(curve.end(boat.hull.resistance), power), faster = current
-  if current.surplus > 0.0 or may_pick_up(problem, current) {
-    if not is_ruled_out_for_good(problem, current) { fail Unsolved.beyond_table }
+  if current.surplus > 0.0 or table_end.may_pick_up(problem, current) {
+    if not table_end.is_ruled_out_for_good(problem, current) { fail Unsolved.beyond_table }
     if excess_of(problem, current) is some(excess) { outcome = :over_limit(excess) }
   }
 
@@ -152,28 +133,6 @@ fn nearer_miss(outcome: Outcome, excess: F64) -> Outcome {
   :over_limit(if outcome is :over_limit(least) { min(least, excess) } else { excess })
 }
 
-// Only her keel's drag holds her back, and that falls with speed. So although she's short of drive
-// here, she may have enough further on.
-fn may_pick_up(problem: Problem, probe: Probe) -> Bool {
-  hull_drag = forces.water_drag(problem.boat, Motion { ..probe.motion, leeway: 0.0 })
-  probe.air.drive > hull_drag
-    and (probe.motion.leeway.abs() > problem.boat.keel.stall_leeway
-      or probe.surplus > problem.just_below(probe).surplus)
-}
-
-// With the apparent wind ahead of the beam, more speed only makes it blow harder, and from further
-// ahead. That needn't heel her more, since an eased sail's drag falls as the wind draws ahead. Any
-// other limit that's broken at the end of the resistance table might be kept beyond it.
-fn is_ruled_out_for_good(problem: Problem, probe: Probe) -> Bool {
-  apparent = problem.course.apparent(probe.motion.speed)
-  combination = problem.boat.combinations[problem.rig.combination]
-  apparent.ahead > 0.0
-    and (apparent.angle() < problem.rig.closest_angle(problem.boat)
-      or not limits.may_carry(problem.boat, combination, problem.course, probe.motion)
-      or (problem.heel_search(probe.motion.speed, probe.power).lean().is_past_limit
-        and probe.air.moment.abs() >= problem.just_below(probe).air.moment.abs()))
-}
-
 fn step_down(problem: Problem, from: Probe) -> Probe {
   speed = from.motion.speed
   var slower = problem.probe(next_trial_speed(problem.boat, speed, from.imbalance()), from.power)
@@ -192,12 +151,9 @@ fn is_too_long(problem: Problem, slower: Probe, faster: Probe) -> Bool {
   step = 1.0 - slower.motion.speed / faster.motion.speed
   if faster.surplus <= 0.0 < slower.surplus and step > 0.03 { return true }
   step > max(slower.imbalance() / 4.0, least_step)
-    and (is_jump(slower, faster)
+    and (tipping.may_jump_between(slower, faster)
       or problem.rig.stalls_between(problem.boat, faster.air.angle, slower.air.angle))
 }
-
-// Her heel differs by so much that she may have tipped in between.
-fn is_jump(one: Probe, other: Probe) -> Bool { (one.motion.heel - other.motion.heel).abs() > 5.0 }
 
 // `miss` is how far she is from a balance at `speed`, as a share. The nearer she is, the shorter
 // the step, down to `shortest`, since drive and drag may then cross more than once.
@@ -268,29 +224,8 @@ fn search_between(problem: Problem, slower: Probe, faster: Probe) -> Finding {
     1e-7 * slower.air.drive,
     trial => problem.probe(trial, power).surplus,
   ) catch roots.NoConvergence(jump) {
-    return :tipped(
-      fall_between(problem.probe(jump.near - hair, power), problem.probe(jump.near + hair, power))
-    )
+    return :tipped(tipping.fall_at(jump.near, trial => problem.probe(trial, power)))
   }
 
   :steady(problem.probe(speed, power))
-}
-
-// The probes are a hair apart. It fails if her heel doesn't jump between them, since nothing else
-// explains a search that stopped there.
-fn fall_between(one: Probe, other: Probe) -> Fall {
-  jump = other.motion.heel.abs() - one.motion.heel.abs()
-  if jump.abs() <= 0.001 { fail Unsolved.no_convergence }
-  (before, after) = if jump > 0.0 { (one, other) } else { (other, one) }
-  Fall { from: before.motion.heel.abs(), to: after }
-}
-
-// A steep step in a sail's table can make her heel jump too, and then her stability isn't to blame.
-fn Fall.reason(self, boat: Boat) -> Unsolved {
-  rows = boat.hull.righting_moment
-  passes_peak = any at in 1..rows.size {
-    rows[at].1 < rows[at - 1].1 and @from < rows[at].0 and rows[at - 1].0 < @to.motion.heel.abs()
-  }
-
-  if passes_peak { :tips } else { :no_convergence }
 }

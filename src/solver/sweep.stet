@@ -29,7 +29,7 @@ pub fn faster_trim(boat: Boat, rig: Rig, course: Course, known: Trim?) -> Trim? 
   }
 
   claim never (fails :beyond_table)
-  claim if fails :tips { has_peak(boat) }
+  claim if fails :tips { tipping.has_peak(boat) }
 
   problem = Problem { boat, rig, course }
   swept = sweep(problem, (known?.motion.speed else 0.0) + least_gain)
@@ -81,7 +81,7 @@ fn sweep(problem: Problem, lowest: F64) -> Trim? {
 fn press(problem: Problem, slower: F64, faster: F64, start: Hold) -> Trim? {
   proved require start.keeps_heel_limit(problem.boat)
   claim never (fails :beyond_table)
-  claim if fails :tips { has_peak(problem.boat) }
+  claim if fails :tips { tipping.has_peak(problem.boat) }
 
   var low = slower, high = faster, best: Trim? = none, falls = List<Fall>()
   for halving in 0..speed_halvings + 1 {
@@ -152,10 +152,7 @@ fn balance_between(problem: Problem, one: Sample, other: Sample, speed: F64) -> 
     1e-7,
     power => spare(problem.probe(speed, power)),
   ) catch roots.NoConvergence(jump) {
-    fail fall_between(
-      problem.probe(speed, jump.near - hair),
-      problem.probe(speed, jump.near + hair),
-    )
+    fail tipping.fall_at(jump.near, power => problem.probe(speed, power))
   }
 }
 
@@ -184,7 +181,7 @@ fn trials(problem: Problem, speed: F64, near: F64?) -> List<Probe> {
     (less, more) = (trials[at - 1], trials[at])
     gap = more.power - less.power
     nearest = min(less.imbalance(), more.imbalance())
-    if is_jump(less, more) and gap > max(nearest / 4.0, least_power_step) {
+    if tipping.may_jump_between(less, more) and gap > max(nearest / 4.0, least_power_step) {
       middle = less.power + gap / 2.0
       trials.insert(at, problem.probe(speed, middle))
     } else {

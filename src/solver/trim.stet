@@ -3,6 +3,8 @@ import ./balance { Outcome, Trim, Unsolved }
 import ../boat { Boat }
 import ../forces { Course }
 import ../rig { Rig }
+import ./table_end
+import ./tipping
 
 data Trial { power: F64, outcome: Outcome }
 
@@ -31,7 +33,7 @@ spec fn is_unsolved_above(
   reason: Unsolved,
 ) -> Bool {
   _ = balance.faster_trim(boat, rig, course, known) catch cause {
-    return cause == reason and (if reason is :tips { balance.has_peak(boat) })
+    return cause == reason and (if reason is :tips { tipping.has_peak(boat) })
   }
 
   false
@@ -42,8 +44,8 @@ spec fn is_unsolved_at(boat: Boat, rig: Rig, course: Course, power: F64, reason:
   _ = balance.solve(boat, rig, course, power) catch cause {
     return cause == reason
       and may_ease_to(boat, rig, power)
-      and (if reason is :beyond_table { balance.outruns_table(boat, rig, course, power) })
-      and (if reason is :tips { balance.has_peak(boat) })
+      and (if reason is :beyond_table { table_end.outruns_table(boat, rig, course, power) })
+      and (if reason is :tips { tipping.has_peak(boat) })
   }
 
   false
