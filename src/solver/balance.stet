@@ -13,6 +13,7 @@ import ../rig { Rig }
 import ./excess { excess_of, overshoot }
 import ./problem { Probe, Problem }
 import ./roots { Sample }
+import ./speed_steps
 import ./table_end
 import ./tipping { Fall }
 
@@ -35,15 +36,6 @@ pub fn Outcome.motion(self) -> Motion? {
     :over_limit(_) | :no_drive => none
   }
 }
-
-// Each trial speed is less than the one before by a share in this range, until she has all but
-// stopped.
-const least_step = 0.002
-const most_step = 0.1
-const slowest_trial = 0.1
-
-// For each 1% of speed, her drive is taken to change by no more than this percentage.
-const steepest_drive = 8.0
 
 // `short` is the speed at which the drive comes nearest to matching the drag. She's `tipped` if she
 // loses her spare drive all at once, by falling past a peak in her righting moment.
@@ -81,7 +73,7 @@ pub fn solve(boat: Boat, rig: Rig, course: Course, power: F64) -> Outcome {
   }
 
   while current.motion.speed > 0.0 {
-    slower = step_down(problem, current)
+    slower = speed_steps.step_down(problem, current)
     match search_near(problem, slower, current, faster) {
       :steady(steady) => if excess_of(problem, steady) is some(excess) {
         outcome = nearer_miss(outcome, excess)
@@ -133,56 +125,6 @@ fn nearer_miss(outcome: Outcome, excess: F64) -> Outcome {
   :over_limit(if outcome is :over_limit(least) { min(least, excess) } else { excess })
 }
 
-fn step_down(problem: Problem, from: Probe) -> Probe {
-  speed = from.motion.speed
-  var slower = problem.probe(next_trial_speed(problem.boat, speed, from.imbalance()), from.power)
-  if speed <= slowest_trial { return slower }
-  while is_too_long(problem, slower, from) {
-    slower = problem.probe((slower.motion.speed + speed) / 2.0, from.power)
-  }
-
-  slower
-}
-
-// A long step that crosses one balance may have crossed three, and the fastest has to be met first.
-// If her heel jumps or a sail stalls within a step, how she did at the faster end says nothing of
-// the slower side.
-fn is_too_long(problem: Problem, slower: Probe, faster: Probe) -> Bool {
-  step = 1.0 - slower.motion.speed / faster.motion.speed
-  if faster.surplus <= 0.0 < slower.surplus and step > 0.03 { return true }
-  step > max(slower.imbalance() / 4.0, least_step)
-    and (tipping.may_jump_between(slower, faster)
-      or problem.rig.stalls_between(problem.boat, faster.air.angle, slower.air.angle))
-}
-
-// `miss` is how far she is from a balance at `speed`, as a share. The nearer she is, the shorter
-// the step, down to `shortest`, since drive and drag may then cross more than once.
-//
-// A hump in resistance, or the dip after it, may hide a balance between two trials. So a row isn't
-// stepped over if resistance falls to it or from it, or starts or stops leveling off there, unless
-// it's too like this speed to make up the miss. In a measured table, most such rows are.
-fn next_trial_speed(boat: Boat, speed: F64, miss: F64, shortest: F64 = least_step) -> F64 {
-  step = (miss / 2.0).clamp(shortest, most_step)
-  stepped = if speed > slowest_trial { speed * (1.0 - step) } else { 0.0 }
-  rows = boat.hull.resistance
-  resistance = curve.at(rows, speed)
-  for at in reverse 1..rows.partition_point(row => row.0 < speed) {
-    if rows[at].0 <= stepped { break }
-    (below, row, above) = (rows[at - 1], rows[at], rows[at + 1])
-    if row.1 < below.1 or above.1 < row.1 or is_level(below, row) != is_level(row, above) {
-      change = overshoot(max(row.1, resistance), min(row.1, resistance))
-      if change + steepest_drive * (1.0 - row.0 / speed) >= miss { return row.0 }
-    }
-  }
-
-  stepped
-}
-
-// Resistance grows clearly less than in proportion to speed, so the drive may gain on it.
-fn is_level(slower: Row, faster: Row) -> Bool {
-  (faster.1 - slower.1) * slower.0 < 0.9 * slower.1 * (faster.0 - slower.0)
-}
-
 // Looks for a stable balance among three trials in a row: one that she'd speed up to from below.
 fn search_near(problem: Problem, slower: Probe, current: Probe, faster: Probe) -> Finding {
   claim if fails { fails :no_convergence }
@@ -207,7 +149,7 @@ fn search_trough(problem: Problem, slower: Probe, current: Probe, faster: Probe)
 // Climbs from `start` to the most surplus between two speeds, or with a `sign` of -1, the least.
 fn peak(problem: Problem, low: F64, start: Probe, high: F64, sign: F64) -> Probe {
   // Only the rows of a fine table bring trials this close, and then the peak is at a row.
-  if high - low < 2.0 * least_step * low { return start }
+  if high - low < 2.0 * speed_steps.least_step * low { return start }
   sample = Sample { x: start.motion.speed, y: sign * start.surplus }
   problem.probe(
     roots.peak(low, sample, high, speed => sign * problem.probe(speed, start.power).surplus).x,

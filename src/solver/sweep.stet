@@ -58,7 +58,7 @@ fn at_wind_limit(problem: Problem, found: Trim?) -> Trim? {
 }
 
 fn sweep(problem: Problem, lowest: F64) -> Trim? {
-  floor = max(lowest, slowest_trial)
+  floor = max(lowest, speed_steps.slowest_speed)
   var speed = curve.end(problem.boat.hull.resistance), faster = speed, was_out_of_reach = true
   while speed >= floor {
     hold = hold(problem, speed)
@@ -69,7 +69,7 @@ fn sweep(problem: Problem, lowest: F64) -> Trim? {
     was_out_of_reach = hold is :out_of_reach(_)
     miss = if hold is :out_of_reach(share) { share } else { 0.0 }
     (faster, speed) =
-      (speed, max(next_trial_speed(problem.boat, speed, miss, least_sweep_step), floor))
+      (speed, max(speed_steps.next_speed(problem.boat, speed, miss, least_sweep_step), floor))
   }
 
   none
