@@ -30,6 +30,9 @@ pub type Outcome = sailing(Motion) | over_limit(excess: F64) | no_drive
 
 pub data Trim { power: F64, motion: Motion }
 
+// An answer is `unsound` if it keeps the limits, but doesn't balance or isn't within her data.
+internal type Verdict = passed | over_limit(excess: F64) | unsound
+
 pub fn Outcome.motion(self) -> Motion? {
   match self {
     :sailing(motion) => motion
@@ -39,7 +42,7 @@ pub fn Outcome.motion(self) -> Motion? {
 
 // `short` is the speed at which the drive comes nearest to matching the drag. She's `tipped` if she
 // loses her spare drive all at once, by falling past a peak in her righting moment.
-type Finding = steady(Probe) | short(Probe) | tipped(Fall) | nothing
+type Finding = steady(speed: F64) | short(Probe) | tipped(Fall) | nothing
 
 pub spec fn is_sound(boat: Boat, rig: Rig, course: Course, power: F64, motion: Motion) -> Bool {
   is_allowed(boat, rig, course, motion)
@@ -52,6 +55,21 @@ internal spec fn is_allowed(boat: Boat, rig: Rig, course: Course, motion: Motion
     and limits.may_carry(boat, boat.combinations[rig.combination], course, motion)
     and motion.leeway.abs() <= boat.keel.stall_leeway
     and rig.sets_at(boat, course.apparent(motion.speed).heeled(motion.heel).angle())
+}
+
+// The last check on an answer. None is given unless it passes, whatever the searches did.
+internal fn check(problem: Problem, probe: Probe) -> Verdict {
+  claim if result is :passed {
+    is_sound(problem.boat, problem.rig, problem.course, probe.power, probe.motion)
+      and problem.rig.min_power(problem.boat) <= probe.power <= 1.0
+  }
+
+  if excess_of(problem, probe) is some(excess) { return :over_limit(excess) }
+  Problem { boat, rig, course } = problem
+  passes = rig.min_power(boat) <= probe.power <= 1.0
+    and curve.covers(boat.hull.resistance, probe.motion.speed)
+    and forces.is_balanced(boat, rig, course, probe.power, probe.motion)
+  if passes { :passed } else { :unsound }
 }
 
 // A hull with a hump in its resistance may balance at several speeds. This returns the fastest one
@@ -75,12 +93,13 @@ pub fn solve(boat: Boat, rig: Rig, course: Course, power: F64) -> Outcome {
   while current.motion.speed > 0.0 {
     slower = speed_steps.step_down(problem, current)
     match search_near(problem, slower, current, faster) {
-      :steady(steady) => if excess_of(problem, steady) is some(excess) {
-        outcome = nearer_miss(outcome, excess)
-      } else if has_converged(problem, steady) {
-        return :sailing(steady.motion)
-      } else {
-        fail Unsolved.no_convergence
+      :steady(speed) => {
+        steady = problem.probe(speed, power)
+        match check(problem, steady) {
+          :passed => return :sailing(steady.motion)
+          :over_limit(excess) => outcome = nearer_miss(outcome, excess)
+          :unsound => fail Unsolved.no_convergence
+        }
       }
       :short(peak) => {
         shortfall = overshoot(forces.water_drag(boat, peak.motion), max(peak.air.drive, 0.0))
@@ -111,14 +130,8 @@ pub fn trim_without_lift(boat: Boat, rig: Rig, course: Course, speed: F64) -> Tr
   problem = Problem { boat, rig, course }
   probe = problem.probe(speed, 1.0) catch _ { return none }
   if rig.has_lift_at(boat, course.apparent(speed).heeled(probe.motion.heel).angle()) { return none }
-  if not (excess_of(problem, probe) is none and has_converged(problem, probe)) { return none }
+  if check(problem, probe) is not :passed { return none }
   Trim { power: probe.power, motion: probe.motion }
-}
-
-// No answer is given unless it passes this, whatever the searches did.
-fn has_converged(problem: Problem, probe: Probe) -> Bool {
-  curve.covers(problem.boat.hull.resistance, probe.motion.speed)
-    and forces.is_balanced(problem.boat, problem.rig, problem.course, probe.power, probe.motion)
 }
 
 fn nearer_miss(outcome: Outcome, excess: F64) -> Outcome {
@@ -169,5 +182,5 @@ fn search_between(problem: Problem, slower: Probe, faster: Probe) -> Finding {
     return :tipped(tipping.fall_at(jump.near, trial => problem.probe(trial, power)))
   }
 
-  :steady(problem.probe(speed, power))
+  :steady(speed)
 }

@@ -35,11 +35,8 @@ pub fn faster_trim(boat: Boat, rig: Rig, course: Course, known: Trim?) -> Trim? 
   swept = sweep(problem, (known?.motion.speed else 0.0) + least_gain)
   trim = try (at_wind_limit(problem, swept else known) else swept)
 
-  // No answer is given unless it passes the same checks as in `solve`.
   probe = problem.probe(trim.motion.speed, trim.power)
-  keeps_limits = rig.min_power(boat) <= trim.power <= 1.0 and excess_of(problem, probe) is none
-  if not (keeps_limits and has_converged(problem, probe)) { fail Unsolved.no_convergence }
-
+  if check(problem, probe) is not :passed { fail Unsolved.no_convergence }
   Trim { power: trim.power, motion: probe.motion }
 }
 
