@@ -3,10 +3,8 @@
 // At any trial speed, the heeling moment settles the heel, and the side force then settles the
 // leeway. The speed is searched until the drive that's left equals the drag that they cause. Each
 // search is bracketed, so it needs no first guess, and takes none from another cell.
-part sweep
-
 import ../boat { Boat }
-import ../curve { Row }
+import ../curve
 import ../forces { Course, Motion }
 import ../limits
 import ../rig { Rig }

@@ -3,6 +3,7 @@ import ./balance { Outcome, Trim, Unsolved }
 import ../boat { Boat }
 import ../forces { Course }
 import ../rig { Rig }
+import ./sweep
 import ./table_end
 import ./tipping
 
@@ -32,7 +33,7 @@ spec fn is_unsolved_above(
   known: Trim?,
   reason: Unsolved,
 ) -> Bool {
-  _ = balance.faster_trim(boat, rig, course, known) catch cause {
+  _ = sweep.faster_trim(boat, rig, course, known) catch cause {
     return cause == reason and (if reason is :tips { tipping.has_peak(boat) })
   }
 
@@ -64,7 +65,7 @@ pub fn fastest(boat: Boat, rig: Rig, course: Course) -> Trim? {
 
   // No trial that gave up is passed over.
   claim if succeeds {
-    balance.solve never failed and balance.faster_trim never failed
+    balance.solve never failed and sweep.faster_trim never failed
   }
 
   step = (1.0 - rig.min_power(boat)) / F64(coarse_steps)
@@ -81,7 +82,7 @@ pub fn fastest(boat: Boat, rig: Rig, course: Course) -> Trim? {
   }
 
   known = best.outcome.motion().map(motion => Trim { power: best.power, motion })
-  if balance.faster_trim(boat, rig, course, known) is some(faster) { return faster }
+  if sweep.faster_trim(boat, rig, course, known) is some(faster) { return faster }
   speed = try known?.motion.speed
 
   // With no lift to ease, every power is as fast, and only the trials' last digits chose this one.
