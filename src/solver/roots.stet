@@ -9,6 +9,12 @@ pub data NoConvergence { near: F64 }
 const max_steps = 200
 const peak_halvings = 12
 
+// A climb gives up on crossing zero once it's this many times further away than its last step got.
+const hopeless_ratio = 16.0
+
+// A dip's ends are tested for slope over this share of its width.
+const nudge_share = 1e-4
+
 // Returns a point where `f` is within `tolerance` of zero. It uses the Illinois form of false
 // position, whose guesses stay in the bracket. A function that jumps across zero makes it fail.
 pub fn find<E>(positive: Sample, negative: Sample, tolerance: F64, f: fn(F64) -> F64 fails E) -> F64
@@ -45,18 +51,24 @@ pub fn peak<E>(low: F64, start: Sample, high: F64, f: fn(F64) -> F64 fails E) ->
       if y > best.y { best = Sample { x, y } }
     }
 
-    if 0.0 < change < best.y.abs() / 16.0 { break }
+    if 0.0 < change < best.y.abs() / hopeless_ratio { break }
   }
 
   best
 }
 
+// Descends from `start` toward the least that `f` reaches between `low` and `high`, as `peak`
+// climbs.
+pub fn trough<E>(low: F64, start: Sample, high: F64, f: fn(F64) -> F64 fails E) -> Sample fails E {
+  top = peak(low, Sample { x: start.x, y: -start.y }, high, x => -f(x))
+  Sample { x: top.x, y: -top.y }
+}
+
 // Returns the least that `f` reaches between two samples, if it falls away from both, or else
 // `high`. `f` has to be smooth in between.
 pub fn dip<E>(low: Sample, high: Sample, f: fn(F64) -> F64 fails E) -> Sample fails E {
-  nudge = 1e-4 * (high.x - low.x)
-  start = Sample { x: low.x + nudge, y: -f(low.x + nudge) }
-  if -start.y >= low.y or f(high.x - nudge) >= high.y { return high }
-  bottom = peak(low.x, start, high.x, x => -f(x))
-  Sample { x: bottom.x, y: -bottom.y }
+  nudge = nudge_share * (high.x - low.x)
+  start = Sample { x: low.x + nudge, y: f(low.x + nudge) }
+  if start.y >= low.y or f(high.x - nudge) >= high.y { return high }
+  trough(low.x, start, high.x, f)
 }

@@ -1,8 +1,10 @@
 // Finds how far to ease one rig.
-import ./balance { Outcome, Trim, Unsolved }
+import ./balance { Trim, Unsolved }
 import ../boat { Boat }
 import ../forces { Course }
 import ../rig { Rig }
+import ./problem { Problem }
+import ./speed_search { Outcome }
 import ./sweep
 import ./table_end
 import ./tipping
@@ -42,7 +44,7 @@ spec fn is_unsolved_above(
 
 // The sails can be eased to this power, and the search for her speed there gives up.
 spec fn is_unsolved_at(boat: Boat, rig: Rig, course: Course, power: F64, reason: Unsolved) -> Bool {
-  _ = balance.solve(boat, rig, course, power) catch cause {
+  _ = speed_search.solve(boat, rig, course, power) catch cause {
     return cause == reason
       and may_ease_to(boat, rig, power)
       and (if reason is :beyond_table { table_end.outruns_table(boat, rig, course, power) })
@@ -65,7 +67,7 @@ pub fn fastest(boat: Boat, rig: Rig, course: Course) -> Trim? {
 
   // No trial that gave up is passed over.
   claim if succeeds {
-    balance.solve never failed and sweep.faster_trim never failed
+    speed_search.solve never failed and sweep.faster_trim never failed
   }
 
   step = (1.0 - rig.min_power(boat)) / F64(coarse_steps)
@@ -86,9 +88,22 @@ pub fn fastest(boat: Boat, rig: Rig, course: Course) -> Trim? {
   speed = try known?.motion.speed
 
   // With no lift to ease, every power is as fast, and only the trials' last digits chose this one.
-  if balance.trim_without_lift(boat, rig, course, speed) is some(full) { return full }
+  if trim_without_lift(boat, rig, course, speed) is some(full) { return full }
 
   known
+}
+
+// Returns the trim at full power for this speed, if she balances there with no lift to ease.
+fn trim_without_lift(boat: Boat, rig: Rig, course: Course, speed: F64) -> Trim? {
+  claim if result is some(trim) {
+    trim.power == 1.0 and balance.is_sound(boat, rig, course, trim.power, trim.motion)
+  }
+
+  problem = Problem { boat, rig, course }
+  probe = problem.probe(speed, 1.0) catch _ { return none }
+  if rig.has_lift_at(boat, course.apparent(speed).heeled(probe.motion.heel).angle()) { return none }
+  if balance.check(problem, probe) is not :passed { return none }
+  Trim { power: probe.power, motion: probe.motion }
 }
 
 // Tries evenly spaced powers, from the least to full power.
@@ -98,7 +113,7 @@ fn survey(boat: Boat, rig: Rig, course: Course, step: F64) -> List<Trial> {
     every trial in result { trial.is_sound(boat, rig, course) }
   }
 
-  claim if succeeds { balance.solve never failed }
+  claim if succeeds { speed_search.solve never failed }
   claim if fails reason {
     any power: F64 { is_unsolved_at(boat, rig, course, power, reason) }
   }
@@ -118,7 +133,7 @@ fn survey(boat: Boat, rig: Rig, course: Course, step: F64) -> List<Trial> {
 // Looks for a better power within `coarse_step` of this one.
 fn Trial.close_in(edit self, boat: Boat, rig: Rig, course: Course, coarse_step: F64) {
   claim if (old self).is_sound(boat, rig, course) { @is_sound(boat, rig, course) }
-  claim if succeeds { balance.solve never failed }
+  claim if succeeds { speed_search.solve never failed }
   claim if fails reason {
     any power: F64 { is_unsolved_at(boat, rig, course, power, reason) }
   }
@@ -140,7 +155,7 @@ spec fn Trial.is_sound(self, boat: Boat, rig: Rig, course: Course) -> Bool {
 // Changes to this power if the sails can be trimmed to it, and she does better there.
 fn Trial.challenge(edit self, boat: Boat, rig: Rig, course: Course, power: F64) {
   claim if (old self).is_sound(boat, rig, course) { @is_sound(boat, rig, course) }
-  claim if succeeds { balance.solve never failed }
+  claim if succeeds { speed_search.solve never failed }
   claim if fails reason { is_unsolved_at(boat, rig, course, power, reason) }
 
   trial = eased(boat, rig, course, power) else return
@@ -150,7 +165,7 @@ fn Trial.challenge(edit self, boat: Boat, rig: Rig, course: Course, power: F64) 
 // Returns none if the sails can't be eased to this power.
 fn eased(boat: Boat, rig: Rig, course: Course, power: F64) -> Trial? {
   claim if succeeds and result is some(trial) { trial.is_sound(boat, rig, course) }
-  claim if succeeds { balance.solve never failed }
+  claim if succeeds { speed_search.solve never failed }
   claim if fails reason { is_unsolved_at(boat, rig, course, power, reason) }
 
   if not (rig.min_power(boat) <= power < 1.0) { return none }
@@ -160,10 +175,10 @@ fn eased(boat: Boat, rig: Rig, course: Course, power: F64) -> Trial? {
 fn attempt(boat: Boat, rig: Rig, course: Course, power: F64) -> Trial {
   proved require may_ease_to(boat, rig, power)
   claim if succeeds { result.is_sound(boat, rig, course) }
-  claim if succeeds { balance.solve never failed }
+  claim if succeeds { speed_search.solve never failed }
   claim if fails reason { is_unsolved_at(boat, rig, course, power, reason) }
 
-  Trial { power, outcome: balance.solve(boat, rig, course, power) }
+  Trial { power, outcome: speed_search.solve(boat, rig, course, power) }
 }
 
 // Ranking the trials that break a limit leads the search into a narrow range of powers that don't.

@@ -16,7 +16,7 @@ test "she's eased for speed alone, when no limit asks for it" {
   var boat = fleet.petrel()
   boat.crew.max_heel = 40.0
   course = Course { wind: 16.0, angle: 40.0 }
-  expect balance.solve(boat, rigs.all(boat)[heavy_jib], course, 1.0) is :sailing(full)
+  expect speed_search.solve(boat, rigs.all(boat)[heavy_jib], course, 1.0) is :sailing(full)
     and trim_of(boat, 16.0, 40.0) is some(eased)
     and eased.power < 1.0
     and eased.motion.speed > full.speed
@@ -39,7 +39,7 @@ test "a narrow range of powers between two limits is found" {
   var boat = fleet.plain()
   rig = rigs.all(boat)[0]
   course = Course { wind: 12.0, angle: 70.0 }
-  :sailing(motion) = balance.solve(boat, rig, course, 0.75) else panic("she should be sailing")
+  :sailing(motion) = speed_search.solve(boat, rig, course, 0.75) else panic("she should be sailing")
   angle = course.apparent(motion.speed).heeled(motion.heel).angle()
   boat.crew.max_heel = motion.heel + 0.01
   boat.sails[0].lift = [(0.0, 1.0), (angle + 0.1, 1.0)]
@@ -99,7 +99,7 @@ test "no power in steps of 1% is faster" {
   for percent in 0..=100 {
     power = F64(percent) / 100.0
     if power >= rig.min_power(boat)
-        and balance.solve(boat, rig, course, power).motion() is some(other) {
+        and speed_search.solve(boat, rig, course, power).motion() is some(other) {
       expect found is some(trim) and trim.motion.speed >= other.speed - 0.001
     }
   }
