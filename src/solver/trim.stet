@@ -1,16 +1,35 @@
-// Finds how far to ease one rig.
-import ./balance { Trim, Unsolved }
+// The way into the solver: `fastest` finds one rig's best trim on one course.
+//
+// She has four unknowns: heel, leeway, speed and power, which is the share of lift that's left
+// after easing. The searches for them nest, from the inside out:
+//
+// 1. A *probe* (problem.stet) fixes both speed and power. heel_search.stet finds the heel that
+//    holds her, the side force then gives her leeway, and the drive that's left over is
+//    her *surplus*.
+// 2. She *balances* where the surplus is zero. speed_search.stet finds that by varying her speed at
+//    one power, and power_search.stet by varying the power at one speed.
+// 3. This module makes *trials* of one power after another, each with a speed search, and closes in
+//    on the best. sweep.stet then goes through the speeds above that, each with a power search, in
+//    case a faster trim lay between two trials.
+// 4. Whatever they find has to pass the last check, in balance.stet. The proofs rest on that check,
+//    so a change to a search can lose a trim, but can't give one that breaks a limit.
+//
+// Each search is bracketed, so it needs no first guess, and takes none from another cell.
 import ../boat { Boat }
 import ../forces { Course }
 import ../rig { Rig }
+import ./balance { Trim, Unsolved }
 import ./problem { Problem }
 import ./speed_search { Outcome }
 import ./sweep
 import ./table_end
 import ./tipping
 
+// A power that was tried, and how she does at it.
 data Trial { power: F64, outcome: Outcome }
 
+// The first trials cut the range of power into this many even steps. Closing in on one of them
+// leaves a thousandth of a step.
 const coarse_steps = 6
 const halvings = 10
 
@@ -21,7 +40,7 @@ pub spec fn may_ease_to(boat: Boat, rig: Rig, power: F64) -> Bool {
   }
 }
 
-// One of the two searches gives up on this rig, for this reason.
+// A trial or the sweep gives up on this rig, for this reason.
 pub spec fn is_unsolved(boat: Boat, rig: Rig, course: Course, reason: Unsolved) -> Bool {
   (any power: F64 { is_unsolved_at(boat, rig, course, power, reason) })
     or (reason is not :beyond_table
@@ -54,7 +73,7 @@ spec fn is_unsolved_at(boat: Boat, rig: Rig, course: Course, power: F64, reason:
   false
 }
 
-// Closes in on each trial power that does better than its neighbors, and then tries the speeds
+// Closes in on each trial that does better than its neighbors, and then tries the speeds
 // above the best. Returns none if no power is within the limits. It fails if any trial is unsolved,
 // since that one might have been the fastest.
 pub fn fastest(boat: Boat, rig: Rig, course: Course) -> Trim? {
