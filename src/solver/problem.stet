@@ -23,6 +23,7 @@ internal data Problem { boat: read Boat, rig: read Rig, course: Course }
 internal data Probe { power: F64, motion: Motion, air: AirLoad, surplus: F64, overload: F64 }
 
 internal fn Problem.probe(self, speed: F64, power: F64) -> Probe {
+  claim if succeeds { identical(result.power, power) }
   claim if fails { fails :no_convergence }
 
   Lean { heel, air, is_past_limit } = @heel_search(speed, power).lean()

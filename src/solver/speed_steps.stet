@@ -32,6 +32,8 @@ const level_growth = 0.9
 
 // Probes the next speed down, at the same power. It halves a step that turns out to be too long.
 internal fn step_down(problem: Problem, from: Probe) -> Probe {
+  claim if fails { fails :no_convergence }
+
   speed = from.motion.speed
   var slower = problem.probe(next_speed(problem.boat, speed, from.imbalance()), from.power)
   if speed <= slowest_speed { return slower }

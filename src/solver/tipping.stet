@@ -42,6 +42,9 @@ internal fn fall_at(stop: F64, probe_at: fn(F64) -> Probe fails Unsolved) -> Fal
 
 // A steep step in a sail's table can make her heel jump too, and then her stability isn't to blame.
 internal fn Fall.reason(self, boat: Boat) -> Unsolved {
+  claim result is not :beyond_table
+  claim if result is :tips and @to.motion.heel.abs() <= boat.crew.max_heel { has_peak(boat) }
+
   rows = boat.hull.righting_moment
   passes_peak = any at in 1..rows.size {
     rows[at].1 < rows[at - 1].1 and @from < rows[at].0 and rows[at - 1].0 < @to.motion.heel.abs()
