@@ -1,4 +1,4 @@
-// Lays out the results as plain text.
+// Lays out the page as plain text.
 import unicode { Align }
 import ./solver/balance { Unsolved }
 import ./boat { Boat }
@@ -8,7 +8,14 @@ import ./plan { Changes }
 import ./polar { Angle, Leg, Polar }
 import ./rig { Rig }
 
-pub fn summary(boat: Boat, polars: [Polar], angles: [Angle], changes: Changes? = none) -> Text {
+// The whole page, with a blank line between its sections.
+pub fn page(
+  boat: Boat,
+  polars: [Polar],
+  angles: [Angle],
+  changes: Changes? = none,
+  has_details: Bool = false,
+) -> Text {
   var sections: List<Text> = [
     "{boat.name}\nHeel limit {boat.crew.max_heel}°. Winds are true, and speeds are in knots.\n",
     "BOAT SPEED\n" + grid(polars, angles, :right, entry => speed_label(entry)),
@@ -25,11 +32,15 @@ pub fn summary(boat: Boat, polars: [Polar], angles: [Angle], changes: Changes? =
     sections.push("UNSOLVED\n" + unicode.format_table(gaps, [:right, :right]))
   }
 
+  if has_details {
+    sections += polars.map(polar => details(boat, polar, angles))
+  }
+
   sections.join("\n")
 }
 
 // How she sails at each angle in one wind, or why she doesn't.
-pub fn details(boat: Boat, polar: Polar, angles: [Angle]) -> Text {
+fn details(boat: Boat, polar: Polar, angles: [Angle]) -> Text {
   var rows: List<List<Text>> = [
     ["Angle", "AWS", "AWA", "Speed", "Heel", "Leeway", "Power", "Sails"],
   ]
@@ -100,16 +111,17 @@ fn grid(polars: [Polar], angles: [Angle], align: Align, label: fn(Cell) -> Text)
 }
 
 pub fn speed_label(entry: Cell) -> Text {
-  match entry {
-    :sailing(choice) => choice.motion.speed.to_fixed(2)
-    :unsolved(_) => "unsolved"
-    :unsailable(_) => "unsailable"
-  }
+  cell_label(entry, choice => choice.motion.speed.to_fixed(2))
 }
 
 fn chart_label(boat: Boat, entry: Cell) -> Text {
+  cell_label(entry, choice => rig_label(boat, choice.rig))
+}
+
+// A cell with no choice has the same mark in every grid.
+fn cell_label(entry: Cell, choice_label: fn(Choice) -> Text) -> Text {
   match entry {
-    :sailing(choice) => rig_label(boat, choice.rig)
+    :sailing(choice) => choice_label(choice)
     :unsolved(_) => "unsolved"
     :unsailable(_) => "unsailable"
   }

@@ -21,7 +21,7 @@ fn made_up_polars() -> List<Polar> {
 test "each cell is printed under its own wind and angle" {
   var boat = fleet.petrel()
   boat.sails[5].on_board = false
-  expect summary(boat, made_up_polars(), [10, 60, 120]) == """
+  expect page(boat, made_up_polars(), [10, 60, 120]) == """
     Petrel (an invented 12 m racer)
     Heel limit 25°. Winds are true, and speeds are in knots.
 
