@@ -1,4 +1,6 @@
 // Varies her heel, at one speed and one power, until her stability holds her.
+//
+// This is the innermost search, where most of the time goes, so the calls into it are inlined.
 import ../boat { Boat }
 import ../curve
 import ../forces { AirLoad, Apparent }
@@ -18,7 +20,7 @@ internal data HeelSearch { boat: read Boat, rig: read Rig, power: F64, apparent:
 internal data Lean { heel: F64, air: AirLoad, is_past_limit: Bool }
 
 // She sits at the least heel that holds her.
-internal fn HeelSearch.lean(self) -> Lean {
+internal inline fn HeelSearch.lean(self) -> Lean {
   upright = @air_load(0.0)
   found = @least_heel(upright)
   heel = found else @boat.crew.max_heel
@@ -89,7 +91,7 @@ fn HeelSearch.bracket(self, upright: AirLoad, from: Sample, to: Sample) -> (Samp
   none
 }
 
-fn HeelSearch.over_righting(self, moment: F64, heel: F64) -> F64 {
+inline fn HeelSearch.over_righting(self, moment: F64, heel: F64) -> F64 {
   unmet = moment - curve.at(@boat.hull.righting_moment, heel)
   if not unmet.is_finite() { fail Unsolved.no_convergence }
   unmet

@@ -45,7 +45,7 @@ internal fn Problem.probe(self, speed: F64, power: F64) -> Probe {
   Probe { power, motion, air, surplus, overload }
 }
 
-internal fn Problem.heel_search(self, speed: F64, power: F64) -> HeelSearch {
+internal inline fn Problem.heel_search(self, speed: F64, power: F64) -> HeelSearch {
   HeelSearch { boat: @boat, rig: @rig, power, apparent: @course.apparent(speed) }
 }
 
