@@ -2,7 +2,7 @@ import json
 import random
 import ./boatyard
 import ./cell
-import ./fleet
+import ./fleet { sail_named }
 import ./forces { Course }
 
 // Returns why the example is refused once `before` is replaced in it.
@@ -14,9 +14,10 @@ fn refusal(before: Str, after: Str) -> Text {
 test "the example is read, with its defaults" {
   boat = fleet.petrel()
   expect boat.sails.size == 8 and boat.combinations.size == 7
-  expect boat.sails[0].on_board and boat.sails[0].min_power == 0.4
-  expect boat.sails[0].size_at(0).area == 52.0 and boat.sails[0].size_at(2).area == 29.0
-  expect boat.sails[2].max_apparent_wind == 22.0
+  main = sail_named(boat, "Main")
+  expect main.on_board and main.min_power == 0.4
+  expect main.size_at(0).area == 52.0 and main.size_at(2).area == 29.0
+  expect sail_named(boat, "Light jib").max_apparent_wind == 22.0
 }
 
 test "a missing or misspelled limit is refused" {

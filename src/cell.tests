@@ -1,13 +1,13 @@
 import random
 import ./boat { Combination, Keel, Sail, SailSize, Windage }
 import ./boatyard
-import ./fleet
+import ./fleet { rig_named, sail_named }
 import ./model { Model }
 
 // Returns the combination's name, and the reef in its first sail.
 fn chosen(boat: Boat, wind: F64, angle: F64) -> (Text, Int)? {
   :sailing(choice) = solve(boat, Course { wind, angle }) else return none
-  ("{boat.combinations[choice.rig.combination].name}", choice.rig.sails[0].reef)
+  (fleet.name_of(boat, choice.rig), choice.rig.sails[0].reef)
 }
 
 test "she picks the sails that a sailor would" {
@@ -19,11 +19,8 @@ test "she picks the sails that a sailor would" {
 }
 
 test "she reefs where that's faster, though the full sail is within the limits" {
-  var boat = fleet.petrel()
-  expect chosen(boat, 20.0, 45.0) is some((_, reef)) and reef > 0
-  boat.sails[0].reefs = []
-  boat.combinations = [boat.combinations[1]]
-  expect chosen(boat, 20.0, 45.0) == ("J3", 0)
+  expect chosen(fleet.petrel(), 20.0, 45.0) is some((_, reef)) and reef > 0
+  expect chosen(fleet.petrel_under(["J3"]), 20.0, 45.0) == ("J3", 0)
 }
 
 test "the faster sail comes down just past its wind limit" {
@@ -33,7 +30,7 @@ test "the faster sail comes down just past its wind limit" {
 
 test "a sail that's ashore isn't chosen" {
   var boat = fleet.petrel()
-  boat.sails[6].on_board = false
+  sail_named(edit boat, "Runner").on_board = false
   expect chosen(boat, 12.0, 140.0) == ("A5", 0)
 }
 
@@ -56,9 +53,11 @@ test "a tie between reefs goes to the shallower" {
 
 // The light jib and the code zero can't take this wind, and the kites can't be set so close to it.
 test "the menu has each choice that sails, by combination and then by reef" {
-  found = menu(fleet.petrel(), Course { wind: 20.0, angle: 45.0 })
-  expect found.choices.map(choice => (Int(choice.rig.combination), Int(choice.rig.sails[0].reef)))
-    == [(1, 0), (1, 1), (1, 2), (5, 0), (5, 1), (5, 2), (6, 0)]
+  boat = fleet.petrel()
+  found = menu(boat, Course { wind: 20.0, angle: 45.0 })
+  expect found.choices.map(
+    choice => (fleet.name_of(boat, choice.rig), Int(choice.rig.sails[0].reef))
+  ) == [("J3", 0), ("J3", 1), ("J3", 2), ("SJ", 0), ("SJ", 1), ("SJ", 2), ("Storm", 0)]
   expect found.cell is :sailing(best) and found.choices.has(best)
 }
 
@@ -69,10 +68,9 @@ test "too much wind, no wind and head to wind are unsailable" {
 }
 
 test "a slower rig doesn't stand in for one that's unsolved" {
-  var boat = fleet.petrel()
-  boat.hull.resistance = boat.hull.resistance.filter(row => row.0 <= 9.0)
+  var boat = fleet.with_table_up_to(fleet.petrel(), 9.0)
   course = Course { wind: 20.0, angle: 150.0 }
-  expect trim.fastest(boat, rigs.all(boat)[3], course) is not none
+  expect trim.fastest(boat, rig_named(boat, "J3"), course) is not none
   expect solve(boat, course) == :unsolved(:beyond_table)
   expect menu(boat, course).choices.is_empty()
 }
@@ -80,11 +78,10 @@ test "a slower rig doesn't stand in for one that's unsolved" {
 // The spinnaker's tables start at 55°. Their first row, carried on to the 35° that she'd have
 // here, would drive her past the end of the resistance table.
 test "a sail that can't be set so close to the wind doesn't leave the cell unsolved" {
-  var boat = fleet.petrel()
-  boat.combinations = [boat.combinations[3], boat.combinations[6]]
+  var boat = fleet.with_only(fleet.petrel(), ["A2", "Storm"])
   course = Course { wind: 10.0, angle: 55.0 }
   with_whole_table = solve(boat, course)
-  boat.hull.resistance = boat.hull.resistance.filter(row => row.0 <= 6.0)
+  boat = fleet.with_table_up_to(boat, 6.0)
   expect with_whole_table is :sailing(whole)
     and solve(boat, course) is :sailing(short)
     and short.rig == whole.rig
@@ -140,9 +137,8 @@ test "no drive at all isn't taken for being near a balance" {
 // Her sails can't be eased. She balances at 16.5 knots, and again past 18, where she heels too far.
 // In between, the drag is never more than a little over the drive.
 test "a balance is found on a long, level stretch of resistance" {
-  var boat = fleet.flyer(2400.0, 2400.0, 2600.0, 3600.0)
-  boat.combinations = [boat.combinations[0]]
-  boat.sails[0].min_power = 1.0
+  var boat = fleet.with_only(fleet.flyer(2400.0, 2400.0, 2600.0, 3600.0), ["J1"])
+  sail_named(edit boat, "Main").min_power = 1.0
   expect solve(boat, Course { wind: 12.0, angle: 93.0 }) is :sailing(choice)
     and choice.motion.speed.is_near(16.49, 0.01)
 }
@@ -150,8 +146,7 @@ test "a balance is found on a long, level stretch of resistance" {
 // At full power she'd either stay below the hump at 10.7 knots, or fly and heel too far. She flies
 // within her heel limit only at about 78% of full power.
 test "a narrow range of powers in which she flies is found" {
-  var boat = fleet.flyer(2800.0, 2000.0, 2200.0, 2900.0)
-  boat.combinations = [boat.combinations[0]]
+  var boat = fleet.with_only(fleet.flyer(2800.0, 2000.0, 2200.0, 2900.0), ["J1"])
   boat.crew.max_heel = 10.0
   expect solve(boat, Course { wind: 12.0, angle: 112.0 }) is :sailing(choice)
     and choice.motion.speed.is_near(17.21, 0.01)
@@ -159,8 +154,7 @@ test "a narrow range of powers in which she flies is found" {
 
 // She has drive to spare only right at the dip after the hump, and only at about 85% of full power.
 test "so is one that lies around her best power, with no limit near" {
-  var boat = fleet.flyer(1800.0, 1100.0, 1200.0, 1600.0)
-  boat.combinations = [boat.combinations[5]]
+  var boat = fleet.with_only(fleet.flyer(1800.0, 1100.0, 1200.0, 1600.0), ["SJ"])
   expect solve(boat, Course { wind: 14.0, angle: 45.0 }) is :sailing(choice)
     and choice.motion.speed >= 14.0
 }
@@ -175,14 +169,12 @@ test "a boat whose stability peaks is eased to stay below the peak" {
 
 // At full power she's still gathering way when she tips over the peak, and then she slows.
 test "if she can't be eased out of tipping, and might sail on at her new heel, that's unsolved" {
-  var boat = fleet.petrel()
+  var boat = fleet.petrel_under(["J3"])
   boat.hull.righting_moment = [(0.0, 13000.0), (10.0, 60000.0), (15.0, 55000.0), (40.0, 120000.0)]
-  boat.combinations = [boat.combinations[1]]
-  boat.sails[0].reefs = []
   course = Course { wind: 14.0, angle: 58.0 }
   expect solve(boat, course) is :sailing(choice) and choice.motion.heel.is_near(10.0, 0.01)
 
-  boat.sails[0].min_power = 1.0
+  sail_named(edit boat, "Main").min_power = 1.0
   expect solve(boat, course) == :unsolved(:tips)
   boat.crew.max_heel = 12.0
   expect solve(boat, course) == :unsailable(:no_trim)
@@ -190,21 +182,29 @@ test "if she can't be eased out of tipping, and might sail on at her new heel, t
 
 // Eased below the peak, she's too fast for the sail's apparent wind limit, so that's no way out.
 test "so is tipping at a speed that no other trim matches" {
-  var boat = fleet.petrel()
+  var boat = fleet.petrel_under(["A2"])
   boat.hull.righting_moment = [(0.0, 0.0), (10.0, 80000.0), (15.0, 70000.0), (40.0, 80000.0)]
-  boat.hull.resistance = boat.hull.resistance.map(((x, y)) => (x, y / 2.0))
-  boat.combinations = [boat.combinations[3]]
-  boat.sails[0].reefs = []
-  boat.sails[0].max_apparent_wind = 18.0
+  boat.hull.resistance = boatyard.scaled(boat.hull.resistance, 0.5)
+  sail_named(edit boat, "Main").max_apparent_wind = 18.0
   expect solve(boat, Course { wind: 16.0, angle: 107.0 }) == :unsolved(:tips)
+}
+
+// Her main loses most of its lift from 35° to 36°.
+fn with_stepped_main() -> Boat {
+  var boat = fleet.petrel_under(["J3"])
+  sail_named(edit boat, "Main").lift = [
+    (0.0, 0.0),
+    (12.0, 1.35),
+    (35.0, 1.35),
+    (36.0, 0.5),
+    (180.0, 0.0),
+  ]
+  boat
 }
 
 // Heeling draws the wind ahead, to where her main has far more lift, and that heels her further.
 test "a jump in heel isn't blamed on a righting moment that has no peak there" {
-  var boat = fleet.petrel()
-  boat.combinations = [boat.combinations[1]]
-  boat.sails[0].reefs = []
-  boat.sails[0].lift = [(0.0, 0.0), (12.0, 1.35), (35.0, 1.35), (36.0, 0.5), (180.0, 0.0)]
+  var boat = with_stepped_main()
   if each(false, true) { boat.hull.righting_moment.push((90.0, 0.0)) }
 
   // Here she's held short of the step, so there's no jump.
@@ -212,20 +212,26 @@ test "a jump in heel isn't blamed on a righting moment that has no peak there" {
     and choice.motion.speed.is_near(8.295, 0.001)
     and choice.motion.heel.is_near(11.27, 0.01)
 
-  (boat.sails[0].min_power, boat.crew.max_heel) = (1.0, 40.0)
+  sail_named(edit boat, "Main").min_power = 1.0
+  boat.crew.max_heel = 40.0
   expect Model { ..model.trims(boat, 19.0, 53.0)[0], heel_step: 0.1 }.tipping_speed(8.0) is not none
   expect solve(boat, Course { wind: 19.0, angle: 53.0 }) == :unsolved(:no_convergence)
 }
 
 // With a little more power, her stalled main would fill and knock her down to 36°.
 test "the best trim is found just short of where a stalling sail tips her" {
-  var boat = fleet.petrel()
-  boat.combinations = [boat.combinations[0]]
+  var boat = fleet.petrel_under(["J1"])
   boat.hull.resistance = boatyard.scaled(boat.hull.resistance, 0.644)
   boat.hull.righting_moment = boatyard.scaled(boat.hull.righting_moment, 0.763)
-  boat.sails[0].reefs = []
-  boat.sails[0].lift = [(0.0, 0.0), (28.0, 1.35), (45.04, 1.35), (47.3, 0.856), (180.0, 0.856)]
-  (boat.sails[2].max_true_wind, boat.sails[2].max_apparent_wind) = (30.0, none)
+  sail_named(edit boat, "Main").lift = [
+    (0.0, 0.0),
+    (28.0, 1.35),
+    (45.04, 1.35),
+    (47.3, 0.856),
+    (180.0, 0.856),
+  ]
+  edit jib = sail_named(edit boat, "Light jib")
+  (jib.max_true_wind, jib.max_apparent_wind) = (30.0, none)
   boat.crew.max_heel = each(31.0, 40.0)
   expect solve(boat, Course { wind: 26.4, angle: 66.0 }) is :sailing(choice)
     and choice.motion.speed.is_near(9.08, 0.01)
@@ -234,10 +240,7 @@ test "the best trim is found just short of where a stalling sail tips her" {
 
 // Her heel jumps past a balance at about 8.45 knots, as her main fills.
 test "a jump in heel doesn't leave a cell unsolved if a steady trim is faster" {
-  var boat = fleet.petrel()
-  boat.combinations = [boat.combinations[1]]
-  boat.sails[0].reefs = []
-  boat.sails[0].lift = [(0.0, 0.0), (12.0, 1.35), (35.0, 1.35), (36.0, 0.5), (180.0, 0.0)]
+  var boat = with_stepped_main()
   expect solve(boat, Course { wind: 20.0, angle: 51.0 }) is :sailing(choice)
     and choice.motion.speed.is_near(8.51, 0.01)
 }
@@ -247,10 +250,10 @@ test "raising the heel limit never makes a cell unsailable, or slower" (seed: u6
   set_time_limit(240s)
   var rng = random.new(seed)
   for _ in 0..12 {
-    var boat = fleet.petrel()
+    var boat = fleet.without_reefs(fleet.petrel())
     boat.combinations = [boat.combinations[rng.below(boat.combinations.size)]]
     for edit sail in boat.sails {
-      sail = Sail { ..sail, reefs: [], max_true_wind: 60.0, max_apparent_wind: none }
+      sail = Sail { ..sail, max_true_wind: 60.0, max_apparent_wind: none }
     }
 
     boat.hull.resistance =
@@ -293,11 +296,9 @@ fn expect_no_loss(take boat: Boat, course: Course, limits: [F64]) {
 // At 60° of heel the wind would be so far ahead that her sails were aback, and pressed her the
 // other way. She never gets there, so allowing it changes nothing.
 test "sails that would be aback at the heel limit don't hide a lesser heel that holds her" {
-  var boat = fleet.petrel()
+  var boat = fleet.petrel_under(["J3"])
   boat.hull.righting_moment.push((60.0, 88000.0))
   boat.hull.heel_drag.push((60.0, 3.0))
-  boat.combinations = [boat.combinations[1]]
-  boat.sails[0].reefs = []
   for edit sail in boat.sails {
     sail.lift = [(20.0, -1.3), (26.0, 1.3), (90.0, 1.2), (180.0, 0.0)]
   }
@@ -328,7 +329,7 @@ test "a table that ends before she can pinch along leaves the cell unsolved" {
   var boat = fleet.petrel()
   course = Course { wind: 30.0, angle: 28.0 }
   expect solve(boat, course) is :sailing(choice) and choice.motion.speed > 6.0
-  boat.hull.resistance = boat.hull.resistance.filter(row => row.0 <= 4.0)
+  boat = fleet.with_table_up_to(boat, 4.0)
   expect solve(boat, course) == :unsolved(:beyond_table)
 }
 
@@ -338,7 +339,7 @@ test "so does one that ends before her heel comes back within the limit" {
   boat.crew.max_heel = 8.0
   course = Course { wind: 44.0, angle: 92.0 }
   expect solve(boat, course) is :sailing(choice) and choice.motion.speed > 8.0
-  boat.hull.resistance = boat.hull.resistance.filter(row => row.0 <= 4.0)
+  boat = fleet.with_table_up_to(boat, 4.0)
   expect solve(boat, course) == :unsolved(:beyond_table)
 }
 
@@ -353,7 +354,7 @@ test "the faster of two balances within one step is found" {
   boat.hull.resistance =
     (boat.hull.resistance + [(40.0, 55000.0), (70.0, 200000.0)]).map(((x, y)) => (x, 1.14 * y))
   boat.combinations = [Combination { name: "Jib", sails: ["Light jib"] }]
-  edit sail = boat.sails[2]
+  edit sail = sail_named(edit boat, "Light jib")
   sail.size = SailSize { area: 52.36, center: 7.42, head: 19.09 }
   (sail.min_power, sail.max_true_wind, sail.max_apparent_wind) = (0.55, 60.0, none)
   expect solve(boat, Course { wind: 31.68, angle: 115.0 }) is :sailing(choice)

@@ -2,6 +2,7 @@
 // planner's code. A choice's speed is the cell of a boat that has no other sails or reefs.
 import ./boat { Boat, Sail }
 import ./cell
+import ./fleet
 import ./forces { Course }
 import ./page
 
@@ -50,14 +51,8 @@ fn Request.reason(self, wind: Int) -> Text {
   }
 }
 
-fn Request.with_only(self, combination: Str) -> Boat {
-  var boat = copy @boat
-  boat.combinations.retain(listed => listed.name == combination)
-  boat
-}
-
 fn Request.expect_carried(self, label: Str, from: Int, to: Int, hold: Int, loss: Str) {
-  var dressed = @with_only(label.cut(' ').0)
+  var dressed = fleet.with_only(@boat, [label.cut(' ').0])
   dressed.sails =
     page.read_label(@boat, label).map(((sail, size)) => Sail { ..sail, size, reefs: [] })
 
@@ -86,7 +81,8 @@ fn Request.fewest_swaps(self) -> Int {
     }
 
     good = names.filter(name => {
-      @speed(@with_only(name), wind) is some(speed) and speed >= fastest * (1.0 - @slack / 100.0)
+      @speed(fleet.with_only(@boat, [name]), wind) is some(speed)
+        and speed >= fastest * (1.0 - @slack / 100.0)
     })
 
     lasting.retain(name => good.has(name))

@@ -5,7 +5,7 @@ import server/scenarios { CommandResult, run_command, write_file }
 import ./boatyard
 import ./changes
 import ./curve
-import ./fleet
+import ./fleet { sail_named }
 import ./page { Request }
 
 fn with_tool(scene: fn()) {
@@ -113,9 +113,7 @@ test "the details are added on request" with scenarios {
 
 // Runs the command on the example's main and heavy jib, with these changes to her file.
 fn run_changed(changes: [(Str, Str)], options: Str) -> CommandResult {
-  var boat = fleet.petrel()
-  boat.sails[0].reefs = []
-  boat.combinations = [boat.combinations[1]]
+  var boat = fleet.petrel_under(["J3"])
   var source = json.encode(boat)
   for (before, after) in changes { source = source.replace(before, after) }
   write_file("changed.json", source)
@@ -179,7 +177,7 @@ test "negative drag, or an invisible character in a name, prints no tables" with
 }
 
 test "a cell where she tips says so, in the list and in the details" with scenarios {
-  var boat = fleet.petrel()
+  var boat = fleet.petrel_under(["J3", "C0"])
   boat.hull.righting_moment = [
     (0.0, 13000.0),
     (10.0, 38000.0),
@@ -187,8 +185,6 @@ test "a cell where she tips says so, in the list and in the details" with scenar
     (20.0, 59000.0),
     (30.0, 75000.0),
   ]
-  boat.sails[0].reefs = []
-  boat.combinations = [boat.combinations[1], boat.combinations[2]]
   scenarios.run(main, autostart: false, files: [("dip.json", json.encode(boat))], () => {
     printed = run_command("dip.json --winds 10 --angles 68,69,70 --details").stdout
     reason = "she would tip past a peak in her stability"
@@ -286,9 +282,7 @@ test "it does without the sails that are ashore, and keeps a lower heel limit" w
 }
 
 test "it has no choice where a cell is unsolved, and holds none there" with scenarios {
-  var boat = fleet.petrel()
-  boat.hull.resistance = boat.hull.resistance.filter(row => row.0 <= 12.0)
-  boat.combinations = [boat.combinations[1], boat.combinations[3], boat.combinations[5]]
+  var boat = fleet.with_table_up_to(fleet.with_only(fleet.petrel(), ["J3", "A2", "SJ"]), 12.0)
   printed = changes_table(boat, "--winds 22 --angles 140 --details", "--changes 16-32")
   expect printed == """
     SAIL CHANGES WITHIN 1%
@@ -385,8 +379,7 @@ test "so does her plan of sail changes" (seed: u64) with scenarios {
 
 test "the best angles and the unsolved ones don't depend on which angles are printed"
     with scenarios {
-  var boat = fleet.plain()
-  boat.hull.resistance = [(0.0, 0.0), (4.0, 400.0)]
+  var boat = fleet.plain_up_to(4.0)
   scenarios.run(main, autostart: false, files: [("short.json", json.encode(boat))], () => {
     one = run_command("short.json --winds 12 --angles 0").stdout
     usual = run_command("short.json --winds 12").stdout
@@ -427,8 +420,7 @@ test "--polar prints the router's file, and nothing else" with scenarios {
 }
 
 test "an unsolved cell's 0.00 comes with a warning, which stays out of the file" with scenarios {
-  var boat = fleet.plain()
-  boat.hull.resistance = [(0.0, 0.0), (4.0, 400.0)]
+  var boat = fleet.plain_up_to(4.0)
   scenarios.run(main, autostart: false, files: [("short.json", json.encode(boat))], () => {
     expect run_command("short.json --polar --winds 12,10 --angles 180,110,0") == CommandResult {
       exit_code: 0,
@@ -482,9 +474,7 @@ test "a drawn boat's polar file is her BOAT SPEED table, retyped" (seed: u64) wi
   var written = boatyard.draw_boat(edit rng)
 
   // She outruns a short table, which leaves cells unsolved.
-  if rng.chance(0.5) {
-    written.hull.resistance = written.hull.resistance.filter(row => row.0 <= 6.0)
-  }
+  if rng.chance(0.5) { written = fleet.with_table_up_to(written, 6.0) }
 
   var boat = copy written
   run = "drawn.json" + draw_restrictions(edit rng, edit boat)
@@ -550,7 +540,7 @@ test "no reef is put in where the code zero's limit holds her to the same speed"
 test "nor is a sail changed where the main's limit does" with scenarios {
   set_time_limit(120s)
   var boat = fleet.petrel()
-  boat.sails[0].max_apparent_wind = 30.0
+  sail_named(edit boat, "Main").max_apparent_wind = 30.0
   printed = run_on(boat, "--winds 25 --angles 64,65,66").stdout
   expect rows_of(printed, "BOAT SPEED") == ["64° 8.92", "65° 9.10", "66° 9.28"]
   expect rows_of(printed, "SAIL CHART") == ["64° J3", "65° J3", "66° J3"]

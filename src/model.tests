@@ -6,7 +6,7 @@ import random
 import ./boat { Boat, Combination, Keel, Sail, SailSize, Windage }
 import ./boatyard
 import ./cell { Choice }
-import ./fleet
+import ./fleet { sail_named }
 import ./forces { Course }
 
 const knot: F64 = 0.514444444444
@@ -297,10 +297,6 @@ pub fn trims(boat: Boat, wind: F64, angle: F64) -> List<Model> {
   models
 }
 
-fn sail_named(boat: Boat, name: Str) -> Sail {
-  boat.sails.first_where(sail => sail.name == name) else panic("she has no such sail")
-}
-
 fn dressings(sails: [Sail]) -> List<List<(Sail, SailSize)>> {
   first = sails.first() else return [[]]
   dressings(sails[1..]).flat_map(rest => {
@@ -404,8 +400,7 @@ test "the drawn boats include what the example lacks" {
 
 test "with a short resistance table, she's unsolved just where she'd outrun it" {
   set_time_limit(120s)
-  var boat = fleet.petrel()
-  boat.hull.resistance = boat.hull.resistance.filter(row => row.0 <= 8.0)
+  var boat = fleet.with_table_up_to(fleet.petrel(), 8.0)
   (wind, angle, is_unsolved) = each(
     (12.0, 48.0, false),
     (12.0, 49.0, true),
@@ -442,11 +437,11 @@ test "a balance is found just short of the stall" {
 // She's too slow for her keel at the least power, and at all the other trial powers she has too
 // much apparent wind at the end of the table. Those all break the limit by the same amount.
 test "a trim is found below a run of powers that tie" {
-  var boat = fleet.petrel()
-  boat.hull.resistance = scaled(boat.hull.resistance.filter(row => row.0 <= 5.0), 6)
+  var boat = fleet.with_table_up_to(fleet.petrel(), 5.0)
+  boat.hull.resistance = scaled(boat.hull.resistance, 6)
   boat.hull.windage.area = 1.5
   boat.combinations = [Combination { name: "C0", sails: ["Code zero"] }]
-  edit sail = boat.sails[5]
+  edit sail = sail_named(edit boat, "Code zero")
   sail.size.area = 45.0
   (sail.min_power, sail.max_true_wind, sail.max_apparent_wind) = (0.1, 20.0, 20.3)
   expect cell.solve(boat, Course { wind: 19.1, angle: 78.0 }) is :sailing(_)
@@ -456,18 +451,16 @@ test "a trim is found below a run of powers that tie" {
 // Below the hump she stalls her keel unless she's well eased, which is the best of the trial
 // powers. But over a narrow range just short of full power, she planes within her heel limit.
 test "a faster trim is found far from the best trial power" {
-  var boat = fleet.petrel()
+  var boat = fleet.petrel_under(["J3"])
   boat.crew.max_heel = 7.06
   boat.keel = Keel { area: 2.11, span: 1.75, depth: 0.17, stall_leeway: 3.56 }
   boat.hull.windage = Windage { area: 0.58, height: 1.18 }
   boat.hull.righting_moment = [(0.0, 20020.0), (10.0, 58520.0), (40.0, 130900.0)]
   boat.hull.resistance =
     boat.hull.resistance.map(((x, y)) => (x, y * if x > 11.0 { 1.1094 } else { 1.29 }))
-  boat.sails[0].size = SailSize { area: 46.28, center: 8.11, head: 17.45 }
-  boat.sails[0].reefs = []
-  boat.sails[3].size = SailSize { area: 18.07, center: 4.59, head: 11.84 }
-  boat.sails[3].min_power = 0.46
-  boat.combinations = [boat.combinations[1]]
+  sail_named(edit boat, "Main").size = SailSize { area: 46.28, center: 8.11, head: 17.45 }
+  sail_named(edit boat, "Heavy jib").size = SailSize { area: 18.07, center: 4.59, head: 11.84 }
+  sail_named(edit boat, "Heavy jib").min_power = 0.46
   expect cell.solve(boat, Course { wind: 24.32, angle: 90.0 }) is :sailing(choice)
     and choice.motion.speed > 12.0
   expect_agreement(boat, 24.32, 90.0)

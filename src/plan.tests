@@ -38,10 +38,9 @@ test "a gap ends a row and its hold, and has a row for each reason" {
 test "the storm jib is only set once, where the chart would set it twice" {
   boat = fleet.petrel()
   range = Range { first: 14, last: 30 }
-  storm_jib = 5
   (slack, times): (F64, Int) = each((0.0, 2), (1.0, 1))
   is_up = solve(boat, 60, range, slack).rows.map(row => {
-    row.advice is :carry(rig, _, _) and rig.combination == storm_jib
+    row.advice is :carry(rig, _, _) and fleet.name_of(boat, rig) == "SJ"
   })
 
   expect is_up.split_where(up => not up).count(run => not run.is_empty()) == times

@@ -1,4 +1,4 @@
-import ./fleet
+import ./fleet { sail_named }
 import ./forces { Motion }
 import ./rig { Hoisted }
 
@@ -20,7 +20,7 @@ fn made_up_polars() -> List<Polar> {
 
 test "each cell is printed under its own wind and angle" {
   var boat = fleet.petrel()
-  boat.sails[5].on_board = false
+  sail_named(edit boat, "Code zero").on_board = false
   expect page(boat, made_up_polars(), [10, 60, 120]) == """
     Petrel (an invented 12 m racer)
     Heel limit 25°. Winds are true, and speeds are in knots.
@@ -68,7 +68,7 @@ test "each cell is printed under its own wind and angle" {
 
 test "with two sails that reef, the label says which is reefed" {
   var boat = fleet.petrel()
-  boat.sails[3].reefs = [boat.sails[4].size]
+  sail_named(edit boat, "Heavy jib").reefs = [sail_named(boat, "Storm jib").size]
   expect chart_label(boat, sailing(1, [(0, 0), (3, 1)], 8.0)) == "J3 r0/1"
   expect chart_label(boat, sailing(1, [(0, 0), (3, 0)], 8.0)) == "J3"
 }

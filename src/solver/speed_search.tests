@@ -4,6 +4,7 @@ import ../fleet
 import ../model { Model }
 import ../rig as rigs
 
+// She sails under her first combination, with no reefs in.
 fn at_full_power(boat: Boat, wind: F64, angle: F64) -> Outcome {
   solve(boat, rigs.all(boat)[0], Course { wind, angle }, 1.0)
 }
@@ -114,14 +115,12 @@ test "no row of a measured table hides a faster balance" (seed: u64) {
 }
 
 test "outrunning the resistance table is unsolved" {
-  var boat = fleet.plain()
-  boat.hull.resistance = [(0.0, 0.0), (3.0, 300.0)]
+  var boat = fleet.plain_up_to(3.0)
   expect at_full_power(boat, 20.0, 120.0) fails :beyond_table
 }
 
 test "it's still unsolved if more speed might bring her within a limit" {
-  var boat = fleet.plain()
-  boat.hull.resistance = [(0.0, 0.0), (3.0, 300.0)]
+  var boat = fleet.plain_up_to(3.0)
   boat.sails[0].max_apparent_wind = 15.0
   expect at_full_power(boat, 20.0, 180.0) fails :beyond_table
 
@@ -136,7 +135,7 @@ test "a keel that's stalled at the end of the table might bite at more speed" {
   var boat = fleet.plain()
   boat.keel.stall_leeway = 1.0
   expect motion_of(at_full_power(boat, 20.0, 90.0)).speed > 3.0
-  boat.hull.resistance = [(0.0, 0.0), (3.0, 300.0)]
+  boat.hull.resistance = fleet.plain_up_to(3.0).hull.resistance
   expect at_full_power(boat, 20.0, 90.0) fails :beyond_table
 }
 

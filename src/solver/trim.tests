@@ -1,13 +1,11 @@
 import random
 import ../boatyard
 import ../curve
-import ../fleet
+import ../fleet { rig_named, sail_named }
 import ../rig as rigs
 
-const heavy_jib = 3  // The position of the rig with a full main and the heavy jib.
-
 fn trim_of(boat: Boat, wind: F64, angle: F64) -> Trim? {
-  fastest(boat, rigs.all(boat)[heavy_jib], Course { wind, angle })
+  fastest(boat, rig_named(boat, "J3"), Course { wind, angle })
 }
 
 test "nothing is eased in light air" { expect trim_of(fleet.petrel(), 6.0, 70.0)?.power == 1.0 }
@@ -16,7 +14,7 @@ test "she's eased for speed alone, when no limit asks for it" {
   var boat = fleet.petrel()
   boat.crew.max_heel = 40.0
   course = Course { wind: 16.0, angle: 40.0 }
-  expect speed_search.solve(boat, rigs.all(boat)[heavy_jib], course, 1.0) is :sailing(full)
+  expect speed_search.solve(boat, rig_named(boat, "J3"), course, 1.0) is :sailing(full)
     and trim_of(boat, 16.0, 40.0) is some(eased)
     and eased.power < 1.0
     and eased.motion.speed > full.speed
@@ -30,7 +28,7 @@ test "she's eased just enough to keep the heel limit" {
 
 test "there's no trim if easing all the way isn't enough" {
   var boat = fleet.petrel()
-  boat.sails[0].min_power = each(0.95, 1.0)
+  sail_named(edit boat, "Main").min_power = each(0.95, 1.0)
   expect trim_of(boat, 25.0, 50.0) is none
 }
 
@@ -76,7 +74,9 @@ test "where there's no lift to ease, she's at full power" (seed: u64) {
     course = Course { wind, angle: F64(degree) }
     trim = trim_of(boat, wind, course.angle) else continue
     angle = course.apparent(trim.motion.speed).heeled(trim.motion.heel).angle()
-    if [0, 3].all(at => curve.at(boat.sails[at].lift, angle) <= 0.0) { expect trim.power == 1.0 }
+    if ["Main", "Heavy jib"].all(name => curve.at(sail_named(boat, name).lift, angle) <= 0.0) {
+      expect trim.power == 1.0
+    }
   }
 }
 
@@ -92,7 +92,14 @@ test "so is she if her lift stops at zero, and never goes below it" {
 
 test "no power in steps of 1% is faster" {
   boat = fleet.petrel()
-  rig = rigs.all(boat)[each(0, 5, 6, 9, 12, 18)]
+  rig = each(
+    rig_named(boat, "J1"),
+    rig_named(boat, "J3", [("Main", 2)]),
+    rig_named(boat, "C0"),
+    rig_named(boat, "A2"),
+    rig_named(boat, "A5"),
+    rig_named(boat, "Storm"),
+  )
   course = Course { wind: each(6.0, 14.0, 28.0), angle: each(30.0, 45.0, 80.0, 120.0, 170.0) }
   found = fastest(boat, rig, course)
 
