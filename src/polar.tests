@@ -1,16 +1,8 @@
 import ./fleet
-import ./forces { Motion }
-import ./rig { Rig }
+import ./made_up
 
-// Makes up a polar that's unsailable except at the given angles.
 fn polar_with(speeds: [(Int, F64)]) -> Polar {
-  var cells = List.filled(181, Cell.unsailable(:no_trim))
-  for (angle, speed) in speeds {
-    motion = Motion { speed, heel: 0.0, leeway: 0.0 }
-    cells[angle] = :sailing(Choice { rig: Rig { combination: 0, sails: [] }, power: 1.0, motion })
-  }
-
-  Polar { wind: 10.0, cells }
+  made_up.polar(10.0, speeds.map(((angle, speed)) => (angle, made_up.sailing(speed))))
 }
 
 test "the best angle makes the most progress, and needn't be the fastest or the closest" {

@@ -1,21 +1,24 @@
-import ./fleet { sail_named }
-import ./forces { Motion }
-import ./rig { Hoisted }
+import ./fleet { rig_named, sail_named }
+import ./made_up
 
-fn sailing(combination: Size, sails: [(Size, Size)], speed: F64) -> Cell {
-  rig = Rig { combination, sails: sails.map(((sail, reef)) => Hoisted { sail, reef }) }
-  :sailing(Choice { rig, power: 0.8, motion: Motion { speed, heel: 21.04, leeway: -0.01 } })
+// Her heel and leeway both need rounding, and the leeway would round to -0.
+fn heeled(speed: F64, rig: Rig) -> Cell {
+  :sailing(made_up.choice(speed, rig, power: 0.8, heel: 21.04, leeway: -0.01))
 }
 
-// Every kind of cell, with no solver behind it.
+// Every kind of cell, for the example.
 fn made_up_polars() -> List<Polar> {
-  var light = List.filled(181, Cell.unsailable(:no_trim)), heavy = copy light
-  light[60] = sailing(0, [(0, 0), (2, 0)], 6.0)
-  light[120] = sailing(3, [(0, 0), (6, 0)], 7.0)
-  heavy[60] = sailing(1, [(0, 2), (3, 0)], 8.0)
-  heavy[61] = :unsolved(:no_convergence)
-  for angle in 120..=180 { heavy[angle] = :unsolved(:beyond_table) }
-  [Polar { wind: 7.5, cells: light }, Polar { wind: 25.0, cells: heavy }]
+  boat = fleet.petrel()
+  light: List<(Int, Cell)> = [
+    (60, heeled(6.0, rig_named(boat, "J1"))),
+    (120, heeled(7.0, rig_named(boat, "A2"))),
+  ]
+  var heavy: List<(Int, Cell)> = [
+    (60, heeled(8.0, rig_named(boat, "J3", [("Main", 2)]))),
+    (61, :unsolved(:no_convergence)),
+  ]
+  for angle in 120..=180 { heavy.push((angle, :unsolved(:beyond_table))) }
+  [made_up.polar(7.5, light), made_up.polar(25.0, heavy)]
 }
 
 test "each cell is printed under its own wind and angle" {
@@ -69,8 +72,9 @@ test "each cell is printed under its own wind and angle" {
 test "with two sails that reef, the label says which is reefed" {
   var boat = fleet.petrel()
   sail_named(edit boat, "Heavy jib").reefs = [sail_named(boat, "Storm jib").size]
-  expect chart_label(boat, sailing(1, [(0, 0), (3, 1)], 8.0)) == "J3 r0/1"
-  expect chart_label(boat, sailing(1, [(0, 0), (3, 0)], 8.0)) == "J3"
+  reefed = rig_named(boat, "J3", [("Heavy jib", 1)])
+  expect chart_label(boat, heeled(8.0, reefed)) == "J3 r0/1"
+  expect chart_label(boat, heeled(8.0, rig_named(boat, "J3"))) == "J3"
 }
 
 test "the details give the apparent wind, or the reason that there's no answer" {
@@ -92,9 +96,8 @@ test "a figure that's on its limit is never rounded past it" {
   boat.sails[0].max_apparent_wind = 17.96
 
   (side, sign): (F64, Str) = each((1.0, ""), (-1.0, "-"))
-  motion = Motion { speed: 6.0, heel: side * 12.26, leeway: side * 4.07 }
-  rig = Rig { combination: 0, sails: [Hoisted { sail: 0, reef: 0 }] }
-  cells = List.filled(181, Cell.sailing(Choice { rig, power: 0.404, motion }))
-  row = details(boat, Polar { wind: 23.96, cells }, [180]).lines()[2]
+  rig = rig_named(boat, "Only")
+  choice = made_up.choice(6.0, rig, power: 0.404, heel: side * 12.26, leeway: side * 4.07)
+  row = details(boat, made_up.polar(23.96, [(180, :sailing(choice))]), [180]).lines()[2]
   expect row.words().list().join(" ") == "180° 17.9 180.0° 6.00 {sign}12.2° {sign}4.0° 41% Only"
 }
