@@ -5,7 +5,7 @@ import random { Rng }
 import ./boat { Boat, Combination, Crew, Hull, Keel, Sail, SailSize, Windage }
 import ./boat_file
 import ./curve { Curve, SignedCurve }
-import ./fleet
+import ./fleet { sail_named }
 
 // She's read back from a file, so she's a boat that the program accepts.
 pub fn draw_boat(edit rng: Rng) -> Boat {
@@ -196,4 +196,17 @@ pub fn cut(rows: SignedCurve, from: F64, to: F64) -> SignedCurve {
 // It has two decimal places, which is more than most of the page has.
 pub fn number(edit rng: Rng, low: F64, high: F64) -> F64 {
   ((low + (high - low) * rng.float()) * 100.0).round() / 100.0
+}
+
+test "the drawn boats include what the example lacks" {
+  var rng = random.new(1), boats = List<Boat>()
+  for _ in 0..20 { boats.push(draw_boat(edit rng)) }
+  outfits = boats.flat_map(boat => {
+    boat.combinations.map(combination => combination.sails.map(name => sail_named(boat, name)))
+  })
+
+  expect [1, 2, 3].all(count => outfits.any(sails => sails.size == count))
+  expect outfits.any(sails => sails.count(sail => not sail.reefs.is_empty()) >= 2)
+  expect outfits.any(sails => sails.any(sail => sail.lift[0].0 != sail.drag[0].0))
+  expect boats.any(boat => boat.hull.resistance.all(row => row.0 < 10.0))
 }

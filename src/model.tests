@@ -1,13 +1,10 @@
-// Compares cells with a slow model on generated boats. The model calls none of the program's
-// physics or searches. It works with vectors in space, bisects for heel, and steps through speeds
-// and powers.
+// A slow model of how she sails, for the tests to compare with. It calls none of the program's
+// physics or searches, and has to stay that way, or one slip would change both. It works with
+// vectors in space, bisects for heel, and steps through speeds and powers.
 import math { pi }
-import random
-import ./boat { Boat, Combination, Keel, Sail, SailSize, Windage }
-import ./boatyard
+import ./boat { Boat, Sail, SailSize }
 import ./cell { Choice }
 import ./fleet { sail_named }
-import ./forces { Course }
 
 const knot: F64 = 0.514444444444
 
@@ -220,6 +217,21 @@ pub fn Model.tipping_speed(self, floor: F64) -> F64? {
   none
 }
 
+// Says whether some power holds her steadily at this speed, within every limit.
+pub fn Model.can_hold(self, speed: F64) -> Bool {
+  for percent in 1..=100 {
+    more = Model { ..self, power: F64(percent) / 100.0 }
+    pair = [Model { ..self, power: F64(percent - 1) / 100.0 }.held_at(speed), more.held_at(speed)]
+    if pair.all(state => state.is_allowed and state.heel.abs() < @boat.crew.max_heel)
+        and pair[0].surplus() * pair[1].surplus() < 0.0
+        and more.held_at(speed - 0.005).surplus() > pair[1].surplus() + 1e-4 {
+      return true
+    }
+  }
+
+  false
+}
+
 // At the table's last speed she's within every limit, and still gathering way.
 fn Model.surely_outruns(self) -> Bool {
   state = @held_at(@top_speed())
@@ -258,27 +270,6 @@ fn Model.may_outrun_nearby(self) -> Bool {
   false
 }
 
-type Tenths = Int where 4 <= it <= 20
-type Wind = Int where 2 <= it <= 45
-type Angle = Int where 0 <= it <= 180
-type Heel = Int where 3 <= it <= 40
-
-data Variation { stiffness: Tenths, keel: Tenths, resistance: Tenths, max_heel: Heel, ashore: u8 }
-
-fn varied(variation: Variation) -> Boat {
-  var boat = fleet.petrel()
-  boat.crew.max_heel = F64(variation.max_heel)
-  boat.keel.area *= F64(variation.keel) / 10.0
-  boat.hull.righting_moment = scaled(boat.hull.righting_moment, variation.stiffness)
-  boat.hull.resistance = scaled(boat.hull.resistance, variation.resistance)
-  for at, edit sail in boat.sails { sail.on_board = at != Int(variation.ashore) % 12 }
-  boat
-}
-
-fn scaled(rows: [(F64, F64)], tenths: Int) -> List<(F64, F64)> {
-  rows.map(((x, y)) => (x, y * F64(tenths) / 10.0))
-}
-
 // Every choice of sails and reefs that may be set, at powers from the least to the most.
 pub fn trims(boat: Boat, wind: F64, angle: F64) -> List<Model> {
   var models = List<Model>()
@@ -306,7 +297,7 @@ fn dressings(sails: [Sail]) -> List<List<(Sail, SailSize)>> {
 
 // The sails come from the combination's names, as they would for the crew, and only the reefs come
 // from the rig.
-fn model_of(boat: Boat, wind: F64, angle: F64, choice: Choice) -> Model {
+pub fn of_choice(boat: Boat, wind: F64, angle: F64, choice: Choice) -> Model {
   sails = boat.combinations[choice.rig.combination].sails.map(name => {
     hoisted = choice.rig.sails.first_where(hoisted => boat.sails[hoisted.sail].name == name)
       else panic("the rig lacks one of its combination's sails")
@@ -328,190 +319,4 @@ pub fn expect_unbeaten(rivals: [Model], speed: F64?) {
 
 pub fn expect_outrun(rivals: [Model]) {
   expect rivals.any(rival => rival.may_outrun()) or rivals.any(rival => rival.may_outrun_nearby())
-}
-
-fn expect_agreement(boat: Boat, wind: F64, angle: F64) {
-  rivals = trims(boat, wind, angle)
-  match cell.solve(boat, Course { wind, angle }) {
-    :sailing(choice) => {
-      state = model_of(boat, wind, angle, choice).held_at(choice.motion.speed)
-      expect state.is_allowed
-      expect state.surplus().is_near(0.0, 1e-3)
-      expect state.heel.is_near(choice.motion.heel, 0.001)
-      expect state.leeway.is_near(choice.motion.leeway, 0.001)
-      expect_unbeaten(rivals, choice.motion.speed)
-    }
-    :unsailable(reason) => {
-      expect (reason == :no_sails) == rivals.is_empty()
-      expect_unbeaten(rivals, none)
-    }
-    :unsolved(reason) => {
-      expect reason == :beyond_table
-      expect_outrun(rivals)
-    }
-  }
-}
-
-test "a cell balances, keeps the limits, and can't be beaten" (
-  variation: Variation,
-  wind: Wind,
-  angle: Angle,
-) {
-  set_time_limit(240s)
-  expect_agreement(varied(variation), F64(wind), F64(angle))
-}
-
-test "so does a cell of a boat with her own sails, limits and combinations" (seed: u64) {
-  set_time_limit(240s)
-  var rng = random.new(seed)
-  boat = boatyard.draw_boat(edit rng)
-  for _ in 0..4 {
-    expect_agreement(boat, boatyard.draw_wind(edit rng, boat), F64(rng.between(15, 180)))
-  }
-}
-
-test "so does one whose sails have lift below zero" (seed: u64) {
-  set_time_limit(240s)
-  var rng = random.new(seed), boat = boatyard.draw_boat(edit rng)
-  boatyard.draw_negative_lift(edit rng, edit boat)
-  for _ in 0..4 {
-    expect_agreement(boat, boatyard.draw_wind(edit rng, boat), F64(rng.between(15, 180)))
-  }
-}
-
-test "so do the example's cells, all around the compass" {
-  set_time_limit(120s)
-  wind: F64 = each(6.0, 14.0, 22.0, 40.0)
-  expect_agreement(fleet.petrel(), wind, F64(each(20, 25, 30, 40, 60, 90, 110, 135, 160, 180)))
-}
-
-test "the drawn boats include what the example lacks" {
-  var rng = random.new(1), boats = List<Boat>()
-  for _ in 0..20 { boats.push(boatyard.draw_boat(edit rng)) }
-  outfits = boats.flat_map(boat => {
-    boat.combinations.map(combination => combination.sails.map(name => sail_named(boat, name)))
-  })
-
-  expect [1, 2, 3].all(count => outfits.any(sails => sails.size == count))
-  expect outfits.any(sails => sails.count(sail => not sail.reefs.is_empty()) >= 2)
-  expect outfits.any(sails => sails.any(sail => sail.lift[0].0 != sail.drag[0].0))
-  expect boats.any(boat => boat.hull.resistance.all(row => row.0 < 10.0))
-}
-
-test "with a short resistance table, she's unsolved just where she'd outrun it" {
-  set_time_limit(120s)
-  var boat = fleet.with_table_up_to(fleet.petrel(), 8.0)
-  (wind, angle, is_unsolved) = each(
-    (12.0, 48.0, false),
-    (12.0, 49.0, true),
-    (12.0, 148.0, true),
-    (12.0, 149.0, false),
-    (30.0, 35.0, false),
-    (30.0, 180.0, true),
-  )
-  expect (cell.solve(boat, Course { wind, angle }) is :unsolved(_)) == is_unsolved
-  expect_agreement(boat, wind, angle)
-}
-
-// A wider search found this one, which was wrongly called unsailable.
-test "a balance is found when it lies between two trial speeds" {
-  boat = varied(Variation { stiffness: 14, keel: 15, resistance: 18, max_heel: 40, ashore: 9 })
-  expect cell.solve(boat, Course { wind: 3.0, angle: 28.0 }) is :sailing(_)
-  expect_agreement(boat, 3.0, 28.0)
-}
-
-// So was this one, where only a narrow range of powers drives her.
-test "a trim is found when it lies between two trial powers" {
-  boat = varied(Variation { stiffness: 16, keel: 16, resistance: 16, max_heel: 27, ashore: 8 })
-  expect cell.solve(boat, Course { wind: 13.0, angle: 25.0 }) is :sailing(_)
-  expect_agreement(boat, 13.0, 25.0)
-}
-
-// And this one, where the keel is about to stall.
-test "a balance is found just short of the stall" {
-  boat = varied(Variation { stiffness: 13, keel: 12, resistance: 16, max_heel: 16, ashore: 5 })
-  expect cell.solve(boat, Course { wind: 13.0, angle: 25.0 }) is :sailing(_)
-  expect_agreement(boat, 13.0, 25.0)
-}
-
-// She's too slow for her keel at the least power, and at all the other trial powers she has too
-// much apparent wind at the end of the table. Those all break the limit by the same amount.
-test "a trim is found below a run of powers that tie" {
-  var boat = fleet.with_table_up_to(fleet.petrel(), 5.0)
-  boat.hull.resistance = scaled(boat.hull.resistance, 6)
-  boat.hull.windage.area = 1.5
-  boat.combinations = [Combination { name: "C0", sails: ["Code zero"] }]
-  edit sail = sail_named(edit boat, "Code zero")
-  sail.size.area = 45.0
-  (sail.min_power, sail.max_true_wind, sail.max_apparent_wind) = (0.1, 20.0, 20.3)
-  expect cell.solve(boat, Course { wind: 19.1, angle: 78.0 }) is :sailing(_)
-  expect_agreement(boat, 19.1, 78.0)
-}
-
-// Below the hump she stalls her keel unless she's well eased, which is the best of the trial
-// powers. But over a narrow range just short of full power, she planes within her heel limit.
-test "a faster trim is found far from the best trial power" {
-  var boat = fleet.petrel_under(["J3"])
-  boat.crew.max_heel = 7.06
-  boat.keel = Keel { area: 2.11, span: 1.75, depth: 0.17, stall_leeway: 3.56 }
-  boat.hull.windage = Windage { area: 0.58, height: 1.18 }
-  boat.hull.righting_moment = [(0.0, 20020.0), (10.0, 58520.0), (40.0, 130900.0)]
-  boat.hull.resistance =
-    boat.hull.resistance.map(((x, y)) => (x, y * if x > 11.0 { 1.1094 } else { 1.29 }))
-  sail_named(edit boat, "Main").size = SailSize { area: 46.28, center: 8.11, head: 17.45 }
-  sail_named(edit boat, "Heavy jib").size = SailSize { area: 18.07, center: 4.59, head: 11.84 }
-  sail_named(edit boat, "Heavy jib").min_power = 0.46
-  expect cell.solve(boat, Course { wind: 24.32, angle: 90.0 }) is :sailing(choice)
-    and choice.motion.speed > 12.0
-  expect_agreement(boat, 24.32, 90.0)
-}
-
-// Says whether some power holds her steadily at this speed, within every limit.
-fn Model.can_hold(self, speed: F64) -> Bool {
-  for percent in 1..=100 {
-    more = Model { ..self, power: F64(percent) / 100.0 }
-    pair = [Model { ..self, power: F64(percent - 1) / 100.0 }.held_at(speed), more.held_at(speed)]
-    if pair.all(state => state.is_allowed and state.heel.abs() < @boat.crew.max_heel)
-        and pair[0].surplus() * pair[1].surplus() < 0.0
-        and more.held_at(speed - 0.005).surplus() > pair[1].surplus() + 1e-4 {
-      return true
-    }
-  }
-
-  false
-}
-
-// Every sail is given one limit, a little under the apparent wind that she'd have with none. Some
-// hulls have a hump there, whose top is then the most that the limit lets her hold.
-test "choices that an apparent wind limit holds to one speed tie, and the first wins" (seed: u64) {
-  set_time_limit(240s)
-  var rng = random.new(seed), ties = 0
-  while ties < 10 {
-    var boat = if rng.chance(0.5) { fleet.petrel() } else { boatyard.draw_boat(edit rng) }
-    (wind, angle) = (boatyard.draw_wind(edit rng, boat), F64(rng.between(35, 110)))
-    course = Course { wind, angle }
-    for edit sail in boat.sails { sail.max_apparent_wind = none }
-    :sailing(free) = cell.solve(boat, course) else continue
-    most = free.motion.speed * boatyard.number(edit rng, 0.85, 0.99)
-    if course.apparent(most).ahead < 1.0 { continue }
-    for edit sail in boat.sails { sail.max_apparent_wind = course.apparent(most).speed() }
-
-    var top = most
-    if rng.chance(0.3) {
-      top -= boatyard.number(edit rng, 0.01, 0.1)
-      rows = boat.hull.resistance
-      dip = (most + 0.01, 0.9 * look_up(rows, top))
-      boat.hull.resistance =
-        boatyard.cut(rows, 0.0, top) + [dip] + rows.filter(row => row.0 > dip.0)
-    }
-
-    menu = cell.menu(boat, course)
-    :sailing(best) = menu.cell else continue
-    held = menu.choices.filter(choice => model_of(boat, wind, angle, choice).can_hold(top))
-    if held.size < 2 { continue }
-    ties += 1
-    expect best.motion.speed.is_near(top, 0.002)
-    expect held.all(choice => choice.motion.speed == best.motion.speed)
-    expect menu.choices.first_where(choice => choice == best or held.has(choice)) == best
-  }
 }
