@@ -57,7 +57,7 @@ pub fn varied(variation: Variation) -> Boat {
   boat
 }
 
-test "a cell balances, keeps the limits, and can't be beaten" (
+test "a cell balances, keeps the limits, and can't be beaten, on variations of the example" (
   variation: Variation,
   wind: Wind,
   angle: Angle,
@@ -66,7 +66,7 @@ test "a cell balances, keeps the limits, and can't be beaten" (
   expect_agreement(varied(variation), F64(wind), F64(angle))
 }
 
-test "so does a cell of a boat with her own sails, limits and combinations" (seed: u64) {
+test "the model agrees with the cells of a boat with her own sails and limits" (seed: u64) {
   set_time_limit(240s)
   var rng = random.new(seed)
   boat = boatyard.draw_boat(edit rng)
@@ -75,7 +75,7 @@ test "so does a cell of a boat with her own sails, limits and combinations" (see
   }
 }
 
-test "so does one whose sails have lift below zero" (seed: u64) {
+test "the model agrees with the cells of a boat whose sails have lift below zero" (seed: u64) {
   set_time_limit(240s)
   var rng = random.new(seed), boat = boatyard.draw_boat(edit rng)
   boatyard.draw_negative_lift(edit rng, edit boat)
@@ -84,7 +84,7 @@ test "so does one whose sails have lift below zero" (seed: u64) {
   }
 }
 
-test "so do the example's cells, all around the compass" {
+test "the model agrees with the example's cells, all around the compass" {
   set_time_limit(120s)
   wind: F64 = each(6.0, 14.0, 22.0, 40.0)
   expect_agreement(fleet.petrel(), wind, F64(each(20, 25, 30, 40, 60, 90, 110, 135, 160, 180)))

@@ -112,7 +112,7 @@ test "negative moments beyond the heel limit change no cell" (seed: u64) {
   }
 }
 
-test "every other negative number is refused" {
+test "a negative number is refused, unless it's a lift or a righting moment" {
   (before, after, path) = each(
     ("[2, 55]", "[2, -55]", "resistance"),
     ("[0, 0], [1, 15]", "[-1, 0], [0, 0], [1, 15]", "resistance"),

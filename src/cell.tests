@@ -153,7 +153,7 @@ test "a narrow range of powers in which she flies is found" {
 }
 
 // She has drive to spare only right at the dip after the hump, and only at about 85% of full power.
-test "so is one that lies around her best power, with no limit near" {
+test "a narrow range in which she flies is found around her best power, with no limit near" {
   var boat = fleet.with_only(fleet.flyer(1800.0, 1100.0, 1200.0, 1600.0), ["SJ"])
   expect solve(boat, Course { wind: 14.0, angle: 45.0 }) is :sailing(choice)
     and choice.motion.speed >= 14.0
@@ -181,7 +181,7 @@ test "if she can't be eased out of tipping, and might sail on at her new heel, t
 }
 
 // Eased below the peak, she's too fast for the sail's apparent wind limit, so that's no way out.
-test "so is tipping at a speed that no other trim matches" {
+test "tipping at a speed that no other trim matches leaves the cell unsolved" {
   var boat = fleet.petrel_under(["A2"])
   boat.hull.righting_moment = [(0.0, 0.0), (10.0, 80000.0), (15.0, 70000.0), (40.0, 80000.0)]
   boat.hull.resistance = boatyard.scaled(boat.hull.resistance, 0.5)
@@ -312,7 +312,7 @@ test "sails that would be aback at the heel limit don't hide a lesser heel that 
 
 // On a broad reach lift presses her to windward and drag to leeward, and heel takes away the drag's
 // share. She's so tender that she'd seem to be knocked flat, if that were taken for more heel.
-test "nor do sails that go aback with no lift below zero" {
+test "sails that go aback with no lift below zero don't hide a lesser heel that holds her" {
   var boat = fleet.plain()
   boat.hull.righting_moment = [(0.0, 0.0), (90.0, 900.0)]
   boat.sails[0].lift = [(0.0, 1.0), (180.0, 1.0)]
@@ -334,7 +334,7 @@ test "a table that ends before she can pinch along leaves the cell unsolved" {
 }
 
 // At 4 knots she heels too far. More speed draws the wind ahead, where eased sails have less drag.
-test "so does one that ends before her heel comes back within the limit" {
+test "a table that ends before her heel comes back within the limit leaves the cell unsolved" {
   var boat = fleet.petrel()
   boat.crew.max_heel = 8.0
   course = Course { wind: 44.0, angle: 92.0 }

@@ -42,7 +42,7 @@ test "lift below zero counts in full at every power, and so does the drag that i
 }
 
 // The lifts are half of 20 m², and -5 m² at twice the arm. What's left of them induces the drag.
-test "the other sails are eased as usual" {
+test "beside a sail with lift below zero, the others are eased as usual" {
   var boat = fleet.plain(), backed = copy boat.sails[0]
   backed.name = "Backed"
   backed.size.center = 9.0

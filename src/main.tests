@@ -247,7 +247,7 @@ test "with no slack, the plan follows the fastest sails" with scenarios {
     """
 }
 
-test "with more slack, it skips a jib" with scenarios {
+test "with more slack, the plan skips a jib" with scenarios {
   set_time_limit(120s)
   printed = changes_table(fleet.petrel(), "--winds 12 --angles 40", "--changes 4-33 --slack 2")
   expect printed == """
@@ -260,7 +260,8 @@ test "with more slack, it skips a jib" with scenarios {
     """
 }
 
-test "it does without the sails that are ashore, and keeps a lower heel limit" with scenarios {
+test "the plan does without the sails that are ashore, and keeps a lower heel limit"
+    with scenarios {
   printed = changes_table(
     fleet.petrel(),
     "--winds 20 --angles 120,90 --without 'Heavy kite' --max-heel 15",
@@ -281,7 +282,7 @@ test "it does without the sails that are ashore, and keeps a lower heel limit" w
     """
 }
 
-test "it has no choice where a cell is unsolved, and holds none there" with scenarios {
+test "the plan has no choice where a cell is unsolved, and holds none there" with scenarios {
   var boat = fleet.with_table_up_to(fleet.with_only(fleet.petrel(), ["J3", "A2", "SJ"]), 12.0)
   printed = changes_table(boat, "--winds 22 --angles 140 --details", "--changes 16-32")
   expect printed == """
@@ -294,7 +295,7 @@ test "it has no choice where a cell is unsolved, and holds none there" with scen
     """
 }
 
-test "it says why she can't sail" with scenarios {
+test "the plan says why she can't sail" with scenarios {
   printed = changes_table(fleet.petrel(), "--winds 55 --angles 10,150", "--changes 54-57")
   expect printed == """
     SAIL CHANGES WITHIN 1%
@@ -306,7 +307,7 @@ test "it says why she can't sail" with scenarios {
     """
 }
 
-test "the ends of both options' ranges are accepted" with scenarios {
+test "the ends of the ranges of --changes and --slack are accepted" with scenarios {
   (planning, title, rows): (Str, Str, List<Text>) = each(
     ("--changes 0-0 --slack -0", "SAIL CHANGES WITHIN 0%", ["0 0"]),
     ("--changes 100-100 --slack 20.0", "SAIL CHANGES WITHIN 20%", ["100 100"]),
@@ -356,7 +357,7 @@ test "a drawn boat's page keeps the rules, whatever the options" (seed: u64) wit
 }
 
 // The example has more combinations than a drawn boat, and so more changes to save.
-test "so does her plan of sail changes" (seed: u64) with scenarios {
+test "a drawn boat's plan keeps the rules, whatever the options" (seed: u64) with scenarios {
   set_time_limit(240s)
   var rng = random.new(seed)
   written = if rng.chance(0.3) { fleet.petrel() } else { boatyard.draw_boat(edit rng) }
@@ -537,7 +538,7 @@ test "no reef is put in where the code zero's limit holds her to the same speed"
   expect rows_of(printed, "BEST ANGLES UPWIND") == ["16 kn 36° 6.10 7.54 20.0° 5.1° 77% J3"]
 }
 
-test "nor is a sail changed where the main's limit does" with scenarios {
+test "no sail is changed where the main's limit holds her to the same speed" with scenarios {
   set_time_limit(120s)
   var boat = fleet.petrel()
   sail_named(edit boat, "Main").max_apparent_wind = 30.0

@@ -117,7 +117,7 @@ test "a known speed is matched on a hull that flies, with sails that can't be ea
   }
 }
 
-test "so is one on a hull that flies, with sails that can be eased" (seed: u64) {
+test "a known speed is matched on a hull that flies, with sails that can be eased" (seed: u64) {
   set_time_limit(120s)
   var rng = random.new(seed)
   for _ in 0..20 {
@@ -127,7 +127,7 @@ test "so is one on a hull that flies, with sails that can be eased" (seed: u64) 
   }
 }
 
-test "so is one on the boatyard's own hulls" (seed: u64) {
+test "a known speed is matched on the boatyard's own hulls" (seed: u64) {
   set_time_limit(120s)
   var rng = random.new(seed)
   for _ in 0..20 {
@@ -135,12 +135,12 @@ test "so is one on the boatyard's own hulls" (seed: u64) {
   }
 }
 
-test "so is one on a hull whose stability peaks" (seed: u64) {
+test "a known speed is matched on a hull whose stability peaks" (seed: u64) {
   set_time_limit(120s)
   expect_found_past_peaks(seed)
 }
 
-test "so is one with lift below zero, on any of those hulls" (seed: u64) {
+test "a known speed is matched with lift below zero, on any kind of hull" (seed: u64) {
   set_time_limit(120s)
   var rng = random.new(seed)
   for _ in 0..20 {
@@ -156,7 +156,7 @@ test "so is one with lift below zero, on any of those hulls" (seed: u64) {
 }
 
 // The known trim never has the wind so far ahead, so it still holds.
-test "so is one whose sails would be aback if she heeled further" (seed: u64) {
+test "a known speed is matched where more heel would take her sails aback" (seed: u64) {
   set_time_limit(120s)
   var rng = random.new(seed)
   for _ in 0..20 {
@@ -178,7 +178,7 @@ test "so is one whose sails would be aback if she heeled further" (seed: u64) {
   }
 }
 
-test "so is one whose sails would fill again if she heeled further" (seed: u64) {
+test "a known speed is matched where more heel would fill her stalled sails" (seed: u64) {
   set_time_limit(120s)
   expect_found_past_stalls(seed)
 }

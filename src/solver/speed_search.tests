@@ -119,7 +119,7 @@ test "outrunning the resistance table is unsolved" {
   expect at_full_power(boat, 20.0, 120.0) fails :beyond_table
 }
 
-test "it's still unsolved if more speed might bring her within a limit" {
+test "outrunning the table over a limit is unsolved, if more speed might bring her within it" {
   var boat = fleet.plain_up_to(3.0)
   boat.sails[0].max_apparent_wind = 15.0
   expect at_full_power(boat, 20.0, 180.0) fails :beyond_table

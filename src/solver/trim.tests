@@ -80,7 +80,7 @@ test "where there's no lift to ease, she's at full power" (seed: u64) {
   }
 }
 
-test "so is she if her lift stops at zero, and never goes below it" {
+test "she's at full power where her lift stops at zero, and never goes below it" {
   var boat = fleet.petrel()
   for edit sail in boat.sails {
     sail.lift = [(0.0, 1.0), (90.0, 1.0), (110.0, 0.0), (180.0, 0.0)]
