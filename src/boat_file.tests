@@ -7,7 +7,7 @@ import ./forces { Course }
 
 // Returns why the example is refused once `before` is replaced in it.
 fn refusal(before: Str, after: Str) -> Text {
-  _ = read(fleet.petrel_json.replace(before, after)) catch e { return e.message }
+  _ = read(fleet.edited(fleet.petrel_json, before, after)) catch e { return e.message }
   "accepted"
 }
 
@@ -50,8 +50,8 @@ test "a whole stability curve is accepted, though it ends below zero" {
 }
 
 // Her file with this text for its righting moment.
-fn with_stability(boat: Boat, rows: Str) -> Text {
-  json.encode(boat).replace(json.encode(boat.hull.righting_moment), rows)
+fn with_stability(boat: Boat, rows: Str) -> List<u8> {
+  fleet.edited(json.encode(boat), json.encode(boat.hull.righting_moment), rows)
 }
 
 fn is_stable_to(rows: Str, max_heel: F64) -> Bool {

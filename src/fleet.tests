@@ -102,3 +102,9 @@ pub fn with_table_up_to(take boat: Boat, knots: F64) -> Boat {
   boat.hull.resistance = boat.hull.resistance.filter(row => row.0 <= knots)
   boat
 }
+
+// Changes a boat's file as text, for what a Boat can't hold. The text has to be there.
+pub fn edited(source: [u8], before: Str, after: Str) -> List<u8> {
+  expect source.contains(before)
+  source.replace(before, after)
+}

@@ -1,66 +1,40 @@
 // These tests run the real main on a simulated machine.
 import json
 import random
-import server/scenarios { CommandResult, run_command, write_file }
+import server/scenarios { CommandResult }
 import ./boatyard
 import ./changes
+import ./command { output, run, run_with_file }
 import ./curve
 import ./fleet { sail_named }
-import ./page { Request }
-
-fn with_tool(scene: fn()) {
-  scenarios.run(
-    main,
-    autostart: false,
-    files: [
-      ("plain.json", fleet.plain_json),
-      ("petrel.json", fleet.petrel_json),
-      ("bad.json", "["),
-    ],
-    scene,
-  )
-}
+import ./page { Request, rows_of }
 
 test "a boat that can't be read prints no tables" with scenarios {
-  with_tool(() => {
-    expect run_command("x")
-      == CommandResult { exit_code: 2, stderr: "sailspeed: \"x\": no such file or folder\n" }
-    bad = run_command("bad.json")
-    expect bad.exit_code == 2 and bad.stdout == "" and bad.stderr.starts_with("sailspeed: bad.json")
-    expect run_command("").exit_code == 2
-    expect run_command("--help").stdout.contains("usage")
-  })
+  expect run_with_file(fleet.plain_json, "x")
+    == CommandResult { exit_code: 2, stderr: "sailspeed: \"x\": no such file or folder\n" }
+  bad = run_with_file("[", "boat.json")
+  expect bad.exit_code == 2 and bad.stdout == "" and bad.stderr.starts_with("sailspeed: boat.json")
+  expect run_with_file(fleet.plain_json, "").exit_code == 2
+  expect run_with_file(fleet.plain_json, "--help").stdout.contains("usage")
 }
 
-// Returns the words of the first line under a section's column headings.
-fn first_row(arguments: Str, section: Str) -> List<Text> {
-  result = run_command(arguments)
-  expect result.exit_code == 0 and result.stderr == ""
-  (_, some(rest)) = result.stdout.cut_text("{section}\n") else panic("the section is missing")
-  rest.lines()[1].words().map(word => "{word}")
-}
-
-// The speeds are the roots of the quadratic in balance.tests.
+// The speeds are the roots of the quadratic in solver/speed_search.tests.
 test "the winds and angles are the ones asked for, in that order" with scenarios {
-  with_tool(() => {
-    expect first_row("plain.json --winds 30,10,30.5,0 --angles 180,0", "BOAT SPEED")
-      == ["180°", "11.32", "2.05", "unsailable", "unsailable"]
-  })
+  printed = output(fleet.plain(), "--winds 30,10,30.5,0 --angles 180,0")
+  expect rows_of(printed, "BOAT SPEED")[0] == "180° 11.32 2.05 unsailable unsailable"
 }
 
 test "sails that are left out aren't in the chart" with scenarios {
-  run = "petrel.json --winds 20 --angles 150"
-  with_tool(() => {
-    expect first_row("{run} --without Runner", "SAIL CHART") == ["150°", "A5"]
-    expect first_row("{run} --without Main --without 'Storm jib'", "SAIL CHART")
-      == ["150°", "unsailable"]
-  })
+  (ashore, row): (Str, Text) = each(
+    ("--without Runner", "150° A5"),
+    ("--without Main --without 'Storm jib'", "150° unsailable"),
+  )
+  expect rows_of(output(fleet.petrel(), "--winds 20 --angles 150 {ashore}"), "SAIL CHART") == [row]
 }
 
 test "a lower heel limit is kept at the best angle" with scenarios {
-  with_tool(() => {
-    expect first_row("plain.json --winds 20 --max-heel 4", "BEST ANGLES UPWIND")[5] == "4.0°"
-  })
+  printed = output(fleet.plain(), "--winds 20 --max-heel 4")
+  expect page.section(printed, "BEST ANGLES UPWIND")[1][4] == "4.0°"
 }
 
 test "an option that can't be honored is refused" with scenarios {
@@ -97,83 +71,75 @@ test "an option that can't be honored is refused" with scenarios {
     ("--polar --slack 2", "--slack"),
     ("--without sail", `there's no sail "sail" to do without`),
   )
-  with_tool(() => {
-    result = run_command("plain.json {arguments}")
-    expect result.exit_code == 2 and result.stdout == "" and result.stderr.contains(complaint)
-  })
+  result = run(fleet.plain(), arguments)
+  expect result.exit_code == 2 and result.stdout == "" and result.stderr.contains(complaint)
 }
 
 test "the details are added on request" with scenarios {
-  with_tool(() => {
-    expect first_row("plain.json --winds 10 --angles 180 --details", "IN 10 KNOTS")
-      == ["180°", "8.0", "180.0°", "2.05", "0.0°", "0.0°", "100%", "Only"]
-    expect not run_command("plain.json --winds 10").stdout.contains("IN 10 KNOTS")
-  })
-}
-
-// Runs the command on the example's main and heavy jib, with these changes to her file.
-fn run_changed(changes: [(Str, Str)], options: Str) -> CommandResult {
-  var boat = fleet.petrel_under(["J3"])
-  var source = json.encode(boat)
-  for (before, after) in changes { source = source.replace(before, after) }
-  write_file("changed.json", source)
-  run_command("changed.json --winds 10 {options}")
+  printed = output(fleet.plain(), "--winds 10 --angles 180 --details")
+  expect rows_of(printed, "IN 10 KNOTS") == ["180° 8.0 180.0° 2.05 0.0° 0.0° 100% Only"]
+  expect not output(fleet.plain(), "--winds 10").contains("IN 10 KNOTS")
 }
 
 test "lift that goes below zero on a run is taken as it's published" with scenarios {
-  changes: List<(Str, Str)> = [
-    ("[150,0.39],[180,0]", "[150,0.39],[180,-0.11]"),
-    ("[150,0],[180,0]", "[150,0],[180,-0.1]"),
+  var boat = fleet.petrel_under(["J3"])
+  for (name, on_a_run) in [("Main", -0.11), ("Heavy jib", -0.1)] {
+    edit sail = sail_named(edit boat, name)
+    sail.lift = sail.lift.filter(row => row.0 < 180.0) + [(180.0, on_a_run)]
+  }
+
+  printed = output(boat, "--winds 10 --angles 150,170,175,178,180 --details")
+  expect rows_of(printed, "BEST ANGLES DOWNWIND") == ["10 kn 180° 5.11 5.11 0.0° 0.1° 100% J3"]
+  expect rows_of(printed, "IN 10 KNOTS") == [
+    "150° 5.8 120.1° 5.76 0.0° 0.3° 100% J3",
+    "170° 5.0 159.7° 5.16 0.0° 0.1° 100% J3",
+    "175° 4.9 169.8° 5.11 0.0° 0.1° 100% J3",
+    "178° 4.9 175.9° 5.10 0.0° 0.1° 100% J3",
+    "180° 4.9 180.0° 5.11 0.0° 0.1° 100% J3",
   ]
-  with_tool(() => {
-    result = run_changed(changes, "--angles 150,170,175,178,180 --details")
-    expect result.stderr == ""
-    expect page.section(result.stdout, "BEST ANGLES DOWNWIND")[1].join(" ")
-      == "10 kn 180° 5.11 5.11 0.0° 0.1° 100% J3"
-    expect page.section(result.stdout, "IN 10 KNOTS")[1..].map(row => row.join(" ")) == [
-      "150° 5.8 120.1° 5.76 0.0° 0.3° 100% J3",
-      "170° 5.0 159.7° 5.16 0.0° 0.1° 100% J3",
-      "175° 4.9 169.8° 5.11 0.0° 0.1° 100% J3",
-      "178° 4.9 175.9° 5.10 0.0° 0.1° 100% J3",
-      "180° 4.9 180.0° 5.11 0.0° 0.1° 100% J3",
-    ]
-  })
 }
 
 test "a whole stability curve prints the same page as one that's cut short" with scenarios {
-  whole = "[40,85000],[60,88000],[90,50000],[120,0],[150,-30000],[180,0]"
-  with_tool(() => {
-    result = run_changed([("[40,85000]", whole)], "--angles 45,90,150")
-    expect page.section(result.stdout, "BOAT SPEED")[1..].map(row => row[1])
-      == ["7.42", "8.14", "5.76"]
-    expect result == run_changed([], "--angles 45,90,150")
-  })
+  short = fleet.petrel_under(["J3"])
+  var whole = copy short
+  whole.hull.righting_moment += [
+    (60.0, 88000.0),
+    (90.0, 50000.0),
+    (120.0, 0.0),
+    (150.0, -30000.0),
+    (180.0, 0.0),
+  ]
+  options = "--winds 10 --angles 45,90,150"
+  printed = output(whole, options)
+  expect rows_of(printed, "BOAT SPEED") == ["45° 7.42", "90° 8.14", "150° 5.76"]
+  expect printed == output(short, options)
 }
 
 test "--max-heel may reach the heel where her stability vanishes, and no further" with scenarios {
-  changes: List<(Str, Str)> = [
-    ("[10,38000],[20,59000],[30,75000],[40,85000]", "[10,60000],[40,40000],[60,0],[70,-20000]"),
-    ("[40,1.8]", "[40,1.8],[90,3]"),
+  var boat = fleet.petrel_under(["J3"])
+  boat.hull.righting_moment = [
+    (0.0, 13000.0),
+    (10.0, 60000.0),
+    (40.0, 40000.0),
+    (60.0, 0.0),
+    (70.0, -20000.0),
   ]
-  with_tool(() => {
-    printed = run_changed(changes, "--angles 50,90,150 --max-heel 60").stdout
-    expect page.section(printed, "BOAT SPEED")[1..].map(row => row[1]) == ["7.71", "8.14", "5.76"]
-    expect page.section(printed, "BEST ANGLES UPWIND")[1].join(" ")
-      == "10 kn 39° 5.47 7.04 5.7° 3.8° 100% J3"
+  boat.hull.heel_drag.push((90.0, 3.0))
+  printed = output(boat, "--winds 10 --angles 50,90,150 --max-heel 60")
+  expect rows_of(printed, "BOAT SPEED") == ["50° 7.71", "90° 8.14", "150° 5.76"]
+  expect rows_of(printed, "BEST ANGLES UPWIND") == ["10 kn 39° 5.47 7.04 5.7° 3.8° 100% J3"]
 
-    result = run_changed(changes, "--max-heel 61")
-    expect result.exit_code == 2 and result.stdout == ""
-    expect result.stderr.contains("hull.righting_moment can't be negative")
-  })
+  result = run(boat, "--winds 10 --max-heel 61")
+  expect result.exit_code == 2 and result.stdout == ""
+  expect result.stderr.contains("hull.righting_moment can't be negative")
 }
 
 test "negative drag, or an invisible character in a name, prints no tables" with scenarios {
   (before, after, complaint) =
     each(("[180,0.6]", "[180,-0.1]", "drag"), ("J3", `J3\u200b`, "invisible"))
-  with_tool(() => {
-    result = run_changed([(before, after)], "")
-    expect result.exit_code == 2 and result.stdout == "" and result.stderr.contains(complaint)
-  })
+  source = fleet.edited(json.encode(fleet.petrel_under(["J3"])), before, after)
+  result = run_with_file(source, "boat.json --winds 10")
+  expect result.exit_code == 2 and result.stdout == "" and result.stderr.contains(complaint)
 }
 
 test "a cell where she tips says so, in the list and in the details" with scenarios {
@@ -185,37 +151,29 @@ test "a cell where she tips says so, in the list and in the details" with scenar
     (20.0, 59000.0),
     (30.0, 75000.0),
   ]
-  scenarios.run(main, autostart: false, files: [("dip.json", json.encode(boat))], () => {
-    printed = run_command("dip.json --winds 10 --angles 68,69,70 --details").stdout
-    reason = "she would tip past a peak in her stability"
-    expect page.section(printed, "UNSOLVED") == [["10 kn", "69°", reason]]
-    expect page.section(printed, "IN 10 KNOTS")[1..].map(row => row.join(" ")) == [
-      "68° 15.2 37.7° 8.24 18.5° 3.8° 100% C0",
-      "69° - - - - - - unsolved: {reason}",
-      "70° 15.0 38.7° 8.30 18.2° 3.6° 100% C0",
-    ]
-  })
+  printed = output(boat, "--winds 10 --angles 68,69,70 --details")
+  reason = "she would tip past a peak in her stability"
+  expect page.section(printed, "UNSOLVED") == [["10 kn", "69°", reason]]
+  expect rows_of(printed, "IN 10 KNOTS") == [
+    "68° 15.2 37.7° 8.24 18.5° 3.8° 100% C0",
+    "69° - - - - - - unsolved: {reason}",
+    "70° 15.0 38.7° 8.30 18.2° 3.6° 100% C0",
+  ]
 }
 
 // Returns the table that `planning` adds between the chart and the key. The rest of the page has to
 // be just as it is without it.
-fn changes_table(boat: Boat, options: Str, planning: Str) -> Text {
-  var added = ""
-  scenarios.run(main, autostart: false, files: [("boat.json", json.encode(boat))], () => {
-    (above, some(below)) = run_command("boat.json {options}").stdout.cut_text("\n\nKEY\n")
-      else panic("the key is missing")
-    result = run_command("boat.json {options} {planning}")
-    expect result.exit_code == 0 and result.stderr == ""
-    rest = result.stdout.strip_prefix("{above}\n\n") else panic("the page's top has changed")
-    added = rest.strip_suffix("\n\nKEY\n{below}") else panic("the page's end has changed")
-  })
-
-  added
+fn added_plan(boat: Boat, options: Str, planning: Str) -> Text {
+  (above, some(below)) =
+    output(boat, options).cut_text("\n\nKEY\n") else panic("the key is missing")
+  printed = output(boat, "{options} {planning}")
+  rest = printed.strip_prefix("{above}\n\n") else panic("the page's top has changed")
+  rest.strip_suffix("\n\nKEY\n{below}") else panic("the page's end has changed")
 }
 
 test "each angle has its own plan of sail changes" with scenarios {
   set_time_limit(120s)
-  printed = changes_table(fleet.petrel(), "--winds 12 --angles 60,110", "--changes 4-40")
+  printed = added_plan(fleet.petrel(), "--winds 12 --angles 60,110", "--changes 4-40")
   expect printed == """
     SAIL CHANGES WITHIN 1%
     Angle  From  To  Hold  Loss  Sails
@@ -235,7 +193,7 @@ test "each angle has its own plan of sail changes" with scenarios {
 }
 
 test "with no slack, the plan follows the fastest sails" with scenarios {
-  printed = changes_table(fleet.petrel(), "--winds 18 --angles 110", "--changes 14-22 --slack 0")
+  printed = added_plan(fleet.petrel(), "--winds 18 --angles 110", "--changes 14-22 --slack 0")
   expect printed == """
     SAIL CHANGES WITHIN 0%
     Angle  From  To  Hold  Loss  Sails
@@ -249,7 +207,7 @@ test "with no slack, the plan follows the fastest sails" with scenarios {
 
 test "with more slack, the plan skips a jib" with scenarios {
   set_time_limit(120s)
-  printed = changes_table(fleet.petrel(), "--winds 12 --angles 40", "--changes 4-33 --slack 2")
+  printed = added_plan(fleet.petrel(), "--winds 12 --angles 40", "--changes 4-33 --slack 2")
   expect printed == """
     SAIL CHANGES WITHIN 2%
     Angle  From  To  Hold  Loss  Sails
@@ -262,7 +220,7 @@ test "with more slack, the plan skips a jib" with scenarios {
 
 test "the plan does without the sails that are ashore, and keeps a lower heel limit"
     with scenarios {
-  printed = changes_table(
+  printed = added_plan(
     fleet.petrel(),
     "--winds 20 --angles 120,90 --without 'Heavy kite' --max-heel 15",
     "--changes 14-34 --slack 2.5",
@@ -284,7 +242,7 @@ test "the plan does without the sails that are ashore, and keeps a lower heel li
 
 test "the plan has no choice where a cell is unsolved, and holds none there" with scenarios {
   var boat = fleet.with_table_up_to(fleet.with_only(fleet.petrel(), ["J3", "A2", "SJ"]), 12.0)
-  printed = changes_table(boat, "--winds 22 --angles 140 --details", "--changes 16-32")
+  printed = added_plan(boat, "--winds 22 --angles 140 --details", "--changes 16-32")
   expect printed == """
     SAIL CHANGES WITHIN 1%
     Angle  From  To  Hold  Loss  Sails
@@ -296,7 +254,7 @@ test "the plan has no choice where a cell is unsolved, and holds none there" wit
 }
 
 test "the plan says why she can't sail" with scenarios {
-  printed = changes_table(fleet.petrel(), "--winds 55 --angles 10,150", "--changes 54-57")
+  printed = added_plan(fleet.petrel(), "--winds 55 --angles 10,150", "--changes 54-57")
   expect printed == """
     SAIL CHANGES WITHIN 1%
     Angle  From  To  Hold  Loss  Sails
@@ -313,7 +271,7 @@ test "the ends of the ranges of --changes and --slack are accepted" with scenari
     ("--changes 100-100 --slack 20.0", "SAIL CHANGES WITHIN 20%", ["100 100"]),
     ("--changes 0-100 --slack 0.25", "SAIL CHANGES WITHIN 0.25%", ["0 0", "1 30", "31 100"]),
   )
-  lines = changes_table(fleet.plain(), "--winds 0 --angles 180", planning).lines()
+  lines = added_plan(fleet.plain(), "--winds 0 --angles 180", planning).lines()
   expect lines[0] == title
   expect lines[2..].map(line => line.words().list()[1..3].join(" ")) == rows
 }
@@ -341,7 +299,7 @@ test "a drawn boat's page keeps the rules, whatever the options" (seed: u64) wit
   var rng = random.new(seed)
   written = boatyard.draw_boat(edit rng)
   var boat = copy written
-  var arguments = "drawn.json --details" + draw_restrictions(edit rng, edit boat)
+  var arguments = "--details" + draw_restrictions(edit rng, edit boat)
 
   winds: List<F64> = [boatyard.draw_wind(edit rng, boat), boatyard.draw_wind(edit rng, boat)]
   var angles = List.filled_by(181, angle => Int(angle))
@@ -349,11 +307,8 @@ test "a drawn boat's page keeps the rules, whatever the options" (seed: u64) wit
   arguments += " --winds {winds.map(wind => "{wind}").join(",")}"
   arguments += " --angles {angles.map(angle => "{angle}").join(",")}"
 
-  scenarios.run(main, autostart: false, files: [("drawn.json", json.encode(written))], () => {
-    result = run_command(arguments)
-    expect result.exit_code == 0 and result.stderr == ""
-    page.expect_rules_kept(result.stdout, Request { boat, winds, angles })
-  })
+  printed = output(written, arguments)
+  page.expect_rules_kept(printed, Request { boat, winds, angles })
 }
 
 // The example has more combinations than a drawn boat, and so more changes to save.
@@ -362,33 +317,28 @@ test "a drawn boat's plan keeps the rules, whatever the options" (seed: u64) wit
   var rng = random.new(seed)
   written = if rng.chance(0.3) { fleet.petrel() } else { boatyard.draw_boat(edit rng) }
   var boat = copy written
-  var arguments = "drawn.json --winds 100" + draw_restrictions(edit rng, edit boat)
+  var arguments = "--winds 100" + draw_restrictions(edit rng, edit boat)
 
   (first, last) = (rng.between(0, 15), rng.between(15, 45))
   angles = [rng.between(20, 90), rng.between(91, 180)]
   slack = if rng.chance(0.2) { 0.0 } else { boatyard.number(edit rng, 0.0, 4.4).powi(2) }
   arguments += " --angles {angles[0]},{angles[1]} --changes {first}-{last} --slack {slack}"
 
-  scenarios.run(main, autostart: false, files: [("drawn.json", json.encode(written))], () => {
-    result = run_command(arguments)
-    expect result.exit_code == 0 and result.stderr == ""
-    for angle in angles {
-      changes.expect_rules_kept(result.stdout, changes.Request { boat, angle, first, last, slack })
-    }
-  })
+  printed = output(written, arguments)
+  for angle in angles {
+    changes.expect_rules_kept(printed, changes.Request { boat, angle, first, last, slack })
+  }
 }
 
 test "the best angles and the unsolved ones don't depend on which angles are printed"
     with scenarios {
   var boat = fleet.plain_up_to(4.0)
-  scenarios.run(main, autostart: false, files: [("short.json", json.encode(boat))], () => {
-    one = run_command("short.json --winds 12 --angles 0").stdout
-    usual = run_command("short.json --winds 12").stdout
-    for heading in ["BEST ANGLES UPWIND", "BEST ANGLES DOWNWIND", "UNSOLVED"] {
-      expect page.section(one, heading) == page.section(usual, heading)
-      expect not page.section(one, heading).is_empty()
-    }
-  })
+  one = output(boat, "--winds 12 --angles 0")
+  usual = output(boat, "--winds 12")
+  for heading in ["BEST ANGLES UPWIND", "BEST ANGLES DOWNWIND", "UNSOLVED"] {
+    expect page.section(one, heading) == page.section(usual, heading)
+    expect not page.section(one, heading).is_empty()
+  }
 }
 
 test "--polar prints the router's file, and nothing else" with scenarios {
@@ -415,24 +365,21 @@ test "--polar prints the router's file, and nothing else" with scenarios {
     ("--polar --winds 45,0 --angles 180,0", "TWA\\TWS\t0\t45\n0\t0.00\t0.00\n180\t0.00\t11.14\n"),
     ("--polar --winds=-0,0.0,0 --angles 90", "TWA\\TWS\t0\n90\t0.00\n"),
   )
-  with_tool(() => {
-    expect run_command("petrel.json {options}") == CommandResult { exit_code: 0, stdout }
-  })
+  expect run_with_file(fleet.petrel_json, "boat.json {options}")
+    == CommandResult { exit_code: 0, stdout }
 }
 
 test "an unsolved cell's 0.00 comes with a warning, which stays out of the file" with scenarios {
   var boat = fleet.plain_up_to(4.0)
-  scenarios.run(main, autostart: false, files: [("short.json", json.encode(boat))], () => {
-    expect run_command("short.json --polar --winds 12,10 --angles 180,110,0") == CommandResult {
-      exit_code: 0,
-      stdout: "TWA\\TWS\t10\t12\n0\t0.00\t0.00\n110\t2.78\t0.00\n180\t2.05\t2.76\n",
-      stderr: """
-        sailspeed: these cells are unsolved, but your router will read their 0.00 as unsailable:
-          12 kn, 110°: she would outrun the resistance table
+  expect run(boat, "--polar --winds 12,10 --angles 180,110,0") == CommandResult {
+    exit_code: 0,
+    stdout: "TWA\\TWS\t10\t12\n0\t0.00\t0.00\n110\t2.78\t0.00\n180\t2.05\t2.76\n",
+    stderr: """
+      sailspeed: these cells are unsolved, but your router will read their 0.00 as unsailable:
+        12 kn, 110°: she would outrun the resistance table
 
-        """,
-    }
-  })
+      """,
+  }
 }
 
 // The file and the warning that go with a page, whose winds and angles rise with no repeats.
@@ -478,7 +425,7 @@ test "a drawn boat's polar file is her BOAT SPEED table, retyped" (seed: u64) wi
   if rng.chance(0.5) { written = fleet.with_table_up_to(written, 6.0) }
 
   var boat = copy written
-  run = "drawn.json" + draw_restrictions(edit rng, edit boat)
+  restrictions = draw_restrictions(edit rng, edit boat)
   var winds = List.filled_by(2, _ => boatyard.draw_wind(edit rng, boat)).sorted()
   winds.dedup()
   angles = rng.sample(List.filled_by(181, angle => Int(angle)), rng.between(1, 181)).sorted()
@@ -486,26 +433,15 @@ test "a drawn boat's polar file is her BOAT SPEED table, retyped" (seed: u64) wi
   in_order = "--winds {winds.map(wind => "{wind}").join(",")}"
     + " --angles {angles.map(angle => "{angle}").join(",")}"
   any_order = "--winds {jumbled(edit rng, winds)} --angles {jumbled(edit rng, angles)}"
-  scenarios.run(main, autostart: false, files: [("drawn.json", json.encode(written))], () => {
-    printed = run_command("{run} {in_order} --details").stdout
-    expect run_command("{run} {any_order} --polar") == retyped(printed, winds)
-  })
-}
-
-fn run_on(boat: Boat, options: Str) -> CommandResult {
-  var result = CommandResult { exit_code: 0 }
-  scenarios.run(main, autostart: false, files: [("boat.json", json.encode(boat))], () => {
-    result = run_command("boat.json {options}")
-  })
-
-  result
+  printed = output(written, "{restrictions} {in_order} --details")
+  expect run(written, "{restrictions} {any_order} --polar") == retyped(printed, winds)
 }
 
 test "with a sail that stalls, a higher heel limit leaves her at the same heel" with scenarios {
   options = "--winds 24 --angles 55,60 --max-heel {each(30, 35, 40)}"
-  expect run_on(fleet.staller(), "{options} --polar")
+  expect run(fleet.staller(), "{options} --polar")
     == CommandResult { exit_code: 0, stdout: "TWA\\TWS\t24\n55\t8.85\n60\t9.20\n" }
-  printed = run_on(fleet.staller(), "{options} --details").stdout
+  printed = output(fleet.staller(), "{options} --details")
   expect page.section(printed, "IN 24 KNOTS")[1][3..5] == ["8.85", "27.0°"]
 }
 
@@ -513,10 +449,10 @@ test "a boat that's sailed flat gets the best of her upright trims" with scenari
   set_time_limit(120s)
   var boat = fleet.petrel()
   boat.hull.righting_moment = [(0.0, 50000.0), (30.0, 45000.0)]
-  expect run_on(boat, "--polar --winds 28 --angles 105,115,134")
+  expect run(boat, "--polar --winds 28 --angles 105,115,134")
     == CommandResult { exit_code: 0, stdout: "TWA\\TWS\t28\n105\t14.30\n115\t14.74\n134\t16.97\n" }
 
-  printed = run_on(boat, "--winds 25,28 --angles 70,105,109 --details").stdout
+  printed = output(boat, "--winds 25,28 --angles 70,105,109 --details")
   (light, strong) = (page.section(printed, "IN 25 KNOTS"), page.section(printed, "IN 28 KNOTS"))
   expect strong[2][3..5] == ["14.30", "0.0°"] and strong[2][7] == "SJ"
   expect light[3][3..5] == ["13.57", "0.0°"]
@@ -526,7 +462,7 @@ test "a boat that's sailed flat gets the best of her upright trims" with scenari
 test "no reef is put in where the code zero's limit holds her to the same speed" with scenarios {
   set_time_limit(120s)
   options = "--winds 16 --angles 96,97,98 --details --changes 14-16 --slack 0"
-  printed = run_on(fleet.petrel(), options).stdout
+  printed = output(fleet.petrel(), options)
   expect rows_of(printed, "SAIL CHART") == ["96° C0", "97° C0", "98° C0"]
   expect rows_of(printed, "SAIL CHANGES WITHIN 0%")
     == ["96° 14 16 16 0.00 C0", "97° 14 16 16 0.00 C0", "98° 14 16 16 0.00 C0"]
@@ -542,15 +478,11 @@ test "no sail is changed where the main's limit holds her to the same speed" wit
   set_time_limit(120s)
   var boat = fleet.petrel()
   sail_named(edit boat, "Main").max_apparent_wind = 30.0
-  printed = run_on(boat, "--winds 25 --angles 64,65,66").stdout
+  printed = output(boat, "--winds 25 --angles 64,65,66")
   expect rows_of(printed, "BOAT SPEED") == ["64° 8.92", "65° 9.10", "66° 9.28"]
   expect rows_of(printed, "SAIL CHART") == ["64° J3", "65° J3", "66° J3"]
   expect rows_of(printed, "BEST ANGLES UPWIND") == ["25 kn 39° 5.49 7.06 6.4° 4.0° 100% Storm"]
   expect rows_of(printed, "BEST ANGLES DOWNWIND") == ["25 kn 144° 10.87 13.43 3.6° 0.5° 100% A5"]
-}
-
-fn rows_of(printed: Str, heading: Str) -> List<Text> {
-  page.section(printed, heading)[1..].map(row => row.join(" "))
 }
 
 test "a measured resistance table is read as it stands" with scenarios {
@@ -562,6 +494,6 @@ test "a measured resistance table is read as it stands" with scenarios {
   })
 
   stdout = "TWA\\TWS\t10\n45\t7.49\n90\t8.71\n120\t8.50\n150\t7.18\n"
-  expect run_on(boat, "--polar --winds 10 --angles 45,90,120,150")
+  expect run(boat, "--polar --winds 10 --angles 45,90,120,150")
     == CommandResult { exit_code: 0, stdout }
 }

@@ -52,6 +52,11 @@ pub fn section(page: Str, heading: Str) -> List<List<Text>> {
   })
 }
 
+// Returns the rows under a table's column headings, each with one space between its columns.
+pub fn rows_of(page: Str, heading: Str) -> List<Text> {
+  section(page, heading)[1..].map(row => row.join(" "))
+}
+
 fn number(text: Str) -> F64 {
   text.trim_suffix("°").trim_suffix("%").to_float() else panic("not a number")
 }
