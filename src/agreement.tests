@@ -92,7 +92,7 @@ test "the model agrees with the example's cells, all around the compass" {
 
 test "with a short resistance table, she's unsolved just where she'd outrun it" {
   set_time_limit(120s)
-  var boat = fleet.with_table_up_to(fleet.petrel(), 8.0)
+  boat = fleet.with_table_up_to(fleet.petrel(), 8.0)
   (wind, angle, is_unsolved) = each(
     (12.0, 48.0, false),
     (12.0, 49.0, true),

@@ -68,7 +68,7 @@ test "too much wind, no wind and head to wind are unsailable" {
 }
 
 test "a slower rig doesn't stand in for one that's unsolved" {
-  var boat = fleet.with_table_up_to(fleet.petrel(), 9.0)
+  boat = fleet.with_table_up_to(fleet.petrel(), 9.0)
   course = Course { wind: 20.0, angle: 150.0 }
   expect trim.fastest(boat, rig_named(boat, "J3"), course) is not none
   expect solve(boat, course) == :unsolved(:beyond_table)
@@ -154,7 +154,7 @@ test "a narrow range of powers in which she flies is found" {
 
 // She has drive to spare only right at the dip after the hump, and only at about 85% of full power.
 test "a narrow range in which she flies is found around her best power, with no limit near" {
-  var boat = fleet.with_only(fleet.flyer(1800.0, 1100.0, 1200.0, 1600.0), ["SJ"])
+  boat = fleet.with_only(fleet.flyer(1800.0, 1100.0, 1200.0, 1600.0), ["SJ"])
   expect solve(boat, Course { wind: 14.0, angle: 45.0 }) is :sailing(choice)
     and choice.motion.speed >= 14.0
 }

@@ -27,6 +27,14 @@ pub fn flyer(at_12: F64, at_14: F64, at_18: F64, at_24: F64) -> Boat {
   boat
 }
 
+// The example with a righting moment that's greatest upright, as when the crew's weight does the
+// work.
+pub fn flat() -> Boat {
+  var boat = petrel()
+  boat.hull.righting_moment = [(0.0, 50000.0), (30.0, 45000.0)]
+  boat
+}
+
 // One sail with the simplest of tables, so that her forces can be worked out by hand. She has one
 // rig, so tests just take the first of each of her lists.
 pub const plain_json = """

@@ -48,7 +48,7 @@ test "the example beats and runs at the angles that a sailor would expect" {
 }
 
 test "a gap of unsolved cells stays open between solved neighbors" {
-  var boat = fleet.plain_up_to(4.0)
+  boat = fleet.plain_up_to(4.0)
   cells = solve(boat, 12.0).cells
   expect cells[45] is :sailing(_) and cells[180] is :sailing(_)
   expect cells[80] == :unsolved(:beyond_table)

@@ -115,7 +115,7 @@ test "no row of a measured table hides a faster balance" (seed: u64) {
 }
 
 test "outrunning the resistance table is unsolved" {
-  var boat = fleet.plain_up_to(3.0)
+  boat = fleet.plain_up_to(3.0)
   expect at_full_power(boat, 20.0, 120.0) fails :beyond_table
 }
 
