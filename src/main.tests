@@ -5,6 +5,10 @@ import ./command { output, run, run_with_file }
 import ./fleet
 import ./page { rows_of }
 
+fn expect_refused(result: CommandResult, complaint: Str) {
+  expect result.exit_code == 2 and result.stdout == "" and result.stderr.contains(complaint)
+}
+
 test "a boat that can't be read prints no tables" with scenarios {
   expect run_with_file(fleet.plain_json, "x")
     == CommandResult { exit_code: 2, stderr: "sailspeed: \"x\": no such file or folder\n" }
@@ -12,6 +16,11 @@ test "a boat that can't be read prints no tables" with scenarios {
   expect bad.exit_code == 2 and bad.stdout == "" and bad.stderr.starts_with("sailspeed: boat.json")
   expect run_with_file(fleet.plain_json, "").exit_code == 2
   expect run_with_file(fleet.plain_json, "--help").stdout.contains("usage")
+}
+
+test "a misspelled limit is named, and prints no tables" with scenarios {
+  source = fleet.edited(fleet.petrel_json, "max_apparent_wind", "max_aparent_wind")
+  expect_refused(run_with_file(source, "boat.json --winds 10"), "max_aparent_wind")
 }
 
 test "an option that can't be honored is refused" with scenarios {
@@ -48,8 +57,11 @@ test "an option that can't be honored is refused" with scenarios {
     ("--polar --slack 2", "--slack"),
     ("--without sail", `there's no sail "sail" to do without`),
   )
-  result = run(fleet.plain(), arguments)
-  expect result.exit_code == 2 and result.stdout == "" and result.stderr.contains(complaint)
+  expect_refused(run(fleet.plain(), arguments), complaint)
+}
+
+test "a sail's name after --without has to match in case" with scenarios {
+  expect_refused(run(fleet.petrel_under(["A2"]), "--winds 10 --without runner"), "runner")
 }
 
 test "--max-heel may reach the heel where her stability vanishes, and no further" with scenarios {
@@ -67,14 +79,12 @@ test "--max-heel may reach the heel where her stability vanishes, and no further
   expect rows_of(printed, "BEST ANGLES UPWIND") == ["10 kn 39° 5.47 7.04 5.7° 3.8° 100% J3"]
 
   result = run(boat, "--winds 10 --max-heel 61")
-  expect result.exit_code == 2 and result.stdout == ""
-  expect result.stderr.contains("hull.righting_moment can't be negative")
+  expect_refused(result, "hull.righting_moment can't be negative")
 }
 
 test "negative drag, or an invisible character in a name, prints no tables" with scenarios {
   (before, after, complaint) =
     each(("[180,0.6]", "[180,-0.1]", "drag"), ("J3", `J3\u200b`, "invisible"))
   source = fleet.edited(json.encode(fleet.petrel_under(["J3"])), before, after)
-  result = run_with_file(source, "boat.json --winds 10")
-  expect result.exit_code == 2 and result.stdout == "" and result.stderr.contains(complaint)
+  expect_refused(run_with_file(source, "boat.json --winds 10"), complaint)
 }
