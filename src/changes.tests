@@ -1,5 +1,6 @@
-// Reads a printed plan back, and holds it to rules 9 to 11 in NOTES.md. It calls none of the
-// planner's code. A choice's speed is the cell of a boat that has no other sails or reefs.
+// Reads a printed plan back, and holds it to the rules in NOTES.md on its rows, its slack and the
+// fewest changes. It calls none of the planner's code. A choice's speed is the cell of a boat that
+// has no other sails or reefs.
 import ./boat { Boat, Sail }
 import ./cell
 import ./fleet
