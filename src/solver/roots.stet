@@ -57,8 +57,7 @@ pub fn peak<E>(low: F64, start: Sample, high: F64, f: fn(F64) -> F64 fails E) ->
   best
 }
 
-// Descends from `start` toward the least that `f` reaches between `low` and `high`, as `peak`
-// climbs.
+// Like `peak`, but descends toward the least that `f` reaches.
 pub fn trough<E>(low: F64, start: Sample, high: F64, f: fn(F64) -> F64 fails E) -> Sample fails E {
   top = peak(low, Sample { x: start.x, y: -start.y }, high, x => -f(x))
   Sample { x: top.x, y: -top.y }

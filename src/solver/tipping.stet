@@ -1,6 +1,5 @@
 // Her heel can jump with a hair more speed or power, as she tips past a peak in her righting moment
-// or a stalled sail fills. Her surplus jumps with it, and may cross zero with no balance in
-// between.
+// or a stalled sail fills. Her surplus jumps with it, and may cross zero with no balance.
 import ../boat { Boat }
 import ./balance { Unsolved }
 import ./problem { Probe }

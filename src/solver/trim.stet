@@ -4,8 +4,7 @@
 // after easing. The searches for them nest, from the inside out:
 //
 // 1. A *probe* (problem.stet) fixes both speed and power. heel_search.stet finds the heel that
-//    holds her, the side force then gives her leeway, and the drive that's left over is
-//    her *surplus*.
+//    holds her, the side force then gives her leeway, and the drive left over is her *surplus*.
 // 2. She *balances* where the surplus is zero. speed_search.stet finds that by varying her speed at
 //    one power, and power_search.stet by varying the power at one speed.
 // 3. This module makes *trials* of one power after another, each with a speed search, and closes in
