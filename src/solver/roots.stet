@@ -9,7 +9,7 @@ pub data NoConvergence { near: F64 }
 const max_steps = 200
 const peak_halvings = 12
 
-// A climb gives up on crossing zero once it's this many times further away than its last step got.
+// A climb stops once zero is this many times further off than its last step changed the value.
 const hopeless_ratio = 16.0
 
 // A dip's ends are tested for slope over this share of its width.

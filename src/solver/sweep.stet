@@ -15,7 +15,7 @@ import ./speed_steps
 import ./tipping { Fall }
 
 // Keeps the steps from getting as short as in the speed search, since each costs more.
-const least_step = 0.01
+const least_sweep_step = 0.01
 
 // Halving a step this many times leaves a thousandth of it.
 const speed_halvings = 10
@@ -73,7 +73,7 @@ fn fastest_above(problem: Problem, lowest_speed: F64) -> Trim? {
     was_out_of_reach = prospect is :out_of_reach(_)
     miss = if prospect is :out_of_reach(share) { share } else { 0.0 }
     faster = speed
-    speed = max(speed_steps.next_speed(problem.boat, speed, miss, least_step), floor)
+    speed = max(speed_steps.next_speed(problem.boat, speed, miss, least_sweep_step), floor)
   }
 
   none
